@@ -1,0 +1,74 @@
+// One age of the world: its family, and what the ruler has given them.
+import json { Json }
+import ./domains { Domain, House }
+import ./family { Couple, DeityId, Family }
+
+// Times are in seconds since the reign began.
+pub data Gift { domain: Domain, holder: DeityId, at: Size }
+pub data Feast { house: House, at: Size }
+pub Gift is Json
+pub Feast is Json
+
+pub type World {
+  pub readonly family: Family,
+  pub readonly gifts: List<Gift> = [],
+  pub readonly feasts: List<Feast> = [],
+  pub readonly now: Size = 0,
+}
+  // A domain is only ever given to a child who was born to it.
+  claim every gift in @gifts { is_heir(@family, gift.holder, gift.domain) }
+  // No domain has two holders.
+  claim every later in 0..@gifts.size {
+    every earlier in 0..later { @gifts[earlier].domain != @gifts[later].domain }
+  }
+
+pub World is Json
+
+fn is_heir(family: Family, id: DeityId, domain: Domain) -> Bool {
+  family.founder_count <= id < family.members.size
+    and family.members[id].domains.has(domain)
+    and not domain.is_primordial()
+}
+
+pub fn World.new(take family: Family) -> World { World { family } }
+
+pub fn World.holder(self, domain: Domain) -> DeityId? {
+  @gifts.first_where(gift => gift.domain == domain)?.holder
+}
+
+// Each domain that's born into the world is the ruler's, until it's given away.
+pub fn World.throne_holds(self, domain: Domain) -> Bool {
+  @family.has(domain) and not domain.is_primordial() and @holder(domain) is none
+}
+
+pub fn World.throne_domains(self) -> List<Domain> {
+  Domain.all.filter(domain => @throne_holds(domain))
+}
+
+pub fn World.held_by(self, id: DeityId) -> List<Domain> {
+  @gifts.filter(gift => gift.holder == id).map(gift => gift.domain)
+}
+
+pub fn World.can_give(self, domain: Domain, id: DeityId) -> Bool {
+  @throne_holds(domain) and is_heir(@family, id, domain)
+}
+
+pub fn World.give(edit self, domain: Domain, id: DeityId) {
+  require @can_give(domain, id)
+  claim @holder(domain) == id
+  claim every other: Domain {
+    other == domain or @holder(other) == (old self).holder(other)
+  }
+
+  @gifts.push(Gift { domain, holder: id, at: @now })
+}
+
+pub fn World.add_child(edit self, couple: Couple, calling: Domain, name: Str) {
+  require @family.can_call(couple, calling)
+
+  @family.add_child(couple, calling, name, @now)
+}
+
+pub fn World.hold_feast(edit self, house: House) { @feasts.push(Feast { house, at: @now }) }
+
+pub fn World.pass_second(edit self) { @now += 1 }
