@@ -18,6 +18,7 @@ pub type World {
   // A domain is only ever given to a child who was born to it.
   claim every gift in @gifts { is_heir(@family, gift.holder, gift.domain) }
   // No domain has two holders.
+  // allow(slow-guard): There can be no more gifts than there are domains.
   claim every later in 0..@gifts.size {
     every earlier in 0..later { @gifts[earlier].domain != @gifts[later].domain }
   }
