@@ -49,6 +49,8 @@ pub fn Family.new() -> Family {
   }
 }
 
+pub fn Family.ids(self) -> List<DeityId> { List.filled_by(@members.size, id => id) }
+
 pub fn Family.child_count(self) -> Size { @members.size - @founder_count }
 
 // How many deities were born to this domain.

@@ -15,3 +15,7 @@ pub fn rainy_world() -> World {
   world.add_child(Couple { first: aurel, second: thalis }, :rain, "Nerea")
   world
 }
+
+pub fn let_pass(edit world: World, seconds: Int) {
+  for _ in 0..seconds { world.pass_second() }
+}

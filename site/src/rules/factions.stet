@@ -1,0 +1,72 @@
+// Who has been neglected, which faction they join, and how strong each side is.
+import ./domains { Domain, House }
+import ./family { DeityId }
+import ./world { World }
+
+// A child rebels after this many seconds with no gift and no feast.
+pub const patience = 90
+
+// A rebel gains 1 strength each time this many more seconds pass.
+pub const seconds_per_grudge = 10
+
+// The strength of a ruler who holds no domains.
+pub const bare_throne = 30
+
+// The strength that a domain lends to whoever holds it.
+pub fn might(domain: Domain) -> Int { 2 * (domain.depth + 1) }
+
+pub fn throne_strength(world: World) -> Int {
+  claim result >= bare_throne
+
+  bare_throne + world.throne_domains().sum(might)
+}
+
+// The seconds since a deity was born, was given a domain or was feasted, whichever was last.
+pub fn neglect(world: World, id: DeityId) -> Int {
+  deity = world.family.members[id]
+  gift = world.gifts.last_where(gift => gift.holder == id)?.at else 0
+  feast = world.feasts.last_where(feast => feast.house == deity.house())?.at else 0
+  world.now - max(deity.born_at, max(gift, feast))
+}
+
+// Founders never rebel. They're not the ruler's descendants.
+pub fn is_rebel(world: World, id: DeityId) -> Bool {
+  id >= world.family.founder_count and neglect(world, id) >= patience
+}
+
+// What a deity brings to its faction, or would bring: its calling, its domains and its grudge.
+pub fn strength_of(world: World, id: DeityId) -> Int {
+  grudge = max(neglect(world, id) - patience, 0) / seconds_per_grudge
+  world.family.members[id].calling().depth + 1 + world.held_by(id).sum(might) + grudge
+}
+
+pub fn is_in_faction(world: World, id: DeityId, house: House) -> Bool {
+  world.family.members[id].house() == house and is_rebel(world, id)
+}
+
+// The members of a house's faction, eldest first.
+pub fn rebels(world: World, house: House) -> List<DeityId> {
+  world.family.ids().filter(id => is_in_faction(world, id, house))
+}
+
+// This is both the number that the page shows and the one that decides a revolt.
+pub fn faction_strength(world: World, house: House) -> Int {
+  rebels(world, house).sum(id => strength_of(world, id))
+}
+
+pub fn outmatches_throne(world: World, house: House) -> Bool {
+  faction_strength(world, house) > throne_strength(world)
+}
+
+pub fn faction_holds(world: World, house: House, domain: Domain) -> Bool {
+  world.holder(domain) is some(id) and is_in_faction(world, id, house)
+}
+
+pub fn faction_domains(world: World, house: House) -> List<Domain> {
+  Domain.all.filter(domain => faction_holds(world, house, domain))
+}
+
+// The rebel who holds the most domains leads. Ties go to the stronger, and then to the elder.
+pub fn leader(world: World, house: House) -> DeityId? {
+  rebels(world, house).min_by(id => (-world.held_by(id).size, -strength_of(world, id), id))
+}
