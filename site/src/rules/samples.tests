@@ -1,5 +1,6 @@
 // A small world that the tests share.
 import ./family { Couple, Family }
+import ./reign { Reign }
 import ./world { World }
 
 pub const earth = 0
@@ -18,4 +19,8 @@ pub fn rainy_world() -> World {
 
 pub fn let_pass(edit world: World, seconds: Int) {
   for _ in 0..seconds { world.pass_second() }
+}
+
+pub fn reign_for(edit reign: Reign, seconds: Int) {
+  for _ in 0..seconds { reign.pass_second() }
 }

@@ -1,0 +1,147 @@
+// One ruler's time on the throne: what they can do, and how it ends.
+import json { Json }
+import ./domains { Domain, House }
+import ./economy { Force, feast_price, income, marriage_price, most_force }
+import ./factions { faction_strength, outmatches_throne, throne_strength }
+import ./family { Couple, DeityId }
+import ./world { World }
+
+// A faction that outmatches the throne waits this long at the gates, so that the ruler can answer.
+pub const siege_seconds = 30
+pub type Countdown = Int where 1 <= it <= siege_seconds
+
+pub type Standing = secure | besieged(house: House, seconds_left: Countdown) | deposed(house: House)
+pub Standing is Json
+
+pub fn Standing.challenger(self) -> House? {
+  match self {
+    :secure => none
+    :besieged(house, _) | :deposed(house) => house
+  }
+}
+
+pub type Reign {
+  pub readonly ruler: Text,
+  pub readonly world: World,
+  pub readonly force: Force,
+  pub readonly standing: Standing = :secure,
+}
+  // A revolt happens only when a faction's strength exceeds the ruler's.
+  claim if @standing.challenger() is some(house) {
+    faction_strength(@world, house) > throne_strength(@world)
+  }
+
+pub data SavedReign { ruler: Text, world: World, force: Force, standing: Standing }
+pub SavedReign is Json
+
+// A save that has a revolt by too weak a faction isn't loaded.
+pub Reign is StandIn {
+  fn stand_in(self) -> SavedReign {
+    SavedReign { ruler: @ruler, world: @world, force: @force, standing: @standing }
+  }
+
+  fn from_stand_in(take saved: SavedReign) -> Reign? {
+    SavedReign { ruler, world, force, standing } = take saved
+    if standing.challenger() is some(house) and not outmatches_throne(world, house) { return none }
+    Reign { ruler, world, force, standing }
+  }
+}
+
+// A new ruler can just afford the first marriage.
+pub fn Reign.new(ruler: Str, take world: World) -> Reign {
+  Reign { ruler, force: marriage_price(world.family), world }
+}
+
+pub fn Reign.is_over(self) -> Bool { @standing is :deposed(_) }
+
+// A siege goes on for as long as its faction is the stronger side. Otherwise the strongest faction
+// that outmatches the throne begins a new one.
+fn review(world: World, standing: Standing) -> Standing {
+  claim if result.challenger() is some(house) { outmatches_throne(world, house) }
+  claim result is not :deposed(_)
+  claim if result is :secure {
+    every house: House { not outmatches_throne(world, house) }
+  }
+
+  if standing is :besieged(house, _) and outmatches_throne(world, house) { return standing }
+  threats = House.all.filter(house => outmatches_throne(world, house))
+  strongest = threats.min_by(house => -faction_strength(world, house)) else return :secure
+  :besieged(strongest, siege_seconds)
+}
+
+pub fn Reign.gather(edit self, amount: Size) {
+  if @is_over() { return }
+  @force = min(@force + amount, most_force)
+}
+
+pub fn Reign.pass_second(edit self) {
+  // Time deposes nobody without a warning: that same faction's siege has to have run out.
+  claim if @standing is :deposed(house) and not (old self).is_over() {
+    old @standing == :besieged(house, 1)
+  }
+
+  // And no faction that outmatches the throne is overlooked.
+  claim if @standing is :secure {
+    every house: House { not outmatches_throne(@world, house) }
+  }
+
+  if @is_over() { return }
+  @gather(income(@world))
+  @world.pass_second()
+  @standing = match @standing {
+    :besieged(house, seconds_left) if outmatches_throne(@world, house) => if seconds_left == 1 {
+      :deposed(house)
+    } else {
+      :besieged(house, seconds_left - 1)
+    }
+    else => review(@world, :secure)
+  }
+}
+
+pub fn Reign.can_pay(self, price: Force) -> Bool { not @is_over() and price <= @force }
+
+// Each of these three deeds returns whether it was done. One that's refused changes nothing.
+pub fn Reign.marry(edit self, couple: Couple, calling: Domain, child_name: Str) -> Bool {
+  spec price = marriage_price(old @world.family)
+  claim result == ((old self).can_pay(price) and (old @world.family).can_call(couple, calling))
+  claim if result { @force == old @force - price } else { identical(self, old self) }
+  claim if result {
+    @world.family.members.size == old @world.family.members.size + 1
+  }
+
+  cost = marriage_price(@world.family)
+  if not @can_pay(cost) or not @world.family.can_call(couple, calling) { return false }
+  @force -= cost
+  @world.add_child(couple, calling, child_name)
+  @standing = review(@world, @standing)
+  true
+}
+
+pub fn Reign.give(edit self, domain: Domain, id: DeityId) -> Bool {
+  claim result or identical(self, old self)
+
+  if @is_over() or not @world.can_give(domain, id) { return false }
+  @world.give(domain, id)
+  @standing = review(@world, @standing)
+  true
+}
+
+pub fn Reign.feast(edit self, house: House) -> Bool {
+  claim if result {
+    @force == old @force - feast_price(old @world)
+  } else {
+    identical(self, old self)
+  }
+
+  cost = feast_price(@world)
+  if not @can_pay(cost) or factions.rebels(@world, house).is_empty() { return false }
+  @force -= cost
+  @world.hold_feast(house)
+  @standing = review(@world, @standing)
+  true
+}
+
+// Yields to the besiegers without waiting for their countdown.
+pub fn Reign.open_gates(edit self) {
+  if @standing is :besieged(house, _) { @standing = :deposed(house) }
+}
