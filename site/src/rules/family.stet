@@ -49,6 +49,17 @@ pub fn Family.new() -> Family {
   }
 }
 
+// Adds someone who has lived on from the age before.
+pub fn Family.add_founder(edit self, name: Str, take domains: List<Domain>) {
+  require @child_count() == 0 and not domains.is_empty()
+  claim every domain: Domain {
+    @has(domain) == ((old self).has(domain) or domains.has(domain))
+  }
+
+  @members.push(Deity { name, domains })
+  @founder_count += 1
+}
+
 pub fn Family.ids(self) -> List<DeityId> { List.filled_by(@members.size, id => id) }
 
 pub fn Family.child_count(self) -> Size { @members.size - @founder_count }
