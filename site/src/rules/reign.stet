@@ -48,8 +48,10 @@ pub Reign is StandIn {
 }
 
 // A new ruler can just afford the first marriage.
+const starting_force = 10
+
 pub fn Reign.new(ruler: Str, take world: World) -> Reign {
-  Reign { ruler, force: marriage_price(world.family), world }
+  Reign { ruler, world, force: starting_force }
 }
 
 pub fn Reign.is_over(self) -> Bool { @standing is :deposed(_) }

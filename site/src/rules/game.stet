@@ -1,0 +1,75 @@
+// Everything that's saved: this reign, the ages before it, and how far the clock has been followed.
+import json { Json }
+import ./domains { Domain, House }
+import ./economy { income }
+import ./family { Family }
+import ./reign { Reign }
+import ./succession { next_reign }
+import ./world { World }
+
+// A longer gap than this between two looks at the clock means that nobody was watching.
+const longest_watched_gap = 3
+
+// The gods sleep while nobody watches. They pay a share of their tribute, and bear no new grudges,
+// so no ruler is ever deposed by numbers that they couldn't see.
+const sleeping_share = 4
+const longest_paid_sleep = 8 * 60 * 60
+
+// A reign that has ended.
+pub data Age {
+  ruler: Text,
+  victors: House,
+  usurper: Text,
+  domains: List<Domain>,
+  kept: List<Domain>,
+}
+
+pub Age is Json
+
+pub data Game {
+  reign: Reign,
+  past: List<Age> = [],
+  // The second, counted from 1970, that the game has been played up to.
+  clock: Size? = none,
+}
+
+pub Game is Json
+
+pub fn Game.new() -> Game { Game { reign: Reign("Chaos", World(Family())) } }
+
+// Whether a domain has been seen in any age.
+pub fn Game.knows(self, domain: Domain) -> Bool {
+  @reign.world.family.has(domain) or @past.any(age => age.domains.has(domain))
+}
+
+// Plays up to the second `now`, and returns the force that gathered while nobody was watching.
+pub fn Game.catch_up(edit self, now: Size) -> Int {
+  claim if old @clock is some(then) and now - then > 3 {
+    @reign.world == old @reign.world and @reign.standing == old @reign.standing
+  }
+
+  gap = now - (@clock else now)
+  @clock = now
+  if gap <= longest_watched_gap {
+    for _ in 0..gap { @reign.pass_second() }
+    return 0
+  }
+
+  before = @reign.force
+  @reign.gather(income(@reign.world) * min(gap, longest_paid_sleep) / sleeping_share)
+  @reign.force - before
+}
+
+// Does nothing unless the ruler has been deposed.
+pub fn Game.begin_next_age(edit self) {
+  next = next_reign(@reign) else return
+  @past.push(Age {
+    ruler: @reign.ruler,
+    victors: @reign.standing.challenger() else panic("a deposed ruler has a challenger"),
+    usurper: next.ruler,
+    domains: @reign.world.family.domains(),
+    kept: next.world.throne_domains(),
+  })
+
+  @reign = next
+}

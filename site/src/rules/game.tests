@@ -1,0 +1,48 @@
+import ./samples { nerea, rainy_world }
+
+// Its income is 31 a second.
+fn rainy_game() -> Game { Game { reign: Reign("Chaos", rainy_world()), clock: 1000 } }
+
+test "a new game starts from whenever it's opened" {
+  var game = Game()
+  expect game.catch_up(1_800_000_000) == 0 and game.reign.force == 10
+}
+
+test "a second is played once, however many tabs look at the clock" {
+  var game = rainy_game()
+  for _ in 0..3 { expect game.catch_up(1002) == 0 }
+  expect game.reign.force == 10 + 62 and game.reign.world.now == 2
+}
+
+test "sleeping gods pay a quarter, for eight hours at most" {
+  var game = rainy_game()
+  expect game.catch_up(1400) == 3100
+  expect game.catch_up(9_000_000_000) == 31 * 7200
+  expect game.reign.world.now == 0
+}
+
+test "a clock that's set back costs nothing, and the game goes on from there" {
+  var game = rainy_game()
+  expect game.catch_up(50) == 0 and game.catch_up(51) == 0
+  expect game.reign.force == 10 + 31
+}
+
+test "an age is recorded once, and its lost domains are still known" {
+  var game = rainy_game()
+  game.begin_next_age()
+  expect game == rainy_game()
+  expect game.reign.give(:rain, nerea)
+  while not game.reign.is_over() { game.reign.pass_second() }
+  game.begin_next_age()
+  game.begin_next_age()
+  expect game.past == [
+    Age {
+      ruler: "Chaos",
+      victors: :sea,
+      usurper: "Nerea",
+      domains: [:earth, :night, :sky, :sea, :rain],
+      kept: [:rain],
+    },
+  ]
+  expect game.knows(:sky) and not game.knows(:sun)
+}
