@@ -39,6 +39,9 @@ pub fn income(world: World) -> Int {
   trickle + Domain.all.sum(domain => tribute(world, domain))
 }
 
+// What the ruler gets for stirring the void by hand.
+pub fn stir_yield(world: World) -> Size { income(world).ceil_div(5) }
+
 // The nth marriage of a reign costs 10 × n², and three tenths more for each marriage before it.
 pub fn marriage_price(family: Family) -> Force {
   number = family.child_count() + 1

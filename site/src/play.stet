@@ -1,0 +1,26 @@
+// The game in progress. It's saved in the browser at each change, and is the same in every tab.
+import storage
+import ./rules/economy
+import ./rules/game { Game }
+
+live saved = storage.slot("children-of-chaos", Game())
+
+pub live game = @saved.value
+pub live reign = @game.reign
+pub live world = @reign.world
+pub live family = @world.family
+
+fn clock_second() -> Size { max(Clock.now().ms() / 1000, 0) }
+
+// A hidden tab leaves the clock alone, and so the gods sleep.
+task follow_the_clock {
+  loop {
+    now = clock_second()
+    if Window.is_visible() and @game.clock != now { _ = @saved.change(it => it.catch_up(now)) }
+    await sleep(250ms)
+  }
+}
+
+pub fn stir() {
+  @saved.change(it => it.reign.gather(economy.stir_yield(it.reign.world)))
+}

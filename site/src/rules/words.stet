@@ -1,0 +1,44 @@
+// How numbers and lists are put into words.
+import ./domains { Domain }
+
+// An amount of force. From a million up it's cut short, and never rounded up.
+pub fn amount(force: Int) -> Text {
+  for (unit, letter) in [(1_000_000_000_000, "T"), (1_000_000_000, "B"), (1_000_000, "M")] {
+    if force >= unit {
+      return "{force / unit}.{(force % unit / (unit / 100)).zero_pad(2)}{letter}"
+    }
+  }
+
+  force.with_commas()
+}
+
+pub fn duration(seconds: Int) -> Text {
+  if seconds < 60 { return "{seconds}s" }
+  if seconds < 3600 { return "{seconds / 60}m {seconds % 60}s" }
+  "{seconds / 3600}h {seconds % 3600 / 60}m"
+}
+
+const ordinals: List<Text> = [
+  "First", "Second", "Third", "Fourth", "Fifth", "Sixth", "Seventh", "Eighth", "Ninth", "Tenth",
+]
+
+pub fn age_name(ages_before: Size) -> Text {
+  ordinal = ordinals.get(ages_before) else return "Age {ages_before + 1}"
+  "The {ordinal} Age"
+}
+
+// Such as "Sea, Sky and Rain".
+pub fn listed(domains: [Domain]) -> Text {
+  last = domains.last() else return "nothing"
+  others = domains[..domains.size - 1].map(domain => domain.label)
+  if others.is_empty() { "{last.label}" } else { "{others.join(", ")} and {last.label}" }
+}
+
+expect amount(999_999) == "999,999"
+expect amount(1_059_999) == "1.05M"
+expect amount(999_999_999_999) == "999.99B"
+expect amount(1_000_000_000_000) == "1.00T"
+expect duration(59) == "59s" and duration(60) == "1m 0s" and duration(7390) == "2h 3m"
+expect age_name(1) == "The Second Age" and age_name(10) == "Age 11"
+expect listed([]) == "nothing" and listed([:sea]) == "Sea"
+expect listed([:sea, :sky, :rain]) == "Sea, Sky and Rain"
