@@ -34,6 +34,7 @@
 }
 
 @keyframes turn { to { rotate: 360deg } }
+@keyframes appear { from { opacity: 0 } }
 
 @media (max-width: 56rem) {
   .game { display: block; height: auto }

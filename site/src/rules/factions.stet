@@ -34,6 +34,15 @@ pub fn is_rebel(world: World, id: DeityId) -> Bool {
   id >= world.family.founder_count and neglect(world, id) >= patience
 }
 
+pub type Mood = serene | content | restless | rebellious
+
+// A child looks restless for the last third of its patience.
+pub fn mood(world: World, id: DeityId) -> Mood {
+  if id < world.family.founder_count { return :serene }
+  if is_rebel(world, id) { return :rebellious }
+  if neglect(world, id) >= patience * 2 / 3 { :restless } else { :content }
+}
+
 // What a deity brings to its faction, or would bring: its calling, its domains and its grudge.
 pub fn strength_of(world: World, id: DeityId) -> Int {
   grudge = max(neglect(world, id) - patience, 0) / seconds_per_grudge

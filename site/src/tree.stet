@@ -1,0 +1,81 @@
+// The family tree.
+import icons { Icon }
+import extra/zoomable { Zoomable }
+import ./face { Face }
+import ./play
+import ./rules/domains { Domain }
+import ./rules/factions { mood }
+import ./rules/family { Deity, DeityId }
+import ./rules/layout { Spot, lay_out }
+import ./rules/words { listed }
+import ./sigils { sigil }
+
+pub view Tree() {
+  live frame = lay_out(play.family)
+
+  <div class="tree">
+    <Zoomable label="The family tree" fills={true} most={4.0}>
+      // A small family isn't blown up to fill the stage, since it would hide the landscape.
+      <svg
+        viewBox="{-@frame.width / 2} 0 {@frame.width} {@frame.height}"
+        preserveAspectRatio="xMidYMin"
+        style.max-width="{@frame.width + 200}px"
+      >
+        for id, deity in play.family.members key id {
+          parents = deity.parents else continue
+          child = @frame.spots[id]
+          <path
+            class="descent house-{deity.house().name}"
+            d="{descent(@frame.spots[parents.first], child)}{descent(@frame.spots[parents.second], child)}"
+          />
+        }
+        for id, deity in play.family.members key id {
+          <Member id={id} deity={deity} spot={@frame.spots[id]}/>
+        }
+      </svg>
+    </Zoomable>
+  </div>
+}
+
+// A curve from under a parent's name to the top of its child's head.
+fn descent(parent: Spot, child: Spot) -> Text {
+  (top, bottom) = (parent.y + 36, child.y - 20)
+  bend = min((bottom - top) * 3 / 4, 60)
+  "M{parent.x} {top}C{parent.x} {top + bend} {child.x} {bottom - bend} {child.x} {bottom}"
+}
+
+view Member(id: DeityId, deity: Deity, spot: Spot) {
+  <g
+    class="deity house-{deity.house().name}"
+    style.translate="{spot.x}px {spot.y}px"
+    role="img"
+    aria-label={deity.name}
+    data-tip="Born to {listed(deity.domains)}"
+  >
+    <g class="figure">
+      <Face name={deity.name} house={deity.house()} mood={mood(play.world, id)}/>
+      for place, domain in deity.domains key place {
+        <Badge domain={domain} place={place} is_held={play.world.holder(domain) == id}/>
+      }
+      <text y="33">{deity.name}</text>
+    </g>
+  </g>
+}
+
+// The calling is large and on the left, and the other domains are on the right.
+table badge_placement(place: Int) -> Str {
+  0    => "translate(-27 10) scale(1.25)"
+  1    => "translate(25 13)"
+  else => "translate(30 -3)"
+}
+
+view Badge(domain: Domain, place: Int, is_held: Bool) {
+  <g
+    class="sigil house-{domain.house.name}"
+    class.held={is_held}
+    transform={badge_placement(place)}
+  >
+    <circle r="8"/>
+    <Icon name={sigil(domain)} x="-5.5" y="-5.5" width="11" height="11"/>
+  </g>
+}
