@@ -33,6 +33,11 @@
   background: #07060f;
 }
 
+.panel { display: flex; flex-direction: column; min-height: 0; border-inline-start: 1px solid var(--border) }
+
+.tinted { display: inline-flex; color: var(--house) }
+.named-sigil { display: inline-flex; align-items: center; gap: 0.3em; white-space: nowrap }
+
 @keyframes turn { to { rotate: 360deg } }
 @keyframes appear { from { opacity: 0 } }
 

@@ -1,4 +1,5 @@
 import widgets/tooltips
+import ./altar { Altar }
 import ./masthead { Masthead }
 import ./tree { Tree }
 
@@ -8,6 +9,9 @@ view Page() {
       <Masthead/>
       <Tree/>
     </div>
+    <aside class="panel">
+      <Altar/>
+    </aside>
     <tooltips.Tooltips/>
   </main>
 }

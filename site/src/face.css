@@ -10,3 +10,5 @@ path { stroke: var(--ink); stroke-width: 1.3; stroke-linecap: round; stroke-line
 .rebellious .mask { fill: #2a0f1c; stroke: var(--house) }
 .rebellious .marking, .rebellious .features { stroke: var(--house) }
 .rebellious .eye { fill: var(--wrath) }
+
+.portrait { flex: none; display: block; width: var(--portrait-size, 3.5rem); height: var(--portrait-size, 3.5rem) }

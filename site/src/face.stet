@@ -43,3 +43,10 @@ pub view Face(name: Str, house: House, mood: Mood) {
     }
   </g>
 }
+
+// A face by itself, for use outside the tree.
+pub view Portrait(name: Str, house: House, mood: Mood) {
+  <svg class="portrait" viewBox="-30 -34 60 56" aria-hidden="true">
+    <Face name={name} house={house} mood={mood}/>
+  </svg>
+}

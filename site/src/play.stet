@@ -1,7 +1,10 @@
 // The game in progress. It's saved in the browser at each change, and is the same in every tab.
 import storage
+import ./rules/domains { Domain }
 import ./rules/economy
+import ./rules/family { Couple }
 import ./rules/game { Game }
+import ./rules/names { invent_name }
 
 live saved = storage.slot("children-of-chaos", Game())
 
@@ -23,4 +26,12 @@ task follow_the_clock {
 
 pub fn stir() {
   @saved.change(it => it.reign.gather(economy.stir_yield(it.reign.world)))
+}
+
+pub fn marry(couple: Couple, calling: Domain) -> Bool {
+  roll = u16(Random.below(65_536))
+  @saved.change(it => {
+    name = invent_name(it.reign.world.family, calling.house, roll)
+    it.reign.marry(couple, calling, name)
+  })
 }

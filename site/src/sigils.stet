@@ -40,3 +40,12 @@ pub table sigil(domain: Domain) -> icons.Drawing {
   :death     => icons.skull
   :myth      => icons.scroll_text
 }
+
+// A domain's sign in its house's color, for beside its name.
+pub view Sigil(domain: Domain) {
+  <span class="tinted house-{domain.house.name}"><icons.Icon name={sigil(domain)}/></span>
+}
+
+pub view NamedSigil(domain: Domain) {
+  <span class="named-sigil"><Sigil domain={domain}/>{domain.label}</span>
+}

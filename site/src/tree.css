@@ -2,7 +2,14 @@
 svg { display: block; width: 100%; height: 100%; margin-inline: auto; overflow: visible }
 
 .descent { fill: none; stroke: var(--house); stroke-width: 1.2; opacity: 0.5; transition: d 0.7s, opacity 0.3s; animation: appear 1.5s }
-.deity { transition: translate 0.7s }
+.descent.traced { stroke-width: 2.4; opacity: 1 }
+
+.deity { transition: translate 0.7s; cursor: pointer; outline: none }
+.aura { fill: transparent; stroke: transparent; stroke-width: 1.5; transition: fill 0.2s, stroke 0.2s }
+.deity:hover .aura { fill: #ffffff22 }
+.deity.promising .aura { fill: #f1cf7d33; stroke: var(--gold); stroke-width: 4; stroke-dasharray: 1 6; animation: turn 20s linear infinite }
+.deity[aria-pressed="true"] .aura { fill: #14101f99; stroke: var(--gold); stroke-width: 2 }
+.deity:focus-visible .aura { stroke: white; stroke-width: 3 }
 .figure { animation: birth 0.9s cubic-bezier(0.2, 1.5, 0.4, 1) }
 
 text {

@@ -1,6 +1,7 @@
 // The family tree.
 import icons { Icon }
 import extra/zoomable { Zoomable }
+import ./betrothal
 import ./face { Face }
 import ./play
 import ./rules/domains { Domain }
@@ -26,6 +27,7 @@ pub view Tree() {
           child = @frame.spots[id]
           <path
             class="descent house-{deity.house().name}"
+            class.traced={betrothal.chosen.has(id)}
             d="{descent(@frame.spots[parents.first], child)}{descent(@frame.spots[parents.second], child)}"
           />
         }
@@ -48,10 +50,20 @@ view Member(id: DeityId, deity: Deity, spot: Spot) {
   <g
     class="deity house-{deity.house().name}"
     style.translate="{spot.x}px {spot.y}px"
-    role="img"
+    class.promising={betrothal.is_promising(id)}
+    role="button"
+    tabindex="0"
+    aria-pressed={betrothal.chosen.has(id)}
     aria-label={deity.name}
     data-tip="Born to {listed(deity.domains)}"
+    on.click={betrothal.toggle(id)}
+    // Choosing someone and quickly letting them go isn't a wish to zoom. Fingers still reach the
+    // frame, since a pinch may start on anyone.
+    on.pointerdown={if not event.touch { event.stop_propagation() }}
+    on.keydown.enter={betrothal.toggle(id)}
+    on.keydown.space.prevent={betrothal.toggle(id)}
   >
+    <circle class="aura" r="39"/>
     <g class="figure">
       <Face name={deity.name} house={deity.house()} mood={mood(play.world, id)}/>
       for place, domain in deity.domains key place {

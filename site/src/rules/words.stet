@@ -1,5 +1,6 @@
 // How numbers and lists are put into words.
 import ./domains { Domain }
+import ./family { DeityId, Family }
 
 // An amount of force. From a million up it's cut short, and never rounded up.
 pub fn amount(force: Int) -> Text {
@@ -32,6 +33,15 @@ pub fn listed(domains: [Domain]) -> Text {
   last = domains.last() else return "nothing"
   others = domains[..domains.size - 1].map(domain => domain.label)
   if others.is_empty() { "{last.label}" } else { "{others.join(", ")} and {last.label}" }
+}
+
+pub fn parentage(family: Family, id: DeityId) -> Text {
+  deity = family.members[id]
+  match deity.parents {
+    some(parents) => "{deity.name} is the child of {family.members[parents.first].name} and {family.members[parents.second].name}."
+    none if deity.calling().is_primordial() => "{deity.name} came out of the void."
+    none => "{deity.name} was born in the age before this one."
+  }
 }
 
 expect amount(999_999) == "999,999"

@@ -1,0 +1,61 @@
+import test_tabs { css, open_tab, wait }
+import ./staging { open_game, rainy_game }
+
+with test_tabs
+
+test "marrying Earth and Night brings Sky, which raises the income" {
+  tab = open_tab("/")
+  tab.click("Earth")
+  expect tab.is_disabled(css("#marry"))
+  tab.click("Night")
+  expect tab.texts(css(".callings button")) == ["Earth + Night = ?", "Earth", "Night"]
+  tab.click("Marry them for 10")
+  expect tab.attribute(css(".deity.house-sky"), "data-tip") == "Born to Sky, Earth and Night"
+  expect tab.texts(css("#force")) == ["0"]
+  expect tab.texts(css("#income")) == ["force · +7 a second"]
+  expect tab.texts(css(".omens button")) == ["Earth + Sky", "Night + Sky"]
+}
+
+test "a marriage can be paid for just when the button said that it could" {
+  tab = open_game(rainy_game(0))
+  tab.click("Night + Sky")
+  expect tab.texts(css("#marry")) == ["Marry them for 351 in 11s"]
+  wait(10s)
+  expect tab.is_disabled(css("#marry"))
+  wait(1s)
+  expect tab.is_enabled("Marry them for 351")
+}
+
+test "an omen picks a couple, and the child is the one that was promised" {
+  tab = open_game(rainy_game(50))
+  tab.click("Night + Sea")
+  expect tab.texts(css(".suitor strong")) == ["Night", "Thalis"]
+  tab.click(css(".callings button", text: "Sea"))
+  expect tab.texts(css("#birthright"))
+    == ["Their child will inherit Night and Sky, join the House of the Sea, and be the god of:"]
+  tab.click(css("#marry"))
+  expect tab.attribute(css(".deity:last-of-type"), "data-tip") == "Born to Sea, Night and Sky"
+}
+
+test "a double click pays for one marriage" {
+  tab = open_game(rainy_game(50))
+  tab.click("Night + Sea")
+  tab.double_click(css("#marry"))
+  expect tab.count(css(".deity")) == 6 and tab.texts(css("#force")) == ["1,209"]
+}
+
+test "choosing a deity names its parents, and lights the partners who'd bring something new" {
+  tab = open_game(rainy_game(0))
+  tab.press_in("Earth", "enter")
+  expect tab.texts(css("#parentage")) == ["Earth came out of the void."]
+  expect tab.texts(css(".promising")) == ["Thalis", "Nerea"]
+  tab.click("Release Earth")
+  tab.click("Nerea")
+  expect tab.texts(css("#parentage")) == ["Nerea is the child of Aurel and Thalis."]
+}
+
+test "nobody can marry themselves, and a third choice replaces the second" {
+  tab = open_game(rainy_game(50))
+  for name in ["Aurel", "Aurel", "Earth", "Night", "Nerea"] { tab.click(css(".deity", text: name)) }
+  expect tab.texts(css(".suitor strong")) == ["Earth", "Nerea"]
+}
