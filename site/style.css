@@ -35,6 +35,9 @@
 
 .panel { display: flex; flex-direction: column; min-height: 0; border-inline-start: 1px solid var(--border) }
 
+h2, h3 { font-family: var(--font-heading); letter-spacing: 0 }
+dialog h2 { font-size: 1.5rem; font-weight: 400 }
+
 .tinted { display: inline-flex; color: var(--house) }
 .named-sigil { display: inline-flex; align-items: center; gap: 0.3em; white-space: nowrap }
 

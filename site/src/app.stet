@@ -1,5 +1,6 @@
 import widgets/tooltips
 import ./altar { Altar }
+import ./court { Court }
 import ./masthead { Masthead }
 import ./tree { Tree }
 
@@ -11,6 +12,7 @@ view Page() {
     </div>
     <aside class="panel">
       <Altar/>
+      <Court/>
     </aside>
     <tooltips.Tooltips/>
   </main>

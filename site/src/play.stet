@@ -1,8 +1,8 @@
 // The game in progress. It's saved in the browser at each change, and is the same in every tab.
 import storage
-import ./rules/domains { Domain }
+import ./rules/domains { Domain, House }
 import ./rules/economy
-import ./rules/family { Couple }
+import ./rules/family { Couple, DeityId }
 import ./rules/game { Game }
 import ./rules/names { invent_name }
 
@@ -35,3 +35,7 @@ pub fn marry(couple: Couple, calling: Domain) -> Bool {
     it.reign.marry(couple, calling, name)
   })
 }
+
+pub fn feast(house: House) { _ = @saved.change(it => it.reign.feast(house)) }
+
+pub fn give(domain: Domain, id: DeityId) { _ = @saved.change(it => it.reign.give(domain, id)) }

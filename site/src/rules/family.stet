@@ -64,6 +64,10 @@ pub fn Family.ids(self) -> List<DeityId> { List.filled_by(@members.size, id => i
 
 pub fn Family.child_count(self) -> Size { @members.size - @founder_count }
 
+pub fn Family.children_of(self, house: House) -> List<DeityId> {
+  @ids().filter(id => id >= @founder_count and @members[id].house() == house)
+}
+
 // How many deities were born to this domain.
 pub fn Family.bearers(self, domain: Domain) -> Size {
   @members.count(deity => deity.domains.has(domain))

@@ -1,6 +1,8 @@
-// How numbers and lists are put into words.
-import ./domains { Domain }
+// How numbers, lists and the state of the family are put into words.
+import ./domains { Domain, House }
+import ./factions { is_rebel, neglect, patience, rebels, strength_of }
 import ./family { DeityId, Family }
+import ./world { World }
 
 // An amount of force. From a million up it's cut short, and never rounded up.
 pub fn amount(force: Int) -> Text {
@@ -42,6 +44,20 @@ pub fn parentage(family: Family, id: DeityId) -> Text {
     none if deity.calling().is_primordial() => "{deity.name} came out of the void."
     none => "{deity.name} was born in the age before this one."
   }
+}
+
+pub fn temper(world: World, child: DeityId) -> Text {
+  if is_rebel(world, child) { return "A rebel, of strength {strength_of(world, child)}" }
+  "Loyal for {patience - neglect(world, child)}s more"
+}
+
+pub fn house_news(world: World, house: House) -> Text {
+  children = world.family.children_of(house)
+  longest = children.map(id => neglect(world, id)).max()
+    else return "The {house.label} has no children yet."
+  count = rebels(world, house).size
+  if count == 0 { return "Forms in {patience - longest}s" }
+  "{count.with_noun("rebel", "rebels")}, {children.size - count} still loyal"
 }
 
 expect amount(999_999) == "999,999"

@@ -1,0 +1,62 @@
+// Giving domains away to the children of one house.
+import widgets/dialog
+import ./face { Portrait }
+import ./play
+import ./rules/domains { Domain, House }
+import ./rules/factions { faction_strength, might, mood, patience, throne_strength }
+import ./rules/family { DeityId }
+import ./rules/words { temper }
+import ./sigils { NamedSigil }
+
+pub view GiftDialog(house: House, on.close) {
+  <dialog.Dialog class="gifts house-{house.name}" aria-label="Gifts" on.close={on.close()}>
+    <h2>"Gifts for the {house.label}"</h2>
+    <p>
+      "A gift keeps a child loyal for {patience} seconds. It costs you half of that domain's tribute, and all of its strength. "
+      <strong>"If that child later helps to depose you, the domain lives on."</strong>
+    </p>
+    <ul tabindex="-1" autofocus>
+      for id in play.family.children_of(house) { <Heir id={id}/> }
+    </ul>
+    <footer>
+      <span id="balance">
+        "You {throne_strength(play.world)} · The {house.faction} {faction_strength(play.world, house)}"
+      </span>
+      <button on.click={on.close()}>"Done"</button>
+    </footer>
+  </dialog.Dialog>
+}
+
+view Heir(id: DeityId) {
+  deity = play.family.members.get(id) else return
+
+  <li>
+    <Portrait name={deity.name} house={deity.house()} mood={mood(play.world, id)}/>
+    <div class="who"><strong>{deity.name}</strong><small>{temper(play.world, id)}</small></div>
+    <div class="offers">
+      for domain in deity.domains {
+        if not domain.is_primordial() { <Offer domain={domain} id={id} name={deity.name}/> }
+      }
+    </div>
+  </li>
+}
+
+// It keeps its place once it's spent, so that a double click can't land on another gift.
+view Offer(domain: Domain, id: DeityId, name: Str) {
+  <button
+    class="offer"
+    class.held={play.world.holder(domain) == id}
+    aria-label="Give {domain.label} to {name}"
+    disabled={not play.world.can_give(domain, id)}
+    on.click={play.give(domain, id)}
+  >
+    <NamedSigil domain={domain}/>
+    <small>
+      match play.world.holder(domain) {
+        some(holder) if holder == id => "holds it"
+        some(_) => "another's"
+        none => "give · {might(domain)} strength"
+      }
+    </small>
+  </button>
+}
