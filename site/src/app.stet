@@ -2,13 +2,16 @@ import widgets/tooltips
 import ./altar { Altar }
 import ./court { Court }
 import ./masthead { Masthead }
+import ./play
+import ./revolt { Revolt }
 import ./tree { Tree }
 
 view Page() {
   <main class="game dark">
     <div class="stage">
       <Masthead/>
-      <Tree/>
+      <Tree key={play.game.past.size}/>
+      <Revolt/>
     </div>
     <aside class="panel">
       <Altar/>

@@ -13,4 +13,5 @@ small { display: block; font-size: 0.72rem; font-weight: 400; color: var(--faded
 .offer { flex-direction: column; gap: 0; width: 6.75rem; height: auto; padding: 0.25rem 0; font-size: 0.85rem }
 .offer.held { opacity: 1; border-color: var(--house); background: color-mix(in srgb, var(--house) 18%, transparent) }
 
+.peril { color: var(--wrath) }
 footer { display: flex; justify-content: space-between; align-items: center }

@@ -22,6 +22,9 @@ pub view GiftDialog(house: House, on.close) {
       <span id="balance">
         "You {throne_strength(play.world)} · The {house.faction} {faction_strength(play.world, house)}"
       </span>
+      if play.reign.standing is :besieged(besiegers, seconds_left) {
+        <span class="peril">"The {besiegers.faction} strikes in {seconds_left}s"</span>
+      }
       <button on.click={on.close()}>"Done"</button>
     </footer>
   </dialog.Dialog>

@@ -39,3 +39,7 @@ pub fn marry(couple: Couple, calling: Domain) -> Bool {
 pub fn feast(house: House) { _ = @saved.change(it => it.reign.feast(house)) }
 
 pub fn give(domain: Domain, id: DeityId) { _ = @saved.change(it => it.reign.give(domain, id)) }
+
+pub fn open_gates() { @saved.change(it => it.reign.open_gates()) }
+
+pub fn begin_next_age() { @saved.change(it => it.begin_next_age()) }

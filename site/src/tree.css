@@ -1,5 +1,5 @@
-.tree { flex: 1; min-height: 0; position: relative }
-svg { display: block; width: 100%; height: 100%; margin-inline: auto; overflow: visible }
+.tree { flex: 1; min-height: 0; position: relative; container-type: size }
+svg { display: block; width: 100%; height: 100cqh; margin-inline: auto; overflow: visible }
 
 .descent { fill: none; stroke: var(--house); stroke-width: 1.2; opacity: 0.5; transition: d 0.7s, opacity 0.3s; animation: appear 1.5s }
 .descent.traced { stroke-width: 2.4; opacity: 1 }
@@ -21,6 +21,8 @@ text {
   stroke-linejoin: round;
   paint-order: stroke;
 }
+
+.ruler { fill: var(--gold) }
 
 .sigil { color: var(--house); font-size: 11px }
 .sigil circle { fill: var(--ink); stroke: var(--house); stroke-width: 0.6 }

@@ -69,7 +69,11 @@ view Member(id: DeityId, deity: Deity, spot: Spot) {
       for place, domain in deity.domains key place {
         <Badge domain={domain} place={place} is_held={play.world.holder(domain) == id}/>
       }
-      <text y="33">{deity.name}</text>
+      if deity.name == play.reign.ruler and deity.parents is none {
+        <text class="ruler" y="33">"{deity.name} (you)"</text>
+      } else {
+        <text y="33">{deity.name}</text>
+      }
     </g>
   </g>
 }

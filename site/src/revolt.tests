@@ -1,0 +1,83 @@
+import test_tabs { BrowserTab, css, role, wait }
+import ./staging { open_game, rainy_game }
+
+with test_tabs
+
+// Gives Rain and Sea to the House of the Sea and Sky to its rival, which leaves the ruler with 30.
+// The Drowned Court forms at 90 seconds with 21, and reaches 31 at 140.
+fn give_everything() -> BrowserTab {
+  tab = open_game(rainy_game(0))
+  for label in [
+    "Gifts for the House of the Sea",
+    "Give Rain to Nerea",
+    "Give Sea to Thalis",
+    "Done",
+    "Gifts for the House of the Sky",
+    "Give Sky to Aurel",
+    "Done",
+  ] {
+    tab.click(label)
+  }
+
+  tab
+}
+
+test "the gates are besieged exactly while a faction's displayed strength exceeds the ruler's" {
+  tab = give_everything()
+  wait(120s)
+  for second in 121..=169 {
+    wait(1s)
+    shown = tab.texts(css(".strength")).filter_map(text => text.to_int())
+    is_outmatched = shown[1..].any(strength => strength > shown[0])
+    expect tab.is_visible(css(".siege")) == is_outmatched and is_outmatched == (second >= 140)
+  }
+
+  expect tab.texts(css(".odds")) == ["Their 35 against your 30."]
+  expect tab.has_text(role(:timer), "You fall in 1s, keeping 2 domains.")
+}
+
+test "the winning faction's leader reigns next, with just the domains that it held" {
+  tab = give_everything()
+  tab.click("Night + Sky")
+  wait(170s)
+  expect tab.is_visible("Nerea casts down Chaos")
+  expect tab.texts(css("#kept li")) == ["Sea", "Rain"] and tab.texts(css("#lost li")) == ["Sky"]
+  tab.click("Reign as Nerea")
+  expect tab.texts(css("#age")) == ["The Second Age · You are Nerea"]
+  expect tab.texts(css(".deity")) == ["Earth", "Night", "Thalis", "Nerea (you)"]
+  expect tab.count(css(".vacancy")) == 2
+
+  // The void and Night pay 1 each, Earth 2 as Rain feeds it, Sea 3 × 4, and Rain 3 × 8.
+  expect tab.texts(css("#income")) == ["force · +40 a second"]
+}
+
+test "the fall waits for an answer, through Escape, a reload and any length of time" {
+  tab = open_game(rainy_game(300))
+  tab.click("Open the gates")
+  tab.press("escape")
+  tab.press("escape")
+  expect tab.is_visible("Nerea casts down Chaos")
+  tab.reload()
+  wait(60s)
+  expect tab.texts(css(".odds")) == ["Their 49 against your 48."]
+  expect tab.is_visible("They held nothing, since you gave them nothing.")
+}
+
+test "a feast at the last moment saves the throne" {
+  tab = open_game(rainy_game(329))
+  expect tab.is_visible("The Drowned Court is at your gates")
+  tab.click("Feast the House of the Sea")
+  wait(5s)
+  expect tab.count(css(".siege, .fall")) == 0
+}
+
+test "a ruler who's busy with gifts is warned, and the gifts close when they fall" {
+  tab = open_game(rainy_game(325))
+  tab.click("Gifts for the House of the Sky")
+  expect tab.is_visible("The Drowned Court strikes in 5s")
+  wait(5s)
+  tab.click("Reign as Nerea")
+  tab.click("Earth + Night")
+  tab.click("Marry them for 10")
+  expect tab.count(css("dialog")) == 0
+}
