@@ -1,6 +1,7 @@
 import widgets/tooltips
 import ./altar { Altar }
 import ./court { Court }
+import ./landscape { Landscape }
 import ./masthead { Masthead }
 import ./play
 import ./revolt { Revolt }
@@ -9,6 +10,7 @@ import ./tree { Tree }
 view Page() {
   <main class="game dark">
     <div class="stage">
+      <Landscape present={play.family.domains()}/>
       <Masthead/>
       <Tree key={play.game.past.size}/>
       <Revolt/>

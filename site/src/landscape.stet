@@ -1,0 +1,46 @@
+// The world behind the family tree. Each domain adds a layer to it. The horizon is at y = 520.
+import ./rules/domains { Domain }
+import ./rules/words { listed }
+import ./scenery/heavens
+
+const back_to_front: List<Domain> = [
+  :night, :sky, :stars, :aurora, :dawn, :myth, :moon, :sun, :rainbow, :clouds, :wind, :fire,
+  :mountains, :snow, :sea, :tides, :rain, :storm, :islands, :ships, :whales, :serpents, :earth,
+  :rivers, :mist, :cities, :forest, :grain, :death, :beasts, :flowers, :mortals, :love, :dreams,
+  :birds, :song,
+]
+
+expect back_to_front.sorted_by(domain => Int(domain)) == Domain.all
+
+pub view Landscape(present: [Domain]) {
+  <svg
+    class="landscape"
+    class.sunlit={present.has(:sun)}
+    class.watered={present.has(:rain)}
+    viewBox="0 0 1000 800"
+    preserveAspectRatio="xMidYMax slice"
+    role="img"
+    aria-label="A landscape of {listed(present)}"
+  >
+    for domain in back_to_front {
+      if present.has(domain) {
+        <g class="layer" data-domain={domain.name}><Layer domain={domain}/></g>
+      }
+    }
+  </svg>
+}
+
+view Layer(domain: Domain) {
+  match domain {
+    :night => <heavens.Night/>
+    :sky => <heavens.Sky/>
+    :dawn => <heavens.Dawn/>
+    :stars => <heavens.Stars/>
+    :sun => <heavens.Sun/>
+    :moon => <heavens.Moon/>
+    :aurora => <heavens.Aurora/>
+    :dreams => <heavens.Dreams/>
+    :myth => <heavens.Myth/>
+    else => {}
+  }
+}
