@@ -22,13 +22,31 @@
 svg :global(.zenith) { stop-color: var(--zenith); transition: stop-color 3s }
 svg :global(.horizon) { stop-color: var(--horizon); transition: stop-color 3s }
 
+svg :global(.lit) { fill: color-mix(in oklab, var(--tone) var(--light), #0e0c26); transition: fill 3s }
+svg :global(.lowland) { --tone: color-mix(in oklab, var(--ground) 85%, #e8e0a8) }
+svg :global(.hill) { --tone: color-mix(in oklab, var(--ground) 78%, #102838) }
+svg :global(.foreground) { --tone: color-mix(in oklab, var(--ground) 52%, #0c1c2c) }
+svg :global(.sand) { --tone: #c9b184 }
+svg :global(.rock) { --tone: #6f6c9e }
+svg :global(.far-rock) { --tone: #5a659c }
+svg :global(.white) { --tone: #f4f1ff }
+svg :global(.water) { --tone: #3585a6 }
+svg :global(.pine) { --tone: #1b4d44 }
+svg :global(.far-pine) { --tone: #357061 }
+svg :global(.stubble) { --tone: #8f7434 }
+svg :global(.wheat) { --tone: #f5cf6b }
+
 svg :global(.churn) { animation: turn 160s linear infinite reverse }
 svg :global(.twinkle) { animation: appear 2.5s ease-in-out infinite alternate }
 svg :global(.drift) { animation: drift 16s ease-in-out infinite alternate }
+svg :global(.bob) { animation: bob 3.5s ease-in-out infinite alternate }
+svg :global(.flow) { animation: flow 14s linear infinite }
 svg :global(.rise) { animation: rise 9s linear infinite }
 
 /* The void needn't turn once the sky hides it. */
 .layer[data-domain="night"]:has(+ [data-domain="sky"]) :global(.churn) { animation-play-state: paused }
 
 @keyframes drift { from { translate: -22px 0 } to { translate: 22px 0 } }
+@keyframes bob { to { translate: 5px 3px } }
+@keyframes flow { to { stroke-dashoffset: -400 } }
 @keyframes rise { from { opacity: 0 } 25%, 65% { opacity: 1 } to { translate: 12px -70px; opacity: 0 } }

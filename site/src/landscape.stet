@@ -2,6 +2,8 @@
 import ./rules/domains { Domain }
 import ./rules/words { listed }
 import ./scenery/heavens
+import ./scenery/land
+import ./scenery/waters
 
 const back_to_front: List<Domain> = [
   :night, :sky, :stars, :aurora, :dawn, :myth, :moon, :sun, :rainbow, :clouds, :wind, :fire,
@@ -41,6 +43,20 @@ view Layer(domain: Domain) {
     :aurora => <heavens.Aurora/>
     :dreams => <heavens.Dreams/>
     :myth => <heavens.Myth/>
+    :sea => <waters.Sea/>
+    :tides => <waters.Tides/>
+    :rivers => <waters.Rivers/>
+    :islands => <waters.Islands/>
+    :whales => <waters.Whales/>
+    :serpents => <waters.Serpents/>
+    :ships => <waters.Ships/>
+    :earth => <land.Earth/>
+    :mountains => <land.Mountains/>
+    :snow => <land.Snow/>
+    :fire => <land.Fire/>
+    :forest => <land.Forest/>
+    :grain => <land.Grain/>
+    :flowers => <land.Flowers/>
     else => {}
   }
 }
