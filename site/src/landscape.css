@@ -33,6 +33,7 @@ svg :global(.white) { --tone: #f4f1ff }
 svg :global(.water) { --tone: #3585a6 }
 svg :global(.pine) { --tone: #1b4d44 }
 svg :global(.far-pine) { --tone: #357061 }
+svg :global(.hide) { --tone: #c98d55 }
 svg :global(.stubble) { --tone: #8f7434 }
 svg :global(.wheat) { --tone: #f5cf6b }
 
@@ -41,6 +42,8 @@ svg :global(.twinkle) { animation: appear 2.5s ease-in-out infinite alternate }
 svg :global(.drift) { animation: drift 16s ease-in-out infinite alternate }
 svg :global(.bob) { animation: bob 3.5s ease-in-out infinite alternate }
 svg :global(.flow) { animation: flow 14s linear infinite }
+svg :global(.pour) { animation: flow 4s linear infinite }
+svg :global(.lightning) { animation: strike 6s infinite }
 svg :global(.rise) { animation: rise 9s linear infinite }
 
 /* The void needn't turn once the sky hides it. */
@@ -49,4 +52,5 @@ svg :global(.rise) { animation: rise 9s linear infinite }
 @keyframes drift { from { translate: -22px 0 } to { translate: 22px 0 } }
 @keyframes bob { to { translate: 5px 3px } }
 @keyframes flow { to { stroke-dashoffset: -400 } }
+@keyframes strike { 30%, 98% { opacity: 0.1 } }
 @keyframes rise { from { opacity: 0 } 25%, 65% { opacity: 1 } to { translate: 12px -70px; opacity: 0 } }

@@ -2,6 +2,8 @@
 import ./rules/domains { Domain }
 import ./rules/words { listed }
 import ./scenery/heavens
+import ./scenery/life
+import ./scenery/weather
 import ./scenery/land
 import ./scenery/waters
 
@@ -57,6 +59,18 @@ view Layer(domain: Domain) {
     :forest => <land.Forest/>
     :grain => <land.Grain/>
     :flowers => <land.Flowers/>
-    else => {}
+    :clouds => <weather.Clouds/>
+    :rain => <weather.Rain/>
+    :storm => <weather.Storm/>
+    :rainbow => <weather.Rainbow/>
+    :wind => <weather.Wind/>
+    :mist => <weather.Mist/>
+    :beasts => <life.Beasts/>
+    :birds => <life.Birds/>
+    :song => <life.Song/>
+    :love => <life.Love/>
+    :mortals => <life.Mortals/>
+    :cities => <life.Cities/>
+    :death => <life.Death/>
   }
 }
