@@ -23,16 +23,6 @@
 
 .game { display: grid; grid-template-columns: minmax(0, 1fr) 25rem; height: 100dvh }
 
-.stage {
-  position: relative;
-  isolation: isolate;
-  display: flex;
-  flex-direction: column;
-  min-height: 0;
-  overflow: hidden;
-  background: #07060f;
-}
-
 .panel { display: flex; flex-direction: column; min-height: 0; border-inline-start: 1px solid var(--border) }
 
 h2, h3 { font-family: var(--font-heading); letter-spacing: 0 }
@@ -46,7 +36,6 @@ dialog h2 { font-size: 1.5rem; font-weight: 400 }
 
 @media (max-width: 56rem) {
   .game { display: block; height: auto }
-  .stage { height: min(62dvh, 125vw); min-height: 22rem }
 }
 
 @media (prefers-reduced-motion: reduce) {

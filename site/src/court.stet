@@ -2,6 +2,7 @@
 import icons { Icon }
 import ./gifts { GiftDialog }
 import ./play
+import ./rules/counsel { counsel }
 import ./rules/domains { House }
 import ./rules/economy { feast_price }
 import ./rules/factions { faction_domains, faction_strength, rebels, throne_strength }
@@ -22,6 +23,7 @@ pub view Court() {
         <span class="strength">{@throne}</span>
       </h2>
       <Bar strength={@throne}/>
+      <p id="counsel">{counsel(play.world)}</p>
     </li>
     for house in House.all { <Faction house={house}/> }
   </ul>

@@ -78,6 +78,8 @@ pub fn Family.has(self, domain: Domain) -> Bool { @members.any(deity => deity.do
 
 pub fn Family.domains(self) -> List<Domain> { Domain.all.filter(domain => @has(domain)) }
 
+pub fn Family.is_whole(self) -> Bool { Domain.all.all(domain => @has(domain)) }
+
 pub fn Family.can_marry(self, couple: Couple) -> Bool {
   couple.first != couple.second and couple.first < @members.size and couple.second < @members.size
 }

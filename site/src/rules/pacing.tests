@@ -29,7 +29,7 @@ fn endow_the_best_house(edit reign: Reign) {
 // Marries as soon as it can. Once a marriage costs a minute's a generous ruler gives away
 // all that one house can take. Returns the seconds that the reign lasted.
 fn play_reign(edit reign: Reign, is_generous: Bool) -> Int {
-  while not reign.is_over() and reign.world.family.domains() != Domain.all {
+  while not reign.is_over() and not reign.world.family.is_whole() {
     follow_an_omen(edit reign)
     is_slow = seconds_to_afford(reign.world, 0, marriage_price(reign.world.family)) > 60
     if is_generous and is_slow and reign.world.gifts.is_empty() { endow_the_best_house(edit reign) }
@@ -49,7 +49,7 @@ test "a line of generous rulers makes the world whole in its third age" {
   var game = Game()
   for age in 1..=3 {
     expect play_reign(edit game.reign, true) > 180
-    expect (game.reign.world.family.domains() == Domain.all) == (age == 3)
+    expect game.reign.world.family.is_whole() == (age == 3)
     game.begin_next_age()
   }
 }

@@ -1,0 +1,12 @@
+.stage, .scene { position: relative; display: flex; flex-direction: column; min-height: 0 }
+.scene { flex: 1; isolation: isolate; overflow: hidden; background: #07060f }
+
+/* Daylight is too bright to read the tree against. */
+.scene::after { content: ""; position: absolute; inset: 0; z-index: -1; background: #0b0826; opacity: 0; transition: opacity 0.8s }
+.veiled::after { opacity: 0.3 }
+
+.behold { position: absolute; inset: auto auto 0.5rem 0.5rem; background: #14101fcc }
+
+@media (max-width: 56rem) {
+  .scene { flex: none; height: clamp(19rem, 52dvh, 110vw) }
+}

@@ -1,0 +1,34 @@
+// The picture: the family tree, in front of the world that it's making.
+import icons { Icon }
+import ./landscape { Landscape }
+import ./masthead { Masthead }
+import ./narrator { Narrator, Proclamation }
+import ./play
+import ./revolt { Revolt }
+import ./tree { Tree }
+
+pub view Stage() {
+  var is_tree_hidden = false
+
+  // The family steps aside when its work is done, and comes back for a new age.
+  task unveil_the_whole_world {
+    restart on play.family.is_whole(), play.game.past.size
+
+    @is_tree_hidden = play.family.is_whole()
+  }
+
+  <div class="stage">
+    <div class="scene" class.veiled={not @is_tree_hidden and play.family.has(:sun)}>
+      <Landscape present={play.family.domains()}/>
+      <Masthead/>
+      if not @is_tree_hidden { <Tree key={play.game.past.size}/> }
+      <Proclamation is_tree_hidden={@is_tree_hidden}/>
+      <button class="small behold" on.click={@is_tree_hidden = not @is_tree_hidden}>
+        <Icon name={icons.eye}/>
+        if @is_tree_hidden { "Show the family" } else { "Behold the world" }
+      </button>
+    </div>
+    <Narrator/>
+    <Revolt/>
+  </div>
+}

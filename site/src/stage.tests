@@ -1,0 +1,43 @@
+import test_tabs { css, open_tab, wait }
+import ./rules/economy { most_force }
+import ./rules/game { Game }
+import ./staging { open_game, rainy_game }
+
+with test_tabs
+
+test "a new domain gets its verse, and a second child of it doesn't" {
+  tab = open_tab("/")
+  for label in ["Earth", "Night", "Marry them for 10"] { tab.click(label) }
+  expect tab.has_text(css(".narrator em"), "the gap was Sky.")
+  wait(8s)
+  for label in ["Night", "Earth", "Marry them for 52"] { tab.click(label) }
+  youngest = tab.texts(css(".deity"))[3]
+  expect tab.texts(css(".narrator")) == ["Night and Earth bore {youngest}, god of Sky."]
+}
+
+test "the counsel turns to gifts with the first rebel, and to feasts with the first gift" {
+  tab = open_game(rainy_game(89))
+  expect tab.has_text(css("#counsel"), "Bring all 36 domains")
+  wait(1s)
+  expect tab.has_text(css("#counsel"), "give it gifts")
+  for label in ["Gifts for the House of the Sky", "Give Sky to Aurel", "Done"] { tab.click(label) }
+  expect tab.has_text(css("#counsel"), "feast its rivals")
+}
+
+test "the last domain makes the world whole, and the family steps aside" {
+  var game = Game()
+  game.reign.gather(most_force)
+  for number in 0..33 {
+    omen = game.reign.world.family.omens()[0]
+    expect game.reign.marry(omen.couple, omen.domain, "Child {number}")
+  }
+
+  tab = open_game(game)
+  tab.click("Song + Death")
+  expect tab.count(css(".finale")) == 0
+  tab.click(css("#marry"))
+  expect tab.texts(css(".finale small")) == ["It took 1 age."]
+  expect tab.count(css(".layer")) == 36 and tab.count(css(".deity")) == 0
+  tab.click("Show the family")
+  expect tab.count(css(".deity")) == 36
+}
