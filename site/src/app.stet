@@ -1,6 +1,6 @@
 import widgets/tooltips
 import ./altar { Altar }
-import ./court { Court }
+import ./books { Books }
 import ./stage { Stage }
 
 view Page() {
@@ -8,7 +8,7 @@ view Page() {
     <Stage/>
     <aside class="panel">
       <Altar/>
-      <Court/>
+      <Books/>
     </aside>
     <tooltips.Tooltips/>
   </main>
