@@ -28,6 +28,8 @@
 h2, h3 { font-family: var(--font-heading); letter-spacing: 0 }
 dialog h2 { font-size: 1.5rem; font-weight: 400 }
 
+.toasts { --toasts-inset: 5.5rem auto auto 1rem }
+
 .tinted { display: inline-flex; color: var(--house) }
 .named-sigil { display: inline-flex; align-items: center; gap: 0.3em; white-space: nowrap }
 

@@ -1,7 +1,13 @@
+import widgets/dialog
+import widgets/toasts
 import widgets/tooltips
 import ./altar { Altar }
 import ./books { Books }
+import ./play
 import ./stage { Stage }
+
+// Starting over erases everything, so it's never done without asking.
+claim before play.start_over() { dialog.confirm returned true }
 
 view Page() {
   <main class="game dark">
@@ -10,6 +16,8 @@ view Page() {
       <Altar/>
       <Books/>
     </aside>
+    <dialog.ConfirmDialog/>
+    <toasts.ToastList/>
     <tooltips.Tooltips/>
   </main>
 }

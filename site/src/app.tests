@@ -1,4 +1,5 @@
-import test_tabs { css, open_tab, wait }
+import test_tabs { css, open_blank_tab, open_tab, wait }
+import ./staging { open_game, rainy_game }
 
 with test_tabs
 
@@ -20,4 +21,45 @@ test "two tabs share one game, and don't earn twice" {
   one.click("Stir the void")
   other.click("Stir the void")
   expect one.texts(css("#force")) == ["42"] and other.texts(css("#force")) == ["42"]
+}
+
+test "a siege waits while the tab is hidden, and the sleeping gods pay a quarter" {
+  tab = open_game(rainy_game(320))
+  tab.hide()
+  wait(400s)
+  tab.show()
+  wait(250ms)
+  expect tab.is_visible("While the gods slept, you gathered 3,100 force.")
+  expect tab.has_text(css(".siege"), "You fall in 10s")
+}
+
+test "nobody is deposed while reading how to play" {
+  tab = open_game(rainy_game(320))
+  tab.click("How to play")
+  wait(40s)
+  tab.click("Wake the gods")
+  expect tab.is_visible("While the gods slept, you gathered 310 force.")
+  expect tab.has_text(css(".siege"), "You fall in 10s")
+}
+
+test "starting over asks first, and leaves nothing behind" {
+  tab = open_game(rainy_game(10))
+  for label in ["Night + Sea", "How to play", "Start over", "Cancel", "Wake the gods"] {
+    tab.click(label)
+  }
+
+  expect tab.count(css(".deity")) == 5
+  for label in ["How to play", "Start over", "Erase it all"] { tab.click(label) }
+  expect tab.count(css(".vacancy")) == 2
+  tab.reload()
+  expect tab.texts(css(".deity")) == ["Earth", "Night"] and tab.texts(css("#force")) == ["10"]
+}
+
+test "a damaged save gives a new game, and is set aside" {
+  tab = open_blank_tab()
+  tab.store(:local, "children-of-chaos", "rubble")
+  tab.visit("/")
+  wait(1s)
+  expect tab.texts(css(".deity")) == ["Earth", "Night"]
+  expect tab.stored(:local, "children-of-chaos.unread") == "rubble"
 }

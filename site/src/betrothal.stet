@@ -18,8 +18,9 @@ pub live calling: Domain? = if @wish is some(wish) and @callings.has(wish) {
   @callings.first()
 }
 
-task clear_for_a_new_age {
-  restart on play.game.past.size
+// Ids mean someone else in a new age, or after starting over.
+task clear_when_the_family_changes {
+  restart on play.game.past.size, play.family.members.size
 
   clear()
 }

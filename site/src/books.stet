@@ -1,6 +1,7 @@
 // The tabs under the altar.
 import widgets/tabs
 import ./court { Court }
+import ./help { Help }
 import ./ledger { Ledger }
 import ./story { Story }
 import ./play
@@ -18,22 +19,24 @@ pub view Books() {
     @open = :court
   }
 
-  <tabs.Tabs
-    id="books"
-    class="spines"
-    aria-label="Books"
-    items={Book.all}
-    selected={@open}
-    on.select={@open = value}
-  >
-    view label(book) {
-      match book {
-        :court => "Court"
-        :domains => "Domains {play.family.domains().size}/{Domain.all.size}"
-        :story => "Story"
+  <div class="spines">
+    <tabs.Tabs
+      id="books"
+      aria-label="Books"
+      items={Book.all}
+      selected={@open}
+      on.select={@open = value}
+    >
+      view label(book) {
+        match book {
+          :court => "Court"
+          :domains => "Domains {play.family.domains().size}/{Domain.all.size}"
+          :story => "Story"
+        }
       }
-    }
-  </tabs.Tabs>
+    </tabs.Tabs>
+    <Help/>
+  </div>
   <tabs.Panel id="books" class="pages" key={@open}>
     match @open {
       :court => <Court/>

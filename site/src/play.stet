@@ -1,10 +1,12 @@
 // The game in progress. It's saved in the browser at each change, and is the same in every tab.
 import storage
+import widgets/toasts
 import ./rules/domains { Domain, House }
 import ./rules/economy
 import ./rules/family { Couple, DeityId }
 import ./rules/game { Game }
 import ./rules/names { invent_name }
+import ./rules/words { amount }
 
 live saved = storage.slot("children-of-chaos", Game())
 
@@ -13,13 +15,25 @@ pub live reign = @game.reign
 pub live world = @reign.world
 pub live family = @world.family
 
+pub var is_paused = false
+
+pub fn set_paused(paused: Bool) { @is_paused = paused }
+
 fn clock_second() -> Size { max(Clock.now().ms() / 1000, 0) }
 
-// A hidden tab leaves the clock alone, and so the gods sleep.
+// A tab that's hidden or paused leaves the clock alone, and so the gods sleep.
 task follow_the_clock {
+  run while not @is_paused
+
   loop {
     now = clock_second()
-    if Window.is_visible() and @game.clock != now { _ = @saved.change(it => it.catch_up(now)) }
+    if Window.is_visible() and @game.clock != now {
+      gathered = @saved.change(it => it.catch_up(now))
+      if gathered > 0 {
+        toasts.show("While the gods slept, you gathered {amount(gathered)} force.")
+      }
+    }
+
     await sleep(250ms)
   }
 }
@@ -43,3 +57,5 @@ pub fn give(domain: Domain, id: DeityId) { _ = @saved.change(it => it.reign.give
 pub fn open_gates() { @saved.change(it => it.reign.open_gates()) }
 
 pub fn begin_next_age() { @saved.change(it => it.begin_next_age()) }
+
+pub fn start_over() { @saved.set(Game()) }
