@@ -5,10 +5,6 @@
 :root {
   --font-heading: "Iowan Old Style", "Palatino Linotype", Palatino, Georgia, "Liberation Serif", serif;
   --font-size: 14px;
-  --background: #0f0d1c;
-  --card: #19162b;
-  --popover: #19162b;
-  --border: #2f2a49;
   --gold: #f1cf7d;
   --parchment: #f3ead6;
   --faded: #aba4c4;
@@ -21,7 +17,18 @@
 .house-earth { --house: #a3d47c }
 .house-night { --house: #c2a5ff }
 
-.game { display: grid; grid-template-columns: minmax(0, 1fr) 25rem; height: 100dvh }
+.game {
+  --background: #0f0d1c;
+  --card: #19162b;
+  --popover: #19162b;
+  --secondary: #2b2644;
+  --border: #2f2a49;
+  display: grid;
+  grid-template-columns: minmax(0, 1fr) max(25rem, 28vw);
+  height: 100dvh;
+  min-height: 34rem;
+  background: var(--background);
+}
 
 .panel { display: flex; flex-direction: column; min-height: 0; border-inline-start: 1px solid var(--border) }
 
@@ -37,7 +44,7 @@ dialog h2 { font-size: 1.5rem; font-weight: 400 }
 @keyframes appear { from { opacity: 0 } }
 
 @media (max-width: 56rem) {
-  .game { display: block; height: auto }
+  .game { display: block; height: auto; min-height: 100dvh }
 }
 
 @media (prefers-reduced-motion: reduce) {

@@ -1,7 +1,7 @@
 /* The ground is bare until there's Rain, and everything is dim until there's a Sun. */
 .landscape {
-  --ground: #8a6f5c;
-  --light: 48%;
+  --ground: #bf8660;
+  --light: 52%;
   --zenith: #0d0d2b;
   --horizon: #3a4a8c;
   position: absolute;
@@ -30,7 +30,7 @@ svg :global(.sand) { --tone: #c9b184 }
 svg :global(.rock) { --tone: #6f6c9e }
 svg :global(.far-rock) { --tone: #5a659c }
 svg :global(.white) { --tone: #f4f1ff }
-svg :global(.water) { --tone: #3585a6 }
+svg :global(.water) { --tone: #24638a }
 svg :global(.pine) { --tone: #1b4d44 }
 svg :global(.far-pine) { --tone: #357061 }
 svg :global(.hide) { --tone: #c98d55 }
@@ -45,6 +45,13 @@ svg :global(.flow) { animation: flow 14s linear infinite }
 svg :global(.pour) { animation: flow 4s linear infinite }
 svg :global(.lightning) { animation: strike 6s infinite }
 svg :global(.rise) { animation: rise 9s linear infinite }
+svg :global(.sink) { animation: rise 9s linear infinite reverse }
+
+/* A wide window crops the top of the sky, so what's highest comes down into view. */
+@media (min-aspect-ratio: 7 / 4) {
+  [data-domain="moon"], [data-domain="aurora"] { translate: 0 100px }
+  [data-domain="myth"] { translate: 60px 110px }
+}
 
 /* The void needn't turn once the sky hides it. */
 .layer[data-domain="night"]:has(+ [data-domain="sky"]) :global(.churn) { animation-play-state: paused }

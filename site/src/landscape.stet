@@ -28,13 +28,13 @@ pub view Landscape(present: [Domain]) {
   >
     for domain in back_to_front {
       if present.has(domain) {
-        <g class="layer" data-domain={domain.name}><Layer domain={domain}/></g>
+        <g class="layer" data-domain={domain.name}><Layer domain={domain} present={present}/></g>
       }
     }
   </svg>
 }
 
-view Layer(domain: Domain) {
+view Layer(domain: Domain, present: [Domain]) {
   match domain {
     :night => <heavens.Night/>
     :sky => <heavens.Sky/>
@@ -54,7 +54,7 @@ view Layer(domain: Domain) {
     :ships => <waters.Ships/>
     :earth => <land.Earth/>
     :mountains => <land.Mountains/>
-    :snow => <land.Snow/>
+    :snow => <land.Snow has_mountains={present.has(:mountains)}/>
     :fire => <land.Fire/>
     :forest => <land.Forest/>
     :grain => <land.Grain/>

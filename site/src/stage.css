@@ -3,7 +3,7 @@
 
 /* Daylight is too bright to read the tree against. */
 .scene::after { content: ""; position: absolute; inset: 0; z-index: -1; background: #0b0826; opacity: 0; transition: opacity 0.8s }
-.veiled::after { opacity: 0.3 }
+.veiled::after { opacity: 0.17 }
 
 .behold { position: absolute; inset: auto auto 0.5rem 0.5rem; background: #14101fcc }
 

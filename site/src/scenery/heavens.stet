@@ -35,10 +35,11 @@ pub view Sky() {
 pub view Dawn() {
   <linearGradient id="dawn" x2="0" y2="1">
     <stop offset="0" stop-color="#a855b5" stop-opacity="0"/>
-    <stop offset="0.6" stop-color="#ee7f8c" stop-opacity="0.7"/>
-    <stop offset="1" stop-color="#ffcf8a"/>
+    <stop offset="0.45" stop-color="#ee7f8c" stop-opacity="0.7"/>
+    <stop offset="0.75" stop-color="#ffcf8a"/>
+    <stop offset="1" stop-color="#ee7f8c" stop-opacity="0"/>
   </linearGradient>
-  <rect y="220" width="1000" height="301" fill="url(#dawn)"/>
+  <rect y="220" width="1000" height="400" fill="url(#dawn)"/>
 }
 
 pub view Stars() {
@@ -73,7 +74,7 @@ pub view Sun() {
         opacity="0.6"
       />
     }
-    <circle r="46" fill="#fff3cd"/>
+    <circle r="46" fill="#ffeaa0"/>
   </g>
 }
 
@@ -89,16 +90,17 @@ pub view Moon() {
 pub view Aurora() {
   <linearGradient id="aurora" x2="0" y2="1">
     <stop offset="0.1" stop-color="#b06bff" stop-opacity="0"/>
-    <stop offset="1" stop-color="#5dffc0" stop-opacity="0.5"/>
+    <stop offset="0.8" stop-color="#5dffc0" stop-opacity="0.55"/>
+    <stop offset="1" stop-color="#5dffc0" stop-opacity="0"/>
   </linearGradient>
   <g class="drift" fill="url(#aurora)">
-    for band in 0..66 {
-      along = F64(band)
+    for band in 0..132 {
+      along = F64(band) / 2.0
       <rect
-        x={band * 9 - 40}
+        x={along * 9.0 - 40.0}
         y={150.0 + (along / 6.0).sin() * 34.0 - along * 1.5}
-        width="9"
-        height={130 + band * 7 % 4 * 5}
+        width="4.5"
+        height="150"
         opacity={min(1.0, (66.0 - along) / 25.0)}
       />
     }

@@ -1,10 +1,12 @@
 // The ground, and what grows from it. A shape with the class `lit` brightens when the Sun is born.
 import ./scatter { scatter }
 
+const stones = scatter(11, y: 550, width: 500, height: 150)
 const far_trees = scatter(34, y: 535, width: 250, height: 40)
 const near_trees = scatter(22, y: 600, width: 230, height: 70)
 const stalks = scatter(70, x: 215, y: 722, width: 180, height: 40)
 const blooms = scatter(80, y: 768, width: 860, height: 30)
+const flakes = scatter(24, y: 340, width: 360, height: 130)
 const embers = scatter(7, x: 440, y: 385, width: 30, height: 20)
 const petal_colors: [Literal; 4] = ["#ff9db8", "#fff1c9", "#c9a8ff", "#ffb35c"]
 
@@ -14,8 +16,17 @@ pub view Earth() {
   <path class="lit sand" transform="translate(12 3)" d={coast}/>
   <path class="lit lowland" d={coast}/>
   <path class="lit hill" d="M0 590Q130 560 260 630T560 730V800H0Z"/>
-  <path class="lit sand" d="M500 740Q640 700 770 742T960 800H500Z"/>
-  <path class="lit foreground" d="M0 700Q160 680 330 708T600 708Q700 712 780 752T920 800H0Z"/>
+  <path class="lit sand" d="M500 740Q640 680 780 740T960 800H500Z"/>
+  <path
+    class="lit foreground"
+    d="M0 700Q160 680 330 704Q420 716 520 708Q690 694 780 752T920 800H0Z"
+  />
+  for stone in stones {
+    <g transform={stone.placement()}>
+      <path class="lit rock" d="M-11 0L-7 -8L3 -11L10 -5L12 0Z"/>
+      <path class="lit sand" d="M-7 -8L3 -11L10 -5L12 0L3 -6Z" opacity="0.6"/>
+    </g>
+  }
 }
 
 pub view Mountains() {
@@ -28,7 +39,21 @@ pub view Mountains() {
   />
 }
 
-pub view Snow() {
+// Snow can be kept into an age that has no Mountains for it to lie on.
+pub view Snow(has_mountains: Bool) {
+  if has_mountains { <Snowcaps/> }
+  for flake in flakes {
+    <circle
+      class="sink"
+      style.animation-delay="{flake.phase}s"
+      transform={flake.placement()}
+      r="2"
+      fill="white"
+    />
+  }
+}
+
+view Snowcaps() {
   <path
     class="lit white"
     d="M120 345L162 395L138 386L124 408L108 388L76 396ZM280 320L329 390L302 378L286 404L268 380L234 389ZM220 375L197 394L214 392L222 403L233 388ZM45 385L22 403L42 399L52 408L72 406Z"

@@ -40,7 +40,7 @@ pub view Tides() {
 pub view Rivers() {
   <path
     class="lit water"
-    d="M268 507Q330 528 300 548Q268 574 370 596Q420 610 440 634Q480 668 612 682L576 648Q500 644 474 620Q446 592 380 582Q298 570 316 550Q342 526 274 507Z"
+    d="M268 507Q330 528 300 548Q268 574 370 596Q420 610 440 634Q480 668 621 686Q610 668 574 650Q500 644 474 620Q446 592 380 582Q298 570 316 550Q342 526 274 507Z"
   />
   <path
     class="flow"
