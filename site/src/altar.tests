@@ -5,6 +5,7 @@ with test_tabs
 
 test "marrying Earth and Night brings Sky, which raises the income" {
   tab = open_tab("/")
+  expect tab.texts(css(".promising")) == ["Earth", "Night"]
   tab.click("Earth")
   expect tab.is_disabled(css("#marry"))
   tab.click("Night")

@@ -63,3 +63,18 @@ test "a damaged save gives a new game, and is set aside" {
   expect tab.texts(css(".deity")) == ["Earth", "Night"]
   expect tab.stored(:local, "children-of-chaos.unread") == "rubble"
 }
+
+test "it fits a phone, where a finger can choose a couple" {
+  tab = open_game(rainy_game(200))
+  tab.resize(360, 740)
+  tab.tap("Aurel")
+  tab.tap("Nerea")
+  expect tab.texts(css(".suitor strong")) == ["Aurel", "Nerea"]
+  for book in ["Court", "Story", "Domains 5/36"] {
+    tab.click(book)
+    expect not tab.overflows_horizontally(css("html"))
+  }
+
+  tribute = tab.bounding_box(css("th:last-child"))
+  expect tribute.x + tribute.width <= 360.0
+}

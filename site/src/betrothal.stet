@@ -51,6 +51,8 @@ pub fn call_child_to(domain: Domain) { @wish = domain }
 
 // Whether this deity, married to the one who's been chosen, could bring the world something new.
 pub fn is_promising(id: DeityId) -> Bool {
+  // At the very beginning, the only two there are shine to be noticed.
+  if @chosen.is_empty() { return play.family.members.size == 2 }
   [first] = @chosen else return false
   play.family.callings(Couple { first, second: id }).any(domain => not play.family.has(domain))
 }

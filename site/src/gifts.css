@@ -15,3 +15,11 @@ small { display: block; font-size: 0.72rem; font-weight: 400; color: var(--faded
 
 .peril { color: var(--wrath) }
 footer { display: flex; justify-content: space-between; align-items: center }
+
+@media (max-width: 36rem) {
+  .gifts { padding: 1rem; --portrait-size: 2rem }
+  li { flex-wrap: wrap; row-gap: 0.2rem }
+  .who { display: flex; justify-content: space-between; align-items: baseline }
+  .offers { display: grid; grid-template-columns: repeat(3, 1fr); width: 100% }
+  .offer { width: auto }
+}

@@ -25,9 +25,9 @@ fn holder_name(domain: Domain) -> Text {
 pub view Ledger() {
   live columns = [
     data_table.column("domain", "Domain"),
-    data_table.column("holder", "Holder"),
-    data_table.column("bearers", "Gods", numeric: true),
-    data_table.column("tribute", "Tribute", numeric: true),
+    data_table.column("holder", "Holder", width: 76),
+    data_table.column("bearers", "Gods", width: 60, numeric: true),
+    data_table.column("tribute", "Tribute", width: 80, numeric: true),
   ]
   live table = data_table.table(
     @entries,
@@ -56,7 +56,9 @@ view DomainCell(domain: Domain) {
   live fed = feeds(domain).filter(other => play.family.has(other))
 
   <NamedSigil domain={domain}/>
-  if is_heirloom(play.family, domain) { <span class="heirloom">" kept ×{heirloom_factor}"</span> }
+  if is_heirloom(play.family, domain) {
+    <small class="heirloom">"Kept from the last age ×{heirloom_factor}"</small>
+  }
   if not @fed_by.is_empty() {
     <small>"Fed by {listed(@fed_by)} ×{1 + @fed_by.size}"</small>
   }
