@@ -78,3 +78,10 @@ test "it fits a phone, where a finger can choose a couple" {
   tribute = tab.bounding_box(css("th:last-child"))
   expect tribute.x + tribute.width <= 360.0
 }
+
+test "random use breaks nothing, in peace or under siege" {
+  set_time_limit(120s)
+  tab = open_game(rainy_game(each(60, 310)))
+  tab.run_random_steps(60)
+  expect tab.count(css("#force")) == 1
+}

@@ -1,3 +1,5 @@
+import ./factions { faction_domains }
+import ./family { Couple }
 import ./samples { nerea, rainy_world }
 
 // Its income is 31 a second.
@@ -45,4 +47,48 @@ test "an age is recorded once, and its lost domains are still known" {
     },
   ]
   expect game.knows(:sky) and not game.knows(:sun)
+}
+
+type Move =
+  | marry(first: u8, second: u8, calling: u8)
+  | give(heir: u8)
+  | feast(House)
+  | wait(u8)
+  | fall
+
+fn make_move(edit game: Game, move: Move) {
+  family = copy game.reign.world.family
+  match move {
+    :marry(first, second, calling) => {
+      couple = Couple { first: first % family.members.size, second: second % family.members.size }
+      callings = family.callings(couple)
+      if callings.is_empty() { return }
+      game.reign.gather(100_000)
+      _ = game.reign.marry(couple, callings[calling % callings.size], "Someone")
+    }
+    :give(heir) => {
+      id = heir % family.members.size
+      for domain in family.members[id].domains { _ = game.reign.give(domain, id) }
+    }
+    :feast(house) => _ = game.reign.feast(house)
+    :wait(seconds) => for _ in 0..seconds { game.reign.pass_second() }
+    :fall => while family.child_count() > 0 and not game.reign.is_over() {
+      game.reign.pass_second()
+    }
+  }
+}
+
+test "any game reads back as it was saved, and keeps what the court said it would" (
+  moves: [Move; 12],
+) {
+  set_time_limit(120s)
+  var game = rainy_game()
+  for move in moves {
+    make_move(edit game, move)
+    expect json.try_decode<Game>(json.encode(game)) == game
+    :deposed(victors) = game.reign.standing else continue
+    promised = faction_domains(game.reign.world, victors)
+    game.begin_next_age()
+    expect game.reign.world.family.domains() == [Domain.earth, :night] + promised
+  }
 }
