@@ -26,7 +26,7 @@ pub view Ledger() {
   live columns = [
     data_table.column("domain", "Domain"),
     data_table.column("holder", "Holder", width: 76),
-    data_table.column("bearers", "Gods", width: 60, numeric: true),
+    data_table.column("bearers", "Gods", sortable: false, width: 52, numeric: true),
     data_table.column("tribute", "Tribute", width: 80, numeric: true),
   ]
   live table = data_table.table(

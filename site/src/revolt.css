@@ -17,6 +17,7 @@
 
 .siege p { flex: 1; margin: 0; font-size: 0.82rem; line-height: 1.3; color: var(--parchment) }
 .siege strong { display: block; font: 1.3rem var(--font-heading); color: var(--wrath) }
+.answers { display: flex; gap: 0.3rem 0.5rem }
 .siege button { font-size: 0.85rem; color: white; background: #8c2b34 }
 
 .fall { width: min(32rem, 100vw - 1.5rem); text-align: center; background: radial-gradient(at top, #4a1522, var(--card) 55%); --portrait-size: 7rem }
@@ -36,6 +37,7 @@ li { margin: 0 }
 @media (max-width: 56rem) {
   .siege { position: fixed; inset: 0 0 auto; gap: 0.5rem; padding-inline: 0.75rem }
   .siege > :global(svg) { display: none }
+  .answers { flex-direction: column }
   .siege strong { font-size: 1.05rem }
   .siege p { font-size: 0.72rem }
 }

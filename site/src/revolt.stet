@@ -4,9 +4,9 @@ import widgets/dialog
 import ./face { Portrait }
 import ./play
 import ./rules/domains { Domain, House }
-import ./rules/economy { heirloom_factor }
+import ./rules/economy { feast_price, heirloom_factor }
 import ./rules/factions { faction_domains, faction_strength, leader, throne_strength }
-import ./rules/words { age_name }
+import ./rules/words { age_name, amount }
 import ./sigils { NamedSigil }
 
 pub view Revolt() {
@@ -25,6 +25,7 @@ view Odds(house: House) {
 
 view Siege(house: House, seconds_left: Int) {
   live kept = faction_domains(play.world, house).size
+  live price = feast_price(play.world)
 
   <div class="tremor"></div>
   <div class="siege">
@@ -33,10 +34,19 @@ view Siege(house: House, seconds_left: Int) {
       <strong role="alert">"The {house.faction} is at your gates"</strong>
       <Odds house={house}/>
       <span role="timer">
-        " You fall in {seconds_left}s, keeping {@kept.with_noun("domain", "domains")}. A feast would turn them back."
+        " You fall in {seconds_left}s, keeping {@kept.with_noun("domain", "domains")}."
       </span>
     </p>
-    <button on.click={play.open_gates()}>"Open the gates"</button>
+    <div class="answers">
+      // Another faction may take their place at once, and a double click mustn't feast it too.
+      <button
+        disabled={not play.reign.can_pay(@price)}
+        on.click={if event.click_count < 2 { play.feast(house) }}
+      >
+        "Feast them for {amount(@price)}"
+      </button>
+      <button on.click={play.open_gates()}>"Open the gates"</button>
+    </div>
   </div>
 }
 

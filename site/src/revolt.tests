@@ -1,4 +1,7 @@
 import test_tabs { BrowserTab, css, role, wait }
+import ./rules/game { Game }
+import ./rules/reign { Reign }
+import ./rules/samples { let_pass, rainy_world }
 import ./staging { open_game, rainy_game }
 
 with test_tabs
@@ -69,6 +72,18 @@ test "a feast at the last moment saves the throne" {
   tab.click("Feast the House of the Sea")
   wait(5s)
   expect tab.count(css(".siege, .fall")) == 0
+}
+
+test "a double click on the warning feasts only the faction that it named" {
+  var world = rainy_world()
+  let_pass(edit world, 1000)
+  var reign = Reign("Chaos", world)
+  reign.gather(5000)
+  reign.pass_second()
+  tab = open_game(Game { reign })
+  tab.double_click("Feast them for 310")
+  expect tab.is_visible("The Bright Host is at your gates")
+  expect tab.texts(css("#force")) == ["4,731"]
 }
 
 test "a ruler who's busy with gifts is warned, and the gifts close when they fall" {
