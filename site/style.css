@@ -45,6 +45,8 @@ dialog h2 { font-size: 1.5rem; font-weight: 400 }
 
 @media (max-width: 56rem) {
   .game { display: block; height: auto; min-height: 100dvh }
+  .game:has(.siege) { padding-bottom: 6rem }
+  .panel { border: 0 }
 }
 
 @media (prefers-reduced-motion: reduce) {

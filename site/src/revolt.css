@@ -35,7 +35,7 @@ li { margin: 0 }
 
 /* On a phone the stage scrolls away, and the warning mustn't go with it. */
 @media (max-width: 56rem) {
-  .siege { position: fixed; inset: 0 0 auto; gap: 0.5rem; padding-inline: 0.75rem }
+  .siege { position: fixed; gap: 0.5rem; padding-inline: 0.75rem }
   .siege > :global(svg) { display: none }
   .answers { flex-direction: column }
   .siege strong { font-size: 1.05rem }
