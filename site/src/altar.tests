@@ -53,6 +53,7 @@ test "choosing a deity names its parents, and lights the partners who'd bring so
   tab.click("Release Earth")
   tab.click("Nerea")
   expect tab.texts(css("#parentage")) == ["Nerea is the child of Aurel and Thalis."]
+  expect tab.count(css(".traced")) == 1 and tab.count(css(".traced:nth-of-type(3)")) == 1
 }
 
 test "nobody can marry themselves, and a third choice replaces the second" {

@@ -35,6 +35,8 @@ test "the gates are besieged exactly while a faction's displayed strength exceed
     expect tab.is_visible(css(".siege")) == is_outmatched and is_outmatched == (second >= 140)
   }
 
+  expect tab.texts(css("#faction-sky .named-sigil")) == ["Sky"]
+  expect tab.texts(css("#faction-sea .named-sigil")) == ["Sea", "Rain"]
   expect tab.texts(css(".odds")) == ["Their 35 against your 30."]
   expect tab.has_text(role(:timer), "You fall in 1s, keeping 2 domains.")
 }
@@ -52,6 +54,11 @@ test "the winning faction's leader reigns next, with just the domains that it he
 
   // The void and Night pay 1 each, Earth 2 as Rain feeds it, Sea 3 × 4, and Rain 3 × 8.
   expect tab.texts(css("#income")) == ["force · +40 a second"]
+  expect tab.has_text(css(".narrator"), "You have kept 2 domains.")
+
+  // Sky is gone from the world, but is no longer a mystery.
+  tab.click("Earth + Night")
+  expect tab.texts(css(".callings button"))[0] == "Sky anew"
 }
 
 test "the fall waits for an answer, through Escape, a reload and any length of time" {
