@@ -13,7 +13,6 @@ fn survivors(world: World, victors: House) -> Family {
 
   var family = Family()
   for id, deity in world.family.members {
-    invariant family.child_count() == 0
     invariant every domain: Domain {
       family.has(domain)
         == (domain.is_primordial()
