@@ -5,9 +5,11 @@ import ./rules/game { Game }
 import ./rules/reign { Reign }
 import ./rules/samples { rainy_world, reign_for }
 
-pub fn open_game(game: Game) -> BrowserTab {
+pub fn open_game(game: Game) -> BrowserTab { open_save(json.encode(game)) }
+
+pub fn open_save(text: Str) -> BrowserTab {
   tab = open_blank_tab()
-  tab.store(:local, "children-of-chaos", json.encode(game))
+  tab.store(:local, "children-of-chaos", text)
   tab.visit("/")
   tab
 }

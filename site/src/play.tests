@@ -1,0 +1,29 @@
+// Which saves the page loads, and which it sets aside.
+import test_tabs { css, wait }
+import ./staging { open_save }
+
+with test_tabs
+
+// The first release wrote this, so it has to go on loading whatever is checked in future.
+const played = `{"reign":{"ruler":"Nerea","world":{"family":{"members":[`
+  + `{"name":"Earth","domains":["earth"],"born_at":0},`
+  + `{"name":"Night","domains":["night"],"born_at":0},`
+  + `{"name":"Nerea","domains":["rain"],"born_at":0},`
+  + `{"name":"Gorax","domains":["forest","earth","rain"],`
+  + `"parents":{"first":0,"second":2},"born_at":5},`
+  + `{"name":"Helion","domains":["sky","forest","night"],`
+  + `"parents":{"first":3,"second":1},"born_at":10}],"founder_count":3},`
+  + `"gifts":[{"domain":"forest","holder":3,"at":20},{"domain":"rain","holder":3,"at":30}],`
+  + `"feasts":[{"house":"sky","at":110},{"house":"sky","at":210}],"now":250},`
+  + `"force":14968,"standing":{"besieged":["earth",20]}},`
+  + `"past":[{"ruler":"Chaos","victors":"sea","usurper":"Nerea",`
+  + `"domains":["earth","night","sky","sea","rain"],"kept":["rain"]}]}`
+
+test "a game that the first release saved goes on from where it was" {
+  tab = open_save(played)
+  wait(1s)
+  expect tab.texts(css(".deity")) == ["Earth", "Night", "Nerea (you)", "Gorax", "Helion"]
+  expect tab.texts(css("#faction-sky .news")) == ["Forms in 49s"]
+  expect tab.has_text(css(".siege"), "You fall in 19s, keeping 2 domains.")
+  expect tab.stored(:local, "children-of-chaos.unread") is none
+}
