@@ -27,3 +27,41 @@ test "a game that the first release saved goes on from where it was" {
   expect tab.has_text(css(".siege"), "You fall in 19s, keeping 2 domains.")
   expect tab.stored(:local, "children-of-chaos.unread") is none
 }
+
+fn expect_set_aside(save: Str) {
+  tab = open_save(save)
+  wait(1s)
+  expect tab.texts(css("#age")) == ["The First Age · You are Chaos"]
+  expect tab.texts(css(".deity")) == ["Earth", "Night"]
+  expect tab.stored(:local, "children-of-chaos.unread") == save
+}
+
+const earth = `{"name":"Earth","domains":["earth"]}`
+const night = `{"name":"Night","domains":["night"]}`
+
+// A save whose family has only these founders.
+fn founded_by(founders: [Str]) -> Text {
+  `{"reign":{"ruler":"Nerea","force":10,"standing":"secure","world":{"family":{"members":[`
+    + founders.join(",")
+    + `],"founder_count":`
+    + "{founders.size}"
+    + `}}}}`
+}
+
+test "a save needs nobody but Earth and Night" {
+  tab = open_save(founded_by([earth, night]))
+  expect tab.texts(css("#age")) == ["The First Age · You are Nerea"]
+}
+
+test "a save that doesn't begin with Earth and Night is set aside" {
+  expect_set_aside(
+    each(
+      founded_by([]),
+      founded_by([earth]),
+      founded_by([night, earth]),
+      founded_by([earth, `{"name":"Night","domains":["sky"]}`]),
+      founded_by([`{"name":"Earth","domains":["earth","myth"]}`, night]),
+      founded_by([`{"name":"Gorax","domains":["earth"]}`, night]),
+    )
+  )
+}

@@ -26,6 +26,10 @@ pub fn Deity.house(self) -> House { @calling().house }
 // The founders come first. They were there when the age began, and everyone after them is a child.
 pub type Family { pub readonly members: List<Deity>, pub readonly founder_count: Size }
   claim @founder_count <= @members.size
+  // Earth and Night are in every age, and are the eldest.
+  claim @founder_count >= 2
+  claim @members[0].name == "Earth" and @members[0].domains == [Domain.earth]
+  claim @members[1].name == "Night" and @members[1].domains == [Domain.night]
   claim every id in 0..@members.size { (@members[id].parents is none) == (id < @founder_count) }
   // Every child has two older parents, and domains derived from theirs.
   claim every id in 0..@members.size {
