@@ -1,6 +1,7 @@
 // Which saves the page loads, and which it sets aside.
+import json
 import test_tabs { css, wait }
-import ./staging { open_save }
+import ./staging { open_save, rainy_game }
 
 with test_tabs
 
@@ -64,4 +65,23 @@ test "a save that doesn't begin with Earth and Night is set aside" {
       founded_by([`{"name":"Gorax","domains":["earth"]}`, night]),
     )
   )
+}
+
+test "a save with a parent who's younger than its child is set aside" {
+  aurel = `"parents":{"first":0,"second":1},"born_at":`
+  expect_set_aside(json.encode(rainy_game(0)).replace("{aurel}0", "{aurel}500"))
+}
+
+test "a save whose dates couldn't have happened is set aside" {
+  (real, damaged) = each(
+    (`["rain"],"born_at":0`, `["rain"],"born_at":1`),  // A founder arrives late.
+    (`"born_at":5`, `"born_at":11`),                   // A parent is born after its child.
+    (`"born_at":10`, `"born_at":251`),                 // A birth is yet to come.
+    (`"at":20}`, `"at":4}`),                           // A gift is made before its holder is born.
+    (`"at":20}`, `"at":31}`),                          // The gifts are out of order.
+    (`"at":30}`, `"at":251}`),                         // A gift is yet to come.
+    (`"at":110}`, `"at":211}`),                        // The feasts are out of order.
+    (`"at":210}`, `"at":251}`),                        // A feast is yet to come.
+  )
+  expect_set_aside(played.replace(real, damaged))
 }

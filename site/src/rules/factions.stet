@@ -23,6 +23,9 @@ pub fn throne_strength(world: World) -> Int {
 
 // The seconds since a deity was born, was given a domain or was feasted, whichever was last.
 pub fn neglect(world: World, id: DeityId) -> Int {
+  // Nobody has more than its patience left, or resents a time before its birth.
+  claim 0 <= result <= world.now - world.family.members[id].born_at
+
   deity = world.family.members[id]
   gift = world.gifts.last_where(gift => gift.holder == id)?.at else 0
   feast = world.feasts.last_where(feast => feast.house == deity.house())?.at else 0

@@ -39,6 +39,14 @@ pub type Family { pub readonly members: List<Deity>, pub readonly founder_count:
       }
     }
   }
+  // The dates agree with the order of birth. Several deities may be born in the same second.
+  claim every id in 0..@founder_count { @members[id].born_at == 0 }
+  claim every id in 1..@members.size { @members[id - 1].born_at <= @members[id].born_at }
+  claim every child in @members {
+    if child.parents is some(Couple { first, second }) {
+      @members[first].born_at <= child.born_at and @members[second].born_at <= child.born_at
+    }
+  }
 
 pub Family is Json
 
@@ -126,6 +134,7 @@ pub fn Family.birthright(self, couple: Couple, calling: Domain) -> List<Domain> 
 
 pub fn Family.add_child(edit self, couple: Couple, calling: Domain, name: Str, born_at: Size) {
   require @can_call(couple, calling)
+  proved require every elder in @members { elder.born_at <= born_at }
   claim @members.size == old @members.size + 1 and @founder_count == old @founder_count
   claim every id in 0..old @members.size { @members[id] == (old @members)[id] }
   claim @members[old @members.size].parents == couple

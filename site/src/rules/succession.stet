@@ -7,6 +7,7 @@ import ./world { World }
 
 // Earth and Night, and each of the victors who held a domain, with just the domains that they held.
 fn survivors(world: World, victors: House) -> Family {
+  claim result.child_count() == 0
   claim every domain: Domain {
     result.has(domain) == (domain.is_primordial() or faction_holds(world, victors, domain))
   }

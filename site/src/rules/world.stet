@@ -22,6 +22,13 @@ pub type World {
   claim every later in 0..@gifts.size {
     every earlier in 0..later { @gifts[earlier].domain != @gifts[later].domain }
   }
+  // Nothing is dated in the future, and no gift comes before its holder's birth.
+  claim every deity in @family.members { deity.born_at <= @now }
+  claim every gift in @gifts { @family.members[gift.holder].born_at <= gift.at <= @now }
+  claim every feast in @feasts { feast.at <= @now }
+  // Gifts and feasts are listed as they happened, so the last is the latest.
+  claim every i in 1..@gifts.size { @gifts[i - 1].at <= @gifts[i].at }
+  claim every i in 1..@feasts.size { @feasts[i - 1].at <= @feasts[i].at }
 
 pub World is Json
 
@@ -31,7 +38,12 @@ fn is_heir(family: Family, id: DeityId, domain: Domain) -> Bool {
     and not domain.is_primordial()
 }
 
-pub fn World.new(take family: Family) -> World { World { family } }
+// An age begins with only its founders.
+pub fn World.new(take family: Family) -> World {
+  proved require family.child_count() == 0
+
+  World { family }
+}
 
 pub fn World.holder(self, domain: Domain) -> DeityId? {
   @gifts.first_where(gift => gift.domain == domain)?.holder
