@@ -29,10 +29,13 @@ pub view Court() {
   </ul>
 }
 
+// Rounded down to a tenth.
+fn percent_of_bar(strength: Int) -> F64 { (F64(strength) * 1000.0 / F64(@full_bar)).floor() / 10.0 }
+
 view Bar(strength: Int) {
   <div class="bar">
-    <div class="fill" style.width="{F64(strength * 1000 / @full_bar) / 10.0}%"></div>
-    <div class="mark" style.left="{F64(@throne * 1000 / @full_bar) / 10.0}%"></div>
+    <div class="fill" style.width="{percent_of_bar(strength)}%"></div>
+    <div class="mark" style.left="{percent_of_bar(@throne)}%"></div>
   </div>
 }
 

@@ -85,3 +85,9 @@ test "a save whose dates couldn't have happened is set aside" {
   )
   expect_set_aside(played.replace(real, damaged))
 }
+
+test "a save with grudges two billion years old can still be drawn" {
+  tab = open_save(played.replace(`"now":250`, `"now":70000000000000000`))
+  wait(1s)
+  expect tab.attribute(css("#faction-earth .fill"), "style")?.contains("100") == true
+}
