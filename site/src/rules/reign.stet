@@ -2,9 +2,9 @@
 import json { Json }
 import ./domains { Domain, House }
 import ./economy { Force, feast_price, income, marriage_price, most_force }
-import ./factions { faction_strength, outmatches_throne, throne_strength }
+import ./factions { faction_strength, neglect, outmatches_throne, rebels, throne_strength }
 import ./family { Couple, DeityId }
-import ./world { World }
+import ./world { Feast, Gift, World }
 
 // A faction that outmatches the throne waits this long at the gates, so that the ruler can answer.
 pub const siege_seconds = 30
@@ -104,12 +104,23 @@ pub fn Reign.can_pay(self, price: Force) -> Bool { not @is_over() and price <= @
 
 // Each of these three deeds returns whether it was done. One that's refused changes nothing.
 pub fn Reign.marry(edit self, couple: Couple, calling: Domain, child_name: Str) -> Bool {
-  spec price = marriage_price(old @world.family)
-  claim result == ((old self).can_pay(price) and (old @world.family).can_call(couple, calling))
+  spec elders = old @world.family
+  spec price = marriage_price(elders)
+  spec is_reigning = old @standing is not :deposed(_)
+  claim result == (is_reigning and price <= old @force and elders.can_call(couple, calling))
   claim if result { @force == old @force - price } else { identical(self, old self) }
+
+  // One child is born, now, with the parents, the calling and the name that were chosen.
   claim if result {
-    @world.family.members.size == old @world.family.members.size + 1
+    @world.family.members.size == elders.members.size + 1
+      and @world.family.members.last() is some(child)
+      and child.parents == couple
+      and child.domains[0] == calling
+      and child.name == child_name
+      and child.born_at == @world.now
   }
+
+  claim @world.gifts == old @world.gifts and @world.feasts == old @world.feasts
 
   cost = marriage_price(@world.family)
   if not @can_pay(cost) or not @world.family.can_call(couple, calling) { return false }
@@ -120,7 +131,18 @@ pub fn Reign.marry(edit self, couple: Couple, calling: Domain, child_name: Str) 
 }
 
 pub fn Reign.give(edit self, domain: Domain, id: DeityId) -> Bool {
-  claim result or identical(self, old self)
+  spec before = old @world
+  spec is_reigning = old @standing is not :deposed(_)
+  claim result == (is_reigning and before.can_give(domain, id))
+  claim if result {
+    @world.gifts == before.gifts + [Gift { domain, holder: id, at: before.now }]
+  } else {
+    identical(self, old self)
+  }
+
+  // A gift is never wasted: that child holds the domain, and has all of its patience again.
+  claim if result { @world.holder(domain) == id and neglect(@world, id) == 0 }
+  claim @force == old @force and @world.family == before.family and @world.feasts == before.feasts
 
   if @is_over() or not @world.can_give(domain, id) { return false }
   @world.give(domain, id)
@@ -129,14 +151,26 @@ pub fn Reign.give(edit self, domain: Domain, id: DeityId) -> Bool {
 }
 
 pub fn Reign.feast(edit self, house: House) -> Bool {
+  spec before = old @world
+  spec price = feast_price(before)
+  spec is_reigning = old @standing is not :deposed(_)
+  claim result == (is_reigning and price <= old @force and not rebels(before, house).is_empty())
   claim if result {
-    @force == old @force - feast_price(old @world)
+    @force == old @force - price
+      and @world.feasts == before.feasts + [Feast { house, at: before.now }]
   } else {
     identical(self, old self)
   }
 
+  // A feast is never wasted: it leaves nobody in that house's faction, or at the gates for it.
+  claim if result {
+    rebels(@world, house).is_empty() and @standing.challenger() != house
+  }
+
+  claim @world.family == before.family and @world.gifts == before.gifts
+
   cost = feast_price(@world)
-  if not @can_pay(cost) or factions.rebels(@world, house).is_empty() { return false }
+  if not @can_pay(cost) or rebels(@world, house).is_empty() { return false }
   @force -= cost
   @world.hold_feast(house)
   @standing = review(@world, @standing)

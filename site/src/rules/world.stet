@@ -46,6 +46,9 @@ pub fn World.new(take family: Family) -> World {
 }
 
 pub fn World.holder(self, domain: Domain) -> DeityId? {
+  claim (result is none) == every gift in @gifts { gift.domain != domain }
+  claim every gift in @gifts { gift.domain != domain or result == gift.holder }
+
   @gifts.first_where(gift => gift.domain == domain)?.holder
 }
 
@@ -63,6 +66,14 @@ pub fn World.held_by(self, id: DeityId) -> List<Domain> {
 }
 
 pub fn World.can_give(self, domain: Domain, id: DeityId) -> Bool {
+  // Any domain but Earth and Night can be given, once, to any child who was born to it.
+  claim result
+    == (domain is not :earth | :night
+      and not @gifts.any(gift => gift.domain == domain)
+      and @family.members.get(id) is some(deity)
+      and deity.parents is not none
+      and deity.domains.has(domain))
+
   @throne_holds(domain) and is_heir(@family, id, domain)
 }
 
