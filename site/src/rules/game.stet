@@ -48,6 +48,21 @@ pub fn Game.catch_up(edit self, now: Size) -> Int {
     @reign.world == old @reign.world and @reign.standing == old @reign.standing
   }
 
+  // The reign never runs ahead of the clock, and keeps up with it while it's watched.
+  spec elapsed = max(now - (old @clock else now), 0)
+  spec start = old @reign.world.now
+  claim @clock == now and start <= @reign.world.now <= start + elapsed
+  claim if elapsed <= 3 and @reign.standing is not :deposed(_) {
+    @reign.world.now == start + elapsed
+  }
+
+  // Nobody falls before the countdown that they last saw has run out, or to anyone else.
+  claim if @reign.standing is :deposed(victors) and old @reign.standing is not :deposed(_) {
+    old @reign.standing is :besieged(house, seconds_left)
+      and house == victors
+      and seconds_left <= elapsed
+  }
+
   gap = now - (@clock else now)
   @clock = now
   if gap <= longest_watched_gap {

@@ -14,6 +14,10 @@ pub type Standing = secure | besieged(house: House, seconds_left: Countdown) | d
 pub Standing is Json
 
 pub fn Standing.challenger(self) -> House? {
+  claim (result is none) == (self is :secure)
+  claim if self is :besieged(house, _) { result == house }
+  claim if self is :deposed(house) { result == house }
+
   match self {
     :secure => none
     :besieged(house, _) | :deposed(house) => house
@@ -29,6 +33,34 @@ pub type Reign {
   // A revolt happens only when a faction's strength exceeds the ruler's.
   claim if @standing.challenger() is some(house) {
     faction_strength(@world, house) > throne_strength(@world)
+  }
+  // A new siege gets its full 30 seconds, even when it takes another faction's place. One that goes
+  // on loses just the seconds that have passed.
+  claim every method {
+    if @standing is :besieged(house, seconds_left) {
+      seconds_left == match old @standing {
+        :besieged(earlier, had) if earlier == house => had - (@world.now - old @world.now)
+        else => 30
+      }
+    }
+  }
+  // Besiegers stay for as long as they're the stronger side, so their countdown can't start again.
+  claim every method {
+    if old @standing is :besieged(house, _) and outmatches_throne(@world, house) {
+      @standing.challenger() == house
+    }
+  }
+  // Nothing that happens in the world leaves the ruler at peace with a stronger faction.
+  claim every method {
+    if @standing is :secure and not identical(@world, old @world) {
+      every house: House { faction_strength(@world, house) <= throne_strength(@world) }
+    }
+  }
+  // No deed takes any time or deposes the ruler, and nothing changes a reign that's over.
+  claim every method except [pass_second] { @world.now == old @world.now }
+  claim every method except [pass_second, open_gates] { @is_over() == (old self).is_over() }
+  claim every method {
+    if old @standing is :deposed(_) { identical(self, old self) }
   }
 
 pub data SavedReign { ruler: Text, world: World, force: Force, standing: Standing }
@@ -65,6 +97,12 @@ fn review(world: World, standing: Standing) -> Standing {
     every house: House { not outmatches_throne(world, house) }
   }
 
+  claim if result != standing and result is :besieged(house, _) {
+    every rival: House {
+      faction_strength(world, rival) <= faction_strength(world, house)
+    }
+  }
+
   if standing is :besieged(house, _) and outmatches_throne(world, house) { return standing }
   threats = House.all.filter(house => outmatches_throne(world, house))
   strongest = threats.min_by(house => -faction_strength(world, house)) else return :secure
@@ -86,6 +124,10 @@ pub fn Reign.pass_second(edit self) {
   claim if @standing is :secure {
     every house: House { not outmatches_throne(@world, house) }
   }
+
+  claim if old @standing is not :deposed(_) { @world.now == old @world.now + 1 }
+  claim @world.family == old @world.family
+  claim @world.gifts == old @world.gifts and @world.feasts == old @world.feasts
 
   if @is_over() { return }
   @gather(income(@world))
@@ -179,5 +221,13 @@ pub fn Reign.feast(edit self, house: House) -> Bool {
 
 // Yields to the besiegers without waiting for their countdown.
 pub fn Reign.open_gates(edit self) {
+  claim match old @standing {
+    :besieged(house, _) => @standing == :deposed(house)
+    else => @standing == old @standing
+  }
+
+  // So yielding early loses nothing that the besiegers hold.
+  claim identical(@world, old @world) and @force == old @force and @ruler == old @ruler
+
   if @standing is :besieged(house, _) { @standing = :deposed(house) }
 }

@@ -1,5 +1,5 @@
 import ./family { Family }
-import ./samples { aurel, nerea, rainy_world, reign_for, thalis }
+import ./samples { aurel, let_pass, nerea, rainy_world, reign_for, thalis }
 
 // The throne has 48. The Drowned Court forms at 90 seconds with 7, and gains 2 every 10 seconds. So
 // it goes from 47 to 49 at 300 seconds.
@@ -47,6 +47,17 @@ test "a feast lifts a siege, but only if it's for the besiegers" {
   reign_for(edit reign, 5)
   expect reign.feast(:sky) and reign.standing == :besieged(:sea, 25)
   expect reign.feast(:sea) and reign.standing == :secure
+}
+
+test "a faction that takes another's place at the gates starts from 30 seconds" {
+  var world = rainy_world()
+  let_pass(edit world, 1000)
+  var reign = Reign("Chaos", world)
+  reign_for(edit reign, 30)
+  expect reign.standing == :besieged(:sea, 1)
+  expect reign.feast(:sea) and reign.standing == :besieged(:sky, 30)
+  reign.pass_second()
+  expect reign.standing == :besieged(:sky, 29)
 }
 
 test "no feast is held for a house with no rebels" {
