@@ -26,6 +26,12 @@ pub fn neglect(world: World, id: DeityId) -> Int {
   // Nobody has more than its patience left, or resents a time before its birth.
   claim 0 <= result <= world.now - world.family.members[id].born_at
 
+  // No gift or feast is overlooked.
+  claim every gift in world.gifts { gift.holder != id or result <= world.now - gift.at }
+  claim every feast in world.feasts {
+    feast.house != world.family.members[id].house() or result <= world.now - feast.at
+  }
+
   deity = world.family.members[id]
   gift = world.gifts.last_where(gift => gift.holder == id)?.at else 0
   feast = world.feasts.last_where(feast => feast.house == deity.house())?.at else 0
@@ -53,11 +59,25 @@ pub fn strength_of(world: World, id: DeityId) -> Int {
 }
 
 pub fn is_in_faction(world: World, id: DeityId, house: House) -> Bool {
+  // A faction has just the children of its house who've gone 90 seconds with no gift and no feast.
+  spec deity = world.family.members[id]
+  spec long_ago = world.now - 90
+  claim result
+    == (deity.parents is not none
+      and deity.domains[0].house == house
+      and deity.born_at <= long_ago
+      and not world.gifts.any(gift => gift.holder == id and gift.at > long_ago)
+      and not world.feasts.any(feast => feast.house == house and feast.at > long_ago))
+
   world.family.members[id].house() == house and is_rebel(world, id)
 }
 
 // The members of a house's faction, eldest first.
 pub fn rebels(world: World, house: House) -> List<DeityId> {
+  claim every id: DeityId {
+    result.has(id) == (id < world.family.members.size and is_in_faction(world, id, house))
+  }
+
   world.family.ids().filter(id => is_in_faction(world, id, house))
 }
 
@@ -71,14 +91,30 @@ pub fn outmatches_throne(world: World, house: House) -> Bool {
 }
 
 pub fn faction_holds(world: World, house: House, domain: Domain) -> Bool {
+  claim result == any gift in world.gifts {
+    gift.domain == domain and is_in_faction(world, gift.holder, house)
+  }
+
   world.holder(domain) is some(id) and is_in_faction(world, id, house)
 }
 
 pub fn faction_domains(world: World, house: House) -> List<Domain> {
+  // The page promises this list, so it has to be what a new reign would keep.
+  claim every domain: Domain { result.has(domain) == faction_holds(world, house, domain) }
+
   Domain.all.filter(domain => faction_holds(world, house, domain))
 }
 
 // The rebel who holds the most domains leads. Ties go to the stronger, and then to the elder.
 pub fn leader(world: World, house: House) -> DeityId? {
+  claim (result is none) == rebels(world, house).is_empty()
+  claim if result is some(chief) {
+    chief < world.family.members.size and is_in_faction(world, chief, house)
+  }
+
+  claim if result is some(chief) {
+    every id in rebels(world, house) { world.held_by(id).size <= world.held_by(chief).size }
+  }
+
   rebels(world, house).min_by(id => (-world.held_by(id).size, -strength_of(world, id), id))
 }

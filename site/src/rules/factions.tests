@@ -63,3 +63,10 @@ test "whoever holds the most domains leads, or else the strongest" {
   let_pass(edit world, 90)
   expect leader(world, :sea) == thalis
 }
+
+test "of two rebels who are alike, the elder leads" {
+  var world = rainy_world()
+  world.add_child(Couple { first: aurel, second: thalis }, :rain, "Ondis")
+  let_pass(edit world, 90)
+  expect rebels(world, :sea) == [thalis, nerea, 5] and leader(world, :sea) == nerea
+}
