@@ -2,6 +2,7 @@
 import json { Json }
 import ./domains { Domain, House }
 import ./economy { income }
+import ./factions { faction_holds, is_in_faction, leader }
 import ./family { Family }
 import ./reign { Reign }
 import ./succession { next_reign }
@@ -77,6 +78,45 @@ pub fn Game.catch_up(edit self, now: Size) -> Int {
 
 // Does nothing unless the ruler has been deposed.
 pub fn Game.begin_next_age(edit self) {
+  spec fallen = old @reign
+  claim fallen.standing is :deposed(_) or identical(self, old self)
+
+  // The new reign keeps exactly the domains held by the winning faction. Its world has those, Earth
+  // and Night, and nothing else.
+  claim if fallen.standing is :deposed(victors) {
+    every domain: Domain {
+      @reign.world.throne_holds(domain) == faction_holds(fallen.world, victors, domain)
+    }
+  }
+
+  claim if fallen.standing is :deposed(victors) {
+    every domain: Domain {
+      @reign.world.family.members.any(deity => deity.domains.has(domain))
+        == (domain is :earth | :night or faction_holds(fallen.world, victors, domain))
+    }
+  }
+
+  // The new ruler was a member of the winning faction, and its leader.
+  claim if fallen.standing is :deposed(victors) {
+    leader(fallen.world, victors) is some(id)
+      and is_in_faction(fallen.world, id, victors)
+      and @reign.ruler == fallen.world.family.members[id].name
+  }
+
+  // Nobody inherits a revolt, or a child who could start one.
+  claim if fallen.standing is :deposed(_) {
+    @reign.standing == :secure and @reign.world.family.child_count() == 0
+  }
+
+  // The fall is recorded once, and no earlier age is forgotten.
+  claim if fallen.standing is :deposed(victors) {
+    @past.last() is some(age)
+      and @past == old @past + [age]
+      and age.ruler == fallen.ruler
+      and age.victors == victors
+      and age.usurper == @reign.ruler
+  }
+
   next = next_reign(@reign) else return
   @past.push(Age {
     ruler: @reign.ruler,

@@ -55,6 +55,11 @@ pub fn next_reign(fallen: Reign) -> Reign? {
     }
   }
 
+  // The new ruler led the winning faction.
+  claim if fallen.standing is :deposed(victors) and result is some(next) {
+    leader(fallen.world, victors) is some(id) and next.ruler == fallen.world.family.members[id].name
+  }
+
   :deposed(house) = fallen.standing else return none
   usurper = leader(fallen.world, house) else panic("a faction with no members has no strength")
   Reign(fallen.world.family.members[usurper].name, World(survivors(fallen.world, house)))
