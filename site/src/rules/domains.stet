@@ -153,5 +153,13 @@ pub fn Domain.combines(self, first: [Domain], second: [Domain]) -> Bool {
 
 // A child may have a domain that it inherits from either parent, or that combines one from each.
 pub fn Domain.derives_from(self, first: [Domain], second: [Domain]) -> Bool {
+  spec is_combined = any one in first {
+    any other in second {
+      sources(self) == some((one, other)) or sources(self) == some((other, one))
+    }
+  }
+
+  claim result == ((first + second).has(self) or is_combined)
+
   first.has(self) or second.has(self) or @combines(first, second)
 }

@@ -47,6 +47,10 @@ pub type Family { pub readonly members: List<Deity>, pub readonly founder_count:
       @members[first].born_at <= child.born_at and @members[second].born_at <= child.born_at
     }
   }
+  // Nobody is ever changed or removed.
+  claim every method {
+    every id in 0..old @members.size { @members.get(id) == (old @members)[id] }
+  }
 
 pub Family is Json
 
@@ -98,6 +102,16 @@ pub fn Family.can_marry(self, couple: Couple) -> Bool {
 
 // A child is called to a domain that combines its parents', or else follows one parent's calling.
 pub fn Family.can_call(self, couple: Couple, calling: Domain) -> Bool {
+  // Any two deities may marry, and can bring any domain whose sources they have between them.
+  claim if couple.first != couple.second
+      and @members.get(couple.first) is some(one)
+      and @members.get(couple.second) is some(other)
+      and (calling == one.domains[0]
+        or calling == other.domains[0]
+        or calling.combines(one.domains, other.domains)) {
+    result
+  }
+
   if not @can_marry(couple) { return false }
   first = @members[couple.first]
   second = @members[couple.second]
