@@ -4,6 +4,8 @@ import ./domains { Domain, House }
 import ./economy { most_force }
 import ./family { Couple }
 import ./game { Game }
+import ./reign { Reign }
+import ./samples { let_pass }
 
 data Child { name: Text, calling: Domain, held: List<Domain> = [], idle_seconds: Int = 0 }
 
@@ -122,6 +124,16 @@ pub fn Twins.feast(edit self, house: House) {
 pub fn Twins.pass_second(edit self) {
   @game.reign.pass_second()
   @model.pass_second()
+}
+
+// Lets time pass with no siege until the last second, so that several factions can be the stronger.
+pub fn Twins.store_up_grudges(edit self, seconds: Int) {
+  var world = copy @game.reign.world
+  let_pass(edit world, seconds - 1)
+  @game.reign = Reign(@model.ruler, world)
+  @game.reign.gather(most_force)
+  for edit child in @model.children { child.idle_seconds += seconds - 1 }
+  @pass_second()
 }
 
 pub fn Twins.yield_the_throne(edit self) {
