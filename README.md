@@ -21,15 +21,38 @@ The game is saved in the browser. While the page is closed or hidden, or "How to
 
 ## The rules that it keeps
 
-These are proved, for calls that return, in site/src/rules.
+### Proved
 
-1. **Every child has two different, older parents.** Each of its domains is a parent's, or combines one from each parent. "Older" means earlier in the order of birth. Which of its parents' domains it inherits is only tested. (family.stet)
-2. **You're besieged or deposed only while that faction's strength exceeds yours.** A tie isn't enough. Time deposes you only when that faction's countdown has run out, and no second ends in peace while some faction is stronger than you. The page shows the two numbers that this rule compares. That it does, and how they're added up, is only tested. (reign.stet)
-3. **The new ruler holds exactly the domains that the winning faction held.** No gift to a member of that faction is lost, and whatever the old ruler still held is gone from the world. Who counts as a member, and which of them leads, is only tested. (succession.stet)
+These hold for calls that return, in site/src/rules.
 
-It's also proved that a domain has at most one holder among the children, who was born to it; that a marriage or a feast takes exactly its price, and a deed that's refused changes nothing; that catching up on more than three seconds away changes no grudge and no siege; and that "Start over" erases nothing until you've confirmed it.
+1. **Every child has two different, older parents.** Each of its domains is a parent's, or combines one from each parent. "Older" means earlier in the order of birth, and never later by the clock, though it may be in the same second. Earth and Night are the eldest in every age, and nobody in the tree changes after their birth. (family.stet, domains.stet)
+2. **You're besieged or deposed only while that faction's strength exceeds yours.** A tie isn't enough. No second, marriage, gift or feast ends in peace while some faction is stronger than you. (reign.stet, game.stet)
+   - A new siege gets its full 30 seconds, even when one faction takes another's place. It loses one for each second played, and none to a deed. Catching up with the clock never plays more seconds than have passed on it.
+   - You fall only to the besiegers, when their countdown runs out or you open the gates. Opening them changes nothing else, and does nothing in peace.
+3. **The new ruler holds exactly the domains that the winning faction held,** and the new world has only those, Earth and Night. So no gift to a member of that faction is lost. (game.stet, succession.stet, factions.stet)
+   - A faction's members are just the children of its house who have gone 90 seconds with no gift and no feast.
+   - The new ruler was one of them, and none of them held more domains. The reign begins in peace, and the old one is recorded once.
 
-Everything else is only tested: tribute and prices, the pace of a whole game, saving and loading, two tabs at once, the tree's layout, and the figures and words on the page. Tests check which layers the landscape has, and its looks were judged by eye.
+It's also proved that:
+
+- A marriage, a gift or a feast is done whenever it's allowed, and one that's refused changes nothing. A marriage takes exactly its price, and its child has the couple and the calling that were chosen. A gift is free, and goes to the chosen child. A feast takes exactly its price, and leaves that house with no rebels.
+- A domain has at most one holder among the children, who was born to it.
+- No birth, gift or feast is dated in the future, so no child is ever more than 90 seconds from rebelling.
+- Catching up on more than three seconds away changes no grudge and no siege. A shorter absence is played as usual.
+- "Start over" erases nothing until you've confirmed it. (app.stet)
+
+### Checked as it runs
+
+- **Each save is checked when it's read.** It has to keep rule 1, have no revolt by too weak a faction, give no domain twice or to someone who wasn't born to it, and have its dates in order and none in the future. One that's at peace with a stronger faction is loaded, and the siege begins in the next second. Other edits by hand aren't noticed.
+- **It isn't proved that nothing panics.** Some indexes and sums keep a guard, such as the one that stops a reign's clock at 2^56 seconds.
+
+### Only tested
+
+- **How strengths add up, and who leads when rebels hold equally many domains.** Generated games of three ages are compared with a plain model, after each move and each second. (rules/whole_games.tests)
+- **That the page shows the numbers that rule 2 compares.** They're read off it for each second of a siege, for each house in each of three ages, and as factions replace each other at the gates. (odds.tests)
+- **That each button calls the right rule,** with what you chose, and the other figures and words on the page.
+- Which of its parents' domains a child inherits, tribute and prices, the pace of a whole game, saving and loading, two tabs at once, and the tree's layout.
+- Which layers the landscape has. Its looks were judged by eye.
 
 ## Where the brief was silent
 
@@ -38,7 +61,7 @@ Everything else is only tested: tribute and prices, the pace of a whole game, sa
 - Victors who held a domain found the next tree, with just what they held. Their parents stay behind in the old age, and founders never rebel.
 - Any two deities may marry, more than once, and kinship is no bar.
 - A new age remembers the names of domains that you've seen, and a line about each earlier reign. Force isn't kept.
-- A save that can't be read, or that breaks rule 1 or 2, is set aside in the browser's storage, and a new game begins.
+- A save that can't be read, or that fails the checks above, is set aside in the browser's storage, and a new game begins.
 
 ## The code
 
