@@ -91,3 +91,14 @@ test "a save with grudges two billion years old can still be drawn" {
   wait(1s)
   expect tab.attribute(css("#faction-earth .fill"), "style")?.contains("100") == true
 }
+
+test "a save that names someone who isn't there, or has a gift that can't be given, is set aside" {
+  (real, damaged) = each(
+    (`"founder_count":3`, `"founder_count":99`),
+    (`"first":3`, `"first":99`),
+    (`"holder":3,"at":30`, `"holder":99,"at":30`),
+    (`"domain":"rain"`, `"domain":"forest"`),  // It's given twice.
+    (`"domain":"rain"`, `"domain":"myth"`),    // Its holder wasn't born to it.
+  )
+  expect_set_aside(played.replace(real, damaged))
+}
