@@ -1,4 +1,9 @@
 import test_tabs { css, open_tab, wait }
+import ./rules/economy { most_force }
+import ./rules/family { Family }
+import ./rules/game { Game }
+import ./rules/reign { Reign }
+import ./rules/world { World }
 import ./staging { open_game, rainy_game }
 
 with test_tabs
@@ -60,4 +65,25 @@ test "nobody can marry themselves, and a third choice replaces the second" {
   tab = open_game(rainy_game(50))
   for name in ["Aurel", "Aurel", "Earth", "Night", "Nerea"] { tab.click(css(".deity", text: name)) }
   expect tab.texts(css(".suitor strong")) == ["Earth", "Nerea"]
+}
+
+// Dageth has kept both of the domains that make Mortals, and nobody else has either.
+fn game_with_a_lone_founder() -> Game {
+  var family = Family()
+  family.add_founder("Dageth", [:fire, :beasts])
+  var reign = Reign("Dageth", World(family))
+  reign.gather(most_force)
+  Game { reign }
+}
+
+test "the omens don't run out when one founder has both of a domain's sources" {
+  set_time_limit(120s)
+  tab = open_game(game_with_a_lone_founder())
+  while tab.count(css(".omens button")) > 0 {
+    tab.click(css(".omens button:last-child"))
+    tab.click(css("#marry"))
+  }
+
+  expect tab.is_visible("There are no omens left. Every domain has been born.")
+  expect tab.texts(css("[role=tab]"))[1] == "Domains 36/36"
 }
