@@ -161,6 +161,9 @@ pub fn Family.add_child(edit self, couple: Couple, calling: Domain, name: Str, b
 pub data Omen { key domain: Domain, couple: Couple }
 
 pub fn Family.omens(self) -> List<Omen> {
+  // Nobody is left without an omen while some domain is still to be born.
+  claim result.is_empty() == every domain: Domain { @has(domain) }
+
   Domain.all
     .filter(domain => not @has(domain))
     .filter_map(domain => { Omen { domain, couple: try @eldest_couple_for(domain) } })

@@ -1,3 +1,5 @@
+import ./domains { sources }
+
 const earth_and_night = Couple { first: 0, second: 1 }
 
 fn sky_and_sea() -> Family {
@@ -42,6 +44,37 @@ test "following the omens, in any order, brings every domain into the world" (ch
   var family = Family()
   for choice in choices {
     omens = family.omens()
+    omen = omens[choice % omens.size]
+    family.add_child(omen.couple, omen.domain, "Someone", 0)
+  }
+
+  expect family.domains() == Domain.all
+}
+
+// Each founder keeps the two sources of some domain and one more, in any order, unless an earlier
+// founder has them. That often leaves it as the only bearer of both.
+fn founded_with(heirlooms: [(Domain, Domain, u8)]) -> Family {
+  var family = Family()
+  for (made, third, place) in heirlooms {
+    (one, other) = sources(made) else continue
+    var kept: List<Domain> = [one, other]
+    if not kept.has(third) { kept.insert(place % 3, third) }
+    kept.retain(domain => not family.has(domain))
+    if not kept.is_empty() { family.add_founder("Someone", kept) }
+  }
+
+  family
+}
+
+test "following the omens makes the world whole, whoever founded the age" (
+  heirlooms: [(Domain, Domain, u8); 4],
+  choices: [u8; 40],
+) {
+  set_time_limit(120s)
+  var family = founded_with(heirlooms)
+  for choice in choices {
+    omens = family.omens()
+    if omens.is_empty() { break }
     omen = omens[choice % omens.size]
     family.add_child(omen.couple, omen.domain, "Someone", 0)
   }
