@@ -63,6 +63,7 @@ view Omens() {
       (one, other) = sources(omen.domain) else continue
       <button class="house-{omen.domain.house.name}" on.click={betrothal.follow(omen)}>
         "{one.label} + {other.label}"
+        if omen.calling != omen.domain { <small>" needs an heir first"</small> }
       </button>
     }
   </div>

@@ -87,3 +87,11 @@ test "the omens don't run out when one founder has both of a domain's sources" {
   expect tab.is_visible("There are no omens left. Every domain has been born.")
   expect tab.texts(css("[role=tab]"))[1] == "Domains 36/36"
 }
+
+test "an omen that takes two marriages says so, and arranges each" {
+  tab = open_game(game_with_a_lone_founder())
+  tab.click("Beasts + Fire needs an heir first")
+  expect tab.texts(css(".suitor strong")) == ["Earth", "Dageth"]
+  for label in ["Marry them for 10", "Beasts + Fire", "Marry them for 52"] { tab.click(label) }
+  expect tab.has_text(css(".narrator"), "god of Mortals.")
+}

@@ -44,7 +44,7 @@ pub fn toggle(id: DeityId) {
 
 pub fn follow(omen: Omen) {
   @picked = [omen.couple.first, omen.couple.second]
-  @wish = omen.domain
+  @wish = omen.calling
 }
 
 pub fn call_child_to(domain: Domain) { @wish = domain }

@@ -29,7 +29,7 @@ test "the last domain makes the world whole, and the family steps aside" {
   game.reign.gather(most_force)
   for number in 0..33 {
     omen = game.reign.world.family.omens()[0]
-    expect game.reign.marry(omen.couple, omen.domain, "Child {number}")
+    expect game.reign.marry(omen.couple, omen.calling, "Child {number}")
   }
 
   tab = open_game(game)

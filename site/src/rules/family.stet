@@ -1,6 +1,6 @@
 // The family tree. It only ever grows, and nobody in it changes after their birth.
 import json { Json }
-import ./domains { Domain, House }
+import ./domains { Domain, House, sources }
 
 // A deity's place in the order of birth, so the lower of two ids is the older deity.
 pub type DeityId = Size
@@ -157,20 +157,44 @@ pub fn Family.add_child(edit self, couple: Couple, calling: Domain, name: Str, b
   @members.push(Deity { name, domains: @birthright(couple, calling), parents: couple, born_at })
 }
 
-// A domain that the world lacks, and a couple whose child could bring it.
-pub data Omen { key domain: Domain, couple: Couple }
+// A domain that the world lacks, and the next marriage on the way to it. That child's calling is
+// the domain itself, unless its sources need an heir first.
+pub data Omen { key domain: Domain, couple: Couple, calling: Domain }
 
 pub fn Family.omens(self) -> List<Omen> {
   // Nobody is left without an omen while some domain is still to be born.
   claim result.is_empty() == every domain: Domain { @has(domain) }
 
-  Domain.all
-    .filter(domain => not @has(domain))
-    .filter_map(domain => { Omen { domain, couple: try @eldest_couple_for(domain) } })
+  // Each one names a marriage that's allowed.
+  claim every omen in result { @can_call(omen.couple, omen.calling) }
+
+  Domain.all.filter_map(domain => @omen_of(domain))
+}
+
+fn Family.omen_of(self, domain: Domain) -> Omen? {
+  claim (result is not none)
+    == (not @has(domain) and sources(domain) is some((one, other)) and @has(one) and @has(other))
+  claim if result is some(omen) { @can_call(omen.couple, omen.calling) }
+
+  (one, other) = try sources(domain)
+  if @has(domain) or not @has(other) { return none }
+  bearer = try @members.find_where(deity => deity.domains.has(one))
+  if @eldest_couple_for(domain) is some(couple) { return Omen { domain, couple, calling: domain } }
+
+  // One founder has both sources, and can't marry itself. Its child by Earth gets one of them.
+  Omen { domain, couple: Couple { first: 0, second: bearer }, calling: @members[bearer].calling() }
 }
 
 // Choosing the eldest keeps the tree broad and shallow.
 fn Family.eldest_couple_for(self, domain: Domain) -> Couple? {
+  claim (result is none) == every second in 0..@members.size {
+    every first in 0..second {
+      not domain.combines(@members[first].domains, @members[second].domains)
+    }
+  }
+
+  claim if result is some(couple) { @can_call(couple, domain) }
+
   for second, younger in @members {
     for first, older in @members[..second] {
       if domain.combines(older.domains, younger.domains) { return Couple { first, second } }

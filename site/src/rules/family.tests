@@ -1,5 +1,3 @@
-import ./domains { sources }
-
 const earth_and_night = Couple { first: 0, second: 1 }
 
 fn sky_and_sea() -> Family {
@@ -36,7 +34,7 @@ test "nobody marries themselves, or someone who isn't born" {
 }
 
 test "the omens are the missing domains that some couple could bring" {
-  expect Family().omens() == [Omen { domain: :sky, couple: earth_and_night }]
+  expect Family().omens() == [Omen { domain: :sky, couple: earth_and_night, calling: :sky }]
   expect sky_and_sea().omens().map(omen => omen.domain) == [:stars, :rain, :islands, :mist]
 }
 
@@ -45,7 +43,7 @@ test "following the omens, in any order, brings every domain into the world" (ch
   for choice in choices {
     omens = family.omens()
     omen = omens[choice % omens.size]
-    family.add_child(omen.couple, omen.domain, "Someone", 0)
+    family.add_child(omen.couple, omen.calling, "Someone", 0)
   }
 
   expect family.domains() == Domain.all
@@ -76,7 +74,7 @@ test "following the omens makes the world whole, whoever founded the age" (
     omens = family.omens()
     if omens.is_empty() { break }
     omen = omens[choice % omens.size]
-    family.add_child(omen.couple, omen.domain, "Someone", 0)
+    family.add_child(omen.couple, omen.calling, "Someone", 0)
   }
 
   expect family.domains() == Domain.all

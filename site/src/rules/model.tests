@@ -105,7 +105,7 @@ pub fn Twins.follow_omen(edit self, choice: Size) {
   omens = @game.reign.world.family.omens()
   if omens.is_empty() { return }
   omen = omens[choice % omens.size]
-  @marry(omen.couple, omen.domain)
+  @marry(omen.couple, omen.calling)
 }
 
 // Offers a deity each domain that it was born to.
