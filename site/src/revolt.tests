@@ -103,3 +103,13 @@ test "a ruler who's busy with gifts is warned, and the gifts close when they fal
   tab.click("Marry them for 10")
   expect tab.count(css("dialog")) == 0
 }
+
+test "a ruler whose gift came too late isn't told that they gave nothing" {
+  var world = rainy_world()
+  let_pass(edit world, 500)
+  tab = open_game(Game { reign: Reign("Chaos", world) })
+  for label in ["Gifts for the House of the Sea", "Give Rain to Nerea", "Done"] { tab.click(label) }
+  wait(30s)
+  expect tab.is_visible("Thalis casts down Chaos")
+  expect not tab.has_text(css(".fall"), "you gave them nothing")
+}
