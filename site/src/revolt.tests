@@ -1,7 +1,9 @@
 import test_tabs { BrowserTab, css, role, wait }
+import ./rules/domains { Domain }
 import ./rules/game { Game }
 import ./rules/reign { Reign }
-import ./rules/samples { let_pass, rainy_world }
+import ./rules/samples { aurel, let_pass, nerea, rainy_world, thalis }
+import ./rules/words { listed }
 import ./staging { open_game, rainy_game }
 
 with test_tabs
@@ -112,4 +114,34 @@ test "a ruler whose gift came too late isn't told that they gave nothing" {
   wait(30s)
   expect tab.is_visible("Thalis casts down Chaos")
   expect not tab.has_text(css(".fall"), "you gave them nothing")
+}
+
+type Timing = withheld | early | late
+
+// Thalis always brings the Drowned Court to the throne. Aurel is of another house, and a late gift
+// leaves Nerea loyal.
+test "the fall accounts for every gift, whoever got it and whenever" {
+  is_sea_given = each(false, true)
+  sky = Timing.all[each(0..3)]
+  rain = Timing.all[each(0..3)]
+  var world = rainy_world()
+  if is_sea_given { world.give(:sea, thalis) }
+  for (timing, pause) in [(Timing.early, 1000), (Timing.late, 0)] {
+    if sky == timing { world.give(:sky, aurel) }
+    if rain == timing { world.give(:rain, nerea) }
+    let_pass(edit world, pause)
+  }
+
+  var kept = List<Text>(), lost = List<Domain>()
+  if sky != :withheld { lost.push(:sky) }
+  if is_sea_given { kept.push("Sea") }
+  if rain == :early { kept.push("Rain") }
+  if rain == :late { lost.push(:rain) }
+
+  tab = open_game(Game { reign: Reign("Chaos", world) })
+  wait(1s)
+  tab.click("Open the gates")
+  expect tab.texts(css("#kept li")) == kept
+  expect tab.has_text(css(".fall"), "you gave them nothing") == world.gifts.is_empty()
+  expect tab.has_text(css(".fall"), "You gave {listed(lost)} to") == not lost.is_empty()
 }
