@@ -6,7 +6,7 @@ import ./play
 import ./rules/domains { Domain, House }
 import ./rules/economy { feast_price, heirloom_factor }
 import ./rules/factions { faction_domains, faction_strength, leader, throne_strength }
-import ./rules/words { age_name, amount }
+import ./rules/words { age_name, amount, listed }
 import ./sigils { NamedSigil }
 
 pub view Revolt() {
@@ -56,6 +56,7 @@ view Fall(house: House) {
   live kept = faction_domains(play.world, house)
   live lost =
     play.family.domains().filter(domain => not domain.is_primordial() and not @kept.has(domain))
+  live lost_gifts = @lost.filter(domain => play.world.holder(domain) is not none)
 
   id = leader(play.world, house) else return
   usurper = play.family.members[id].name
@@ -66,8 +67,10 @@ view Fall(house: House) {
     <h2 tabindex="-1" autofocus>"{usurper} casts down {play.reign.ruler}"</h2>
     <p>"The {house.faction} has taken the throne. "<Odds house={house}/></p>
     <h3>"What they held lives on"</h3>
-    if @kept.is_empty() {
+    if play.world.gifts.is_empty() {
       <p>"They held nothing, since you gave them nothing."</p>
+    } else if @kept.is_empty() {
+      <p>"They held nothing."</p>
     } else {
       <Domains id="kept" domains={@kept}/>
       <p>"Each will pay {heirloom_factor} times its tribute."</p>
@@ -75,6 +78,9 @@ view Fall(house: House) {
     if not @lost.is_empty() {
       <h3>"The void takes back the rest"</h3>
       <Domains id="lost" domains={@lost}/>
+    }
+    if not @lost_gifts.is_empty() {
+      <p>"You gave {listed(@lost_gifts)} to children who were still loyal, or of another house."</p>
     }
     <button class="primary" on.click={play.begin_next_age()}>"Reign as {usurper}"</button>
   </dialog.AlertDialog>

@@ -126,11 +126,13 @@ test "the fall accounts for every gift, whoever got it and whenever" {
   rain = Timing.all[each(0..3)]
   var world = rainy_world()
   if is_sea_given { world.give(:sea, thalis) }
-  for (timing, pause) in [(Timing.early, 1000), (Timing.late, 0)] {
-    if sky == timing { world.give(:sky, aurel) }
-    if rain == timing { world.give(:rain, nerea) }
-    let_pass(edit world, pause)
-  }
+  if sky == :early { world.give(:sky, aurel) }
+  if rain == :early { world.give(:rain, nerea) }
+  let_pass(edit world, 900)
+  world.hold_feast(:sky)
+  let_pass(edit world, 100)
+  if sky == :late { world.give(:sky, aurel) }
+  if rain == :late { world.give(:rain, nerea) }
 
   var kept = List<Text>(), lost = List<Domain>()
   if sky != :withheld { lost.push(:sky) }
