@@ -42,6 +42,14 @@ test "nobody is deposed while reading how to play" {
   expect tab.has_text(css(".siege"), "You fall in 10s")
 }
 
+test "a glance at how to play doesn't use up the last seconds of a siege" {
+  tab = open_game(rainy_game(327))
+  tab.click("How to play")
+  wait(3s)
+  tab.click("Wake the gods")
+  expect tab.count(css(".fall")) == 0 and tab.has_text(css(".siege"), "You fall in 3s")
+}
+
 test "starting over asks first, and leaves nothing behind" {
   tab = open_game(rainy_game(10))
   for label in ["Night + Sea", "How to play", "Start over", "Cancel", "Wake the gods"] {
