@@ -50,6 +50,34 @@ test "a glance at how to play doesn't use up the last seconds of a siege" {
   expect tab.count(css(".fall")) == 0 and tab.has_text(css(".siege"), "You fall in 3s")
 }
 
+type Absence = reading | hidden | closed
+
+test "no absence, however short, moves a siege or a grudge, and then the game goes on" {
+  absence = Absence.all[each(0..3)]
+  seconds = each(1..6)
+  var tab = open_game(rainy_game(308))
+  wait(1s)
+  court = tab.texts(css(".court, .siege"))
+  match absence {
+    :reading => tab.click("How to play")
+    :hidden => tab.hide()
+    :closed => tab.close()
+  }
+
+  wait(1s * seconds)
+  match absence {
+    :reading => tab.click("Wake the gods")
+    :hidden => tab.show()
+    :closed => tab = open_tab("/")
+  }
+
+  wait(250ms)
+  expect tab.texts(css(".court, .siege")) == court
+  expect tab.is_visible("While the gods slept, you gathered {31 * seconds / 4} force.")
+  wait(1s)
+  expect tab.has_text(css(".siege"), "You fall in 20s")
+}
+
 test "starting over asks first, and leaves nothing behind" {
   tab = open_game(rainy_game(10))
   for label in ["Night + Sea", "How to play", "Start over", "Cancel", "Wake the gods"] {
