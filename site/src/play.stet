@@ -25,15 +25,18 @@ fn clock_second() -> Size { max(Clock.now().ms() / 1000, 0) }
 task follow_the_clock {
   run while not @is_paused
 
+  var was_away = true
   loop {
     now = clock_second()
-    if Window.is_visible() and @game.clock != now {
-      gathered = @saved.change(it => it.catch_up(now))
+    is_visible = Window.is_visible()
+    if is_visible and @game.clock != now {
+      gathered = @saved.change(it => it.catch_up(now, was_away))
       if gathered > 0 {
         toasts.show("While the gods slept, you gathered {amount(gathered)} force.")
       }
     }
 
+    was_away = not is_visible
     await sleep(250ms)
   }
 }

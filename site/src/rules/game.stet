@@ -8,7 +8,8 @@ import ./reign { Reign }
 import ./succession { next_reign }
 import ./world { World }
 
-// A longer gap than this between two looks at the clock means that nobody was watching.
+// A longer gap than this between two looks at the clock means that nobody was watching, even if the
+// page didn't see them go, as when a laptop is shut.
 const longest_watched_gap = 3
 
 // The gods sleep while nobody watches. They pay a share of their tribute, and bear no new grudges,
@@ -44,16 +45,16 @@ pub fn Game.knows(self, domain: Domain) -> Bool {
 }
 
 // Plays up to the second `now`, and returns the force that gathered while nobody was watching.
-pub fn Game.catch_up(edit self, now: Size) -> Int {
-  claim if old @clock is some(then) and now - then > 3 {
+pub fn Game.catch_up(edit self, now: Size, was_away: Bool) -> Int {
+  spec elapsed = max(now - (old @clock else now), 0)
+  claim if was_away or elapsed > 3 {
     @reign.world == old @reign.world and @reign.standing == old @reign.standing
   }
 
   // The reign never runs ahead of the clock, and keeps up with it while it's watched.
-  spec elapsed = max(now - (old @clock else now), 0)
   spec start = old @reign.world.now
   claim @clock == now and start <= @reign.world.now <= start + elapsed
-  claim if elapsed <= 3 and @reign.standing is not :deposed(_) {
+  claim if not was_away and elapsed <= 3 and @reign.standing is not :deposed(_) {
     @reign.world.now == start + elapsed
   }
 
@@ -64,9 +65,9 @@ pub fn Game.catch_up(edit self, now: Size) -> Int {
       and seconds_left <= elapsed
   }
 
-  gap = now - (@clock else now)
+  gap = max(now - (@clock else now), 0)
   @clock = now
-  if gap <= longest_watched_gap {
+  if not was_away and gap <= longest_watched_gap {
     for _ in 0..gap { @reign.pass_second() }
     return 0
   }
