@@ -41,3 +41,12 @@ test "the last domain makes the world whole, and the family steps aside" {
   tab.click("Show the family")
   expect tab.count(css(".deity")) == 36
 }
+
+test "starting over shows Earth and Night, even if the family was hidden" {
+  tab = open_game(rainy_game(10))
+  for label in ["Behold the world", "How to play", "Start over", "Erase it all"] {
+    tab.click(label)
+  }
+
+  expect tab.texts(css(".deity")) == ["Earth", "Night"]
+}
