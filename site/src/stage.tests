@@ -50,3 +50,18 @@ test "starting over shows Earth and Night, even if the family was hidden" {
 
   expect tab.texts(css(".deity")) == ["Earth", "Night"]
 }
+
+test "starting over, in any tab, leaves the stage and the altar as a newcomer finds them" {
+  set_time_limit(120s)
+  newcomer = open_tab("/", browser: "newcomer")
+  tab = open_game(if each(true, false) { rainy_game(10) } else { Game() })
+  wait(2s)
+  tab.click(each("Zoom in", "Behold the world", "Earth"))
+  eraser = if each(true, false) { tab } else { open_tab("/") }
+  for label in ["How to play", "Start over", "Erase it all"] { eraser.click(label) }
+  wait(1s)
+
+  parts = css(".deity, .behold, .narrator, .altar")
+  expect tab.texts(parts) == newcomer.texts(parts)
+  expect tab.bounding_boxes(css(".figure")) == newcomer.bounding_boxes(css(".figure"))
+}
