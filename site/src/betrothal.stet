@@ -20,7 +20,7 @@ pub live calling: Domain? = if @wish is some(wish) and @callings.has(wish) {
 
 // Ids mean someone else in a new age, or after starting over.
 task clear_when_the_family_changes {
-  restart on play.game.past.size, play.family.members.size
+  restart on play.era, play.family.members.size
 
   clear()
 }

@@ -15,6 +15,18 @@ pub live reign = @game.reign
 pub live world = @reign.world
 pub live family = @world.family
 
+// This changes whenever another age begins, in any tab. The number of ages isn't enough, since
+// starting over may leave that as it was.
+pub live era = "{@game.past.size}.{@beginnings}"
+
+var beginnings = 0
+
+task count_beginnings {
+  run while @world.now == 0
+
+  @beginnings += 1
+}
+
 pub var is_paused = false
 
 pub fn set_paused(paused: Bool) { @is_paused = paused }

@@ -12,7 +12,7 @@ pub view Stage() {
 
   // The family steps aside when its work is done, and comes back for a new age.
   task unveil_the_whole_world {
-    restart on play.family.is_whole(), play.game.past.size
+    restart on play.family.is_whole(), play.era
 
     @is_tree_hidden = play.family.is_whole()
   }
@@ -21,7 +21,7 @@ pub view Stage() {
     <div class="scene" class.veiled={not @is_tree_hidden and play.family.has(:sun)}>
       <Landscape present={play.family.domains()}/>
       <Masthead/>
-      if not @is_tree_hidden { <Tree key={play.game.past.size}/> }
+      if not @is_tree_hidden { <Tree key={play.era}/> }
       <Proclamation is_tree_hidden={@is_tree_hidden}/>
       <button class="small behold" on.click={@is_tree_hidden = not @is_tree_hidden}>
         <Icon name={icons.eye}/>
