@@ -1,4 +1,6 @@
 import test_tabs { css, wait }
+import ./rules/economy { most_force }
+import ./rules/game { Game }
 import ./staging { open_game, rainy_game }
 
 with test_tabs
@@ -20,4 +22,24 @@ test "faces show neglect" {
   expect tab.count(css(".deity .restless")) == 3
   wait(30s)
   expect tab.count(css(".deity .rebellious")) == 3 and tab.count(css(".deity .serene")) == 2
+}
+
+fn game_of_omens(children: Int) -> Game {
+  var game = Game()
+  game.reign.gather(most_force)
+  for number in 1..=children {
+    omen = game.reign.world.family.omens().last() else panic("the world isn't whole yet")
+    expect game.reign.marry(omen.couple, omen.calling, "Child {number}")
+  }
+
+  game
+}
+
+test "on a phone, a finger can choose each deity in the bottom row" {
+  tab = open_game(game_of_omens(25))
+  tab.resize(360, 640)
+  for name in tab.texts(css(".deity")) {
+    tab.tap(css(".deity", text: name))
+    expect tab.texts(css(".suitor strong")).last() == name
+  }
 }
