@@ -1,4 +1,5 @@
-import test_tabs { css, wait }
+import json
+import test_tabs { css, open_blank_tab, wait }
 import ./rules/economy { most_force }
 import ./rules/game { Game }
 import ./staging { open_game, rainy_game }
@@ -41,5 +42,20 @@ test "on a phone, a finger can choose each deity in the bottom row" {
   for name in tab.texts(css(".deity")) {
     tab.tap(css(".deity", text: name))
     expect tab.texts(css(".suitor strong")).last() == name
+  }
+}
+
+test "no button covers a deity, whatever the size of the family or the screen" {
+  set_time_limit(120s)
+  tab = open_blank_tab()
+  if each(false, true) { tab.add_touch_screen() }
+  tab.store(:local, "children-of-chaos", json.encode(game_of_omens(each(8, 25, 33))))
+  tab.visit("/")
+  for (width, height) in [(320, 568), (390, 844), (740, 340), (1000, 600), (1280, 800)] {
+    tab.resize(width, height)
+    buttons = tab.bounding_boxes(css(".stage button"))
+    for deity in tab.bounding_boxes(css(".figure")) {
+      expect not buttons.any(button => button.overlaps(deity))
+    }
   }
 }
