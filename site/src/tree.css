@@ -1,5 +1,5 @@
 .tree { flex: 1; min-height: 0; position: relative; container-type: size }
-svg { display: block; width: 100%; height: 100cqh; margin-inline: auto; overflow: visible }
+svg { display: block; width: 100%; height: 100cqh; padding-bottom: var(--button-strip); margin-inline: auto; overflow: visible }
 
 .descent { fill: none; stroke: var(--house); stroke-width: 1.2; opacity: 0.65; transition: d 0.7s, opacity 0.3s; animation: appear 1.5s }
 .descent.traced { stroke-width: 2.4; opacity: 1 }
