@@ -116,6 +116,8 @@ pub fn Game.begin_next_age(edit self) {
       and age.ruler == fallen.ruler
       and age.victors == victors
       and age.usurper == @reign.ruler
+      and age.domains == fallen.world.family.domains()
+      and age.kept == @reign.world.throne_domains()
   }
 
   next = next_reign(@reign) else return

@@ -162,6 +162,7 @@ pub fn Reign.marry(edit self, couple: Couple, calling: Domain, child_name: Str) 
       and child.born_at == @world.now
   }
 
+  claim every id, elder in elders.members { @world.family.members.get(id) == elder }
   claim @world.gifts == old @world.gifts and @world.feasts == old @world.feasts
 
   cost = marriage_price(@world.family)

@@ -54,6 +54,11 @@ pub fn World.holder(self, domain: Domain) -> DeityId? {
 
 // Each domain that's born into the world is the ruler's, until it's given away.
 pub fn World.throne_holds(self, domain: Domain) -> Bool {
+  claim result
+    == (domain is not :earth | :night
+      and @family.members.any(deity => deity.domains.has(domain))
+      and not @gifts.any(gift => gift.domain == domain))
+
   @family.has(domain) and not domain.is_primordial() and @holder(domain) is none
 }
 
@@ -62,6 +67,9 @@ pub fn World.throne_domains(self) -> List<Domain> {
 }
 
 pub fn World.held_by(self, id: DeityId) -> List<Domain> {
+  claim every domain: Domain { result.has(domain) == (@holder(domain) == id) }
+  claim result.size == @gifts.count(gift => gift.holder == id)
+
   @gifts.filter(gift => gift.holder == id).map(gift => gift.domain)
 }
 
