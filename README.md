@@ -9,13 +9,19 @@ It's written in Stet, whose pages are experimental. It has been tried only in Ch
     stet prove          # proves the claims
     stet release        # writes the site to site/dist
 
+## Questions for the owner
+
+1. **Should a gift made in the last 90 seconds of a reign survive it?** Today it's lost, with whatever that child held already, because a gift takes the child out of its faction. That's so of any gift during a siege that you then lose. The victors could instead keep all that their house holds, or the page could warn you first.
+2. **Should "How to play" pause every window?** Today a second window that's in sight plays on, and you can fall while you read.
+3. **Should the page say when it sets a save aside?** Today a new game begins without a word, and only the browser's developer tools can get the old one back.
+
 ## How to play
 
 Bring all 36 domains into the world at once. That usually takes several reigns.
 
-- **Marry** two deities, by choosing them in the tree or by following an omen. Their child combines and inherits their domains, and raises your income.
+- **Marry** two deities, by choosing them in the tree or by following an omen. Their child combines and inherits their domains, and raises your income. If one founder has both of a domain's sources, its omen arranges an heir first.
 - **Neglected** children join their house's faction after 90 seconds. One that gets stronger than you lays siege, and deposes you 30 seconds later. A feast breaks it up, for a while.
-- **Give** domains to the children of one house, and let that house win. You go on as its leader, with the domains that it held.
+- **Give** domains to the children of one house, wait until they rebel, and let their faction win. You go on as its leader, with the domains that it held.
 
 The game is saved in the browser. While the page is closed or hidden, or "How to play" is open, nobody's grudge grows, and you earn a quarter of your income for up to eight hours.
 
@@ -29,7 +35,7 @@ These hold for calls that return, in site/src/rules.
 2. **You're besieged or deposed only while that faction's strength exceeds yours.** A tie isn't enough. No second, marriage, gift or feast ends in peace while some faction is stronger than you. (reign.stet, game.stet)
    - A new siege gets its full 30 seconds, even when one faction takes another's place. It loses one for each second played, and none to a deed. Catching up with the clock never plays more seconds than have passed on it.
    - You fall only to the besiegers, when their countdown runs out or you open the gates. Opening them changes nothing else, and does nothing in peace.
-3. **The new ruler holds exactly the domains that the winning faction held,** and the new world has only those, Earth and Night. So no gift to a member of that faction is lost. (game.stet, succession.stet, factions.stet)
+3. **The new ruler holds exactly the domains that the winning faction held,** and the new world has only those, Earth and Night. A gift is kept only if its holder is in that faction when you fall. (game.stet, succession.stet, factions.stet)
    - A faction's members are just the children of its house who have gone 90 seconds with no gift and no feast.
    - The new ruler was one of them, and none of them held more domains. The reign begins in peace, and the old one is recorded once.
 
@@ -38,12 +44,13 @@ It's also proved that:
 - A marriage, a gift or a feast is done whenever it's allowed, and one that's refused changes nothing. A marriage takes exactly its price, and its child has the couple and the calling that were chosen. A gift is free, and goes to the chosen child. A feast takes exactly its price, and leaves that house with no rebels.
 - A domain has at most one holder among the children, who was born to it.
 - No birth, gift or feast is dated in the future, so no child is ever more than 90 seconds from rebelling.
-- Catching up on more than three seconds away changes no grudge and no siege. A shorter absence is played as usual.
+- There's an omen for as long as any domain is unborn, and each names a marriage that's allowed.
+- Catching up after an absence, or after any gap of over three seconds, changes no grudge and no siege. Noticing that you were away is only tested.
 - "Start over" erases nothing until you've confirmed it. (app.stet)
 
 ### Checked as it runs
 
-- **Each save is checked when it's read.** It has to keep rule 1, have no revolt by too weak a faction, give no domain twice or to someone who wasn't born to it, and have its dates in order and none in the future. One that's at peace with a stronger faction is loaded, and the siege begins in the next second. Other edits by hand aren't noticed.
+- **Each save is checked when it's read.** It has to keep rule 1, have no revolt by too weak a faction, give no domain twice or to someone who wasn't born to it, and have its dates in order and none in the future. One that's at peace with a stronger faction is loaded, and the siege begins in the next second. Other edits by hand, such as listing a deity's domain twice, aren't noticed.
 - **It isn't proved that nothing panics.** Some indexes and sums keep a guard, such as the one that stops a reign's clock at 2^56 seconds.
 
 ### Only tested
@@ -51,6 +58,7 @@ It's also proved that:
 - **How strengths add up, and who leads when rebels hold equally many domains.** Generated games of three ages are compared with a plain model, after each move and each second. (rules/whole_games.tests)
 - **That the page shows the numbers that rule 2 compares.** They're read off it for each second of a siege, for each house in each of three ages, and as factions replace each other at the gates. (odds.tests)
 - **That each button calls the right rule,** with what you chose, and the other figures and words on the page.
+- That following the omens makes the world whole, whoever founded the age.
 - Which of its parents' domains a child inherits, tribute and prices, the pace of a whole game, saving and loading, two tabs at once, and the tree's layout.
 - Which layers the landscape has. Its looks were judged by eye.
 
