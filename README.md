@@ -9,12 +9,6 @@ It's written in Stet, whose pages are experimental. It has been tried only in Ch
     stet prove          # proves the claims
     stet release        # writes the site to site/dist
 
-## Questions for the owner
-
-1. **Should a gift made in the last 90 seconds of a reign survive it?** Today it's lost, with whatever that child held already, because a gift takes the child out of its faction. That's so of any gift during a siege that you then lose. The victors could instead keep all that their house holds, or the page could warn you first.
-2. **Should "How to play" pause every window?** Today a second window that's in sight plays on, and you can fall while you read.
-3. **Should the page say when it sets a save aside?** Today a new game begins without a word, and only the browser's developer tools can get the old one back.
-
 ## How to play
 
 Bring all 36 domains into the world at once. That usually takes several reigns.
@@ -23,7 +17,7 @@ Bring all 36 domains into the world at once. That usually takes several reigns.
 - **Neglected** children join their house's faction after 90 seconds. One that gets stronger than you lays siege, and deposes you 30 seconds later. A feast breaks it up, for a while.
 - **Give** domains to the children of one house, wait until they rebel, and let their faction win. You go on as its leader, with the domains that it held.
 
-The game is saved in the browser. While the page is closed or hidden, or "How to play" is open, nobody's grudge grows, and you earn a quarter of your income for up to eight hours.
+The game is saved in the browser. While the page is closed or hidden, or "How to play" is open, nobody's grudge grows, and you earn a quarter of your income for up to eight hours. "How to play" pauses only its own window, so a second one that's in sight plays on.
 
 ## The rules that it keeps
 
@@ -50,7 +44,7 @@ It's also proved that:
 
 ### Checked as it runs
 
-- **Each save is checked when it's read.** It has to keep rule 1, have no revolt by too weak a faction, give no domain twice or to someone who wasn't born to it, and have its dates in order and none in the future. One that's at peace with a stronger faction is loaded, and the siege begins in the next second. Other edits by hand, such as listing a deity's domain twice, aren't noticed.
+- **Each save is checked when it's read.** It has to keep rule 1, have no revolt by too weak a faction, give no domain twice or to someone who wasn't born to it, and have its dates in order and none in the future. One that's at peace with a stronger faction is loaded, and the siege begins in the next second. Saves that only editing by hand could make, such as one that lists a deity's domain twice, get no more checks than these.
 - **It isn't proved that nothing panics.** Some indexes and sums keep a guard, such as the one that stops a reign's clock at 2^56 seconds.
 
 ### Only tested
@@ -62,13 +56,14 @@ It's also proved that:
 - Which of its parents' domains a child inherits, tribute and prices, the pace of a whole game, saving and loading, two tabs at once, and the tree's layout.
 - Which layers the landscape has. Its looks were judged by eye.
 
-## Where the brief was silent
+## Other rules and limits
 
 - Being *born to* a domain isn't *holding* it. The ruler holds each new domain until it's given away.
 - Earth and Night come out of the void in every age. Nobody holds them, so they're neither kept nor lost.
 - Victors who held a domain found the next tree, with just what they held. Their parents stay behind in the old age, and founders never rebel.
 - Any two deities may marry, more than once, and kinship is no bar.
 - A new age remembers the names of domains that you've seen, and a line about each earlier reign. Force isn't kept.
+- Setting the device's clock back plays those seconds again.
 - A save that can't be read, or that fails the checks above, is set aside in the browser's storage, and a new game begins.
 
 ## The code
