@@ -62,6 +62,14 @@ pub type Reign {
   claim every method {
     if old @standing is :deposed(_) { identical(self, old self) }
   }
+  // No child is born with the name of the ruler, or of another deity in the tree.
+  claim every method {
+    every id, child in @world.family.members {
+      id < old @world.family.members.size
+        or (child.name != @ruler
+          and every elder in 0..id { @world.family.members[elder].name != child.name })
+    }
+  }
 
 pub data SavedReign { ruler: Text, world: World, force: Force, standing: Standing }
 pub SavedReign is Json
@@ -144,8 +152,14 @@ pub fn Reign.pass_second(edit self) {
 
 pub fn Reign.can_pay(self, price: Force) -> Bool { not @is_over() and price <= @force }
 
+// A ruler who held nothing isn't in the tree, but still has a name.
+pub fn Reign.is_name_taken(self, name: Str) -> Bool {
+  name == @ruler or @world.family.members.any(deity => deity.name == name)
+}
+
 // Each of these three deeds returns whether it was done. One that's refused changes nothing.
 pub fn Reign.marry(edit self, couple: Couple, calling: Domain, child_name: Str) -> Bool {
+  proved require not @is_name_taken(child_name)
   spec elders = old @world.family
   spec price = marriage_price(elders)
   spec is_reigning = old @standing is not :deposed(_)
