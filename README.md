@@ -36,6 +36,7 @@ These hold for calls that return, in site/src/rules.
 It's also proved that:
 
 - A marriage, a gift or a feast is done whenever it's allowed, and one that's refused changes nothing. A marriage takes exactly its price, and its child has the couple and the calling that were chosen. A gift is free, and goes to the chosen child. A feast takes exactly its price, and leaves that house with no rebels.
+- No child is born with the name of the ruler, or of another deity in the tree. Names in old saves stay as they are.
 - A domain has at most one holder among the children, who was born to it.
 - No birth, gift or feast is dated in the future, so no child is ever more than 90 seconds from rebelling.
 - There's an omen for as long as any domain is unborn, and each names a marriage that's allowed.

@@ -60,7 +60,7 @@ pub fn stir() {
 pub fn marry(couple: Couple, calling: Domain) -> Bool {
   roll = u16(Random.below(65_536))
   @saved.change(it => {
-    name = invent_name(it.reign.world.family, calling.house, roll)
+    name = invent_name(it.reign, calling.house, roll)
     it.reign.marry(couple, calling, name)
   })
 }

@@ -102,3 +102,9 @@ test "a save that names someone who isn't there, or has a gift that can't be giv
   )
   expect_set_aside(played.replace(real, damaged))
 }
+
+test "a save whose child already has the ruler's name keeps it" {
+  tab = open_save(played.replace("Helion", "Nerea"))
+  wait(1s)
+  expect tab.texts(css(".deity")) == ["Earth", "Night", "Nerea (you)", "Gorax", "Nerea"]
+}

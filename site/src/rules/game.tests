@@ -65,7 +65,11 @@ fn make_move(edit game: Game, move: Move) {
       callings = family.callings(couple)
       if callings.is_empty() { return }
       game.reign.gather(100_000)
-      _ = game.reign.marry(couple, callings[calling % callings.size], "Someone")
+      _ = game.reign.marry(
+        couple,
+        callings[calling % callings.size],
+        "Child {family.members.size}.{game.past.size}",
+      )
     }
     :give(heir) => {
       id = heir % family.members.size

@@ -1,6 +1,6 @@
 // Invented names. Each house has a sound of its own.
 import ./domains { House }
-import ./family { Family }
+import ./reign { Reign }
 
 table roots(house: House) -> Str {
   :sky   => "Aur Hel Zeph Ael Cael Ith Sol Phae Ory Elys Teth Iov"
@@ -11,9 +11,11 @@ table roots(house: House) -> Str {
 
 const endings = "ara eth ion is oth une ax ea or ith aun essa"
 
-// The name that `roll` picks, or the next one that nobody in the family has. Once they've all been
-// used, they go round again with a number.
-pub fn invent_name(family: Family, house: House, roll: u16) -> Text {
+// The name that `roll` picks, or the next one that neither the ruler nor anyone in the tree has.
+// Once they've all been used, they go round again with a number.
+pub fn invent_name(reign: Reign, house: House, roll: u16) -> Text {
+  claim not reign.is_name_taken(result)
+
   names = roots(house)
     .words()
     .list()
@@ -22,7 +24,7 @@ pub fn invent_name(family: Family, house: House, roll: u16) -> Text {
   loop {
     plain = names[(Int(roll) + tries) % names.size]
     name = if tries < names.size { copy plain } else { "{plain} {tries / names.size + 1}" }
-    if not family.members.any(deity => deity.name == name) { return name }
+    if not reign.is_name_taken(name) { return name }
     tries += 1
   }
 }

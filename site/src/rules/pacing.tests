@@ -8,7 +8,7 @@ import ./reign { Reign }
 fn follow_an_omen(edit reign: Reign) {
   if not reign.can_pay(marriage_price(reign.world.family)) { return }
   omen = reign.world.family.omens().last() else return
-  _ = reign.marry(omen.couple, omen.calling, invent_name(reign.world.family, omen.calling.house, 0))
+  _ = reign.marry(omen.couple, omen.calling, invent_name(reign, omen.calling.house, 0))
 }
 
 // Each gift that could be made to a house, with one heir for each domain.
