@@ -1,6 +1,6 @@
 // Which saves the page loads, and which it sets aside.
 import json
-import test_tabs { css, wait }
+import test_tabs { BrowserTab, css, wait }
 import ./staging { open_save, rainy_game }
 
 with test_tabs
@@ -27,6 +27,29 @@ test "a game that the first release saved goes on from where it was" {
   expect tab.texts(css("#faction-sky .news")) == ["Forms in 49s"]
   expect tab.has_text(css(".siege"), "You fall in 19s, keeping 2 domains.")
   expect tab.stored(:local, "children-of-chaos.unread") is none
+}
+
+fn has_notice(tab: BrowserTab) -> Bool {
+  tab.is_visible(
+    "Your saved game couldn't be read. It has been set aside, not erased, and a new game has begun."
+  )
+}
+
+test "a damaged save gets a notice, which stays through play until it's dismissed" {
+  tab = open_save(`{broken`)
+  expect has_notice(tab) and tab.texts(css(".deity")) == ["Earth", "Night"]
+  expect tab.stored(:local, "children-of-chaos.unread") == `{broken`
+  wait(60s)
+  for label in ["Earth", "Night", "Marry them for 10"] { tab.click(label) }
+  deities = tab.texts(css(".deity"))
+  expect has_notice(tab) and deities.size == 3
+  tab.click("Dismiss the notice")
+  wait(2s)
+  expect not has_notice(tab)
+  tab.reload()
+  wait(2s)
+  expect not has_notice(tab) and tab.texts(css(".deity")) == deities
+  expect tab.stored(:local, "children-of-chaos.unread") == `{broken`
 }
 
 fn expect_set_aside(save: Str) {
