@@ -1,6 +1,6 @@
 // Which saves the page loads, and which it sets aside.
 import json
-import test_tabs { BrowserTab, css, wait }
+import test_tabs { BrowserTab, css, open_blank_tab, open_tab, wait }
 import ./staging { open_save, rainy_game }
 
 with test_tabs
@@ -52,12 +52,87 @@ test "a damaged save gets a notice, which stays through play until it's dismisse
   expect tab.stored(:local, "children-of-chaos.unread") == `{broken`
 }
 
+type Sequel = plays_on | stirs | hides | reads | starts_over | reloads
+
+test "the notice shows just when a save is set aside, however the page comes upon it" {
+  set_time_limit(120s)
+  save = each(played, "rubble", "")
+  sequel = Sequel.all[each(0..6)]
+  tab = open_tab("/")
+  wait(1s)
+  expect not has_notice(tab)
+  if sequel is :reads | :starts_over { tab.click("How to play") }
+  if sequel == :hides { tab.hide() }
+  tab.store(:local, "children-of-chaos", save, is_heard: each(true, false))
+  match sequel {
+    :plays_on => {}
+    :stirs => tab.click("Stir the void")
+    :hides => tab.show()
+    :reads => tab.click("Wake the gods")
+    :starts_over => for label in ["Start over", "Erase it all"] { tab.click(label) }
+    :reloads => tab.reload()
+  }
+
+  wait(2s)
+  is_set_aside = tab.stored(:local, "children-of-chaos.unread") == save
+  expect is_set_aside == (save != played) and has_notice(tab) == is_set_aside
+
+  // Even one that was never dismissed doesn't come back.
+  tab.reload()
+  wait(2s)
+  expect not has_notice(tab)
+}
+
+test "a second damaged save gets its own notice, and doesn't erase the first" {
+  tab = open_save("rubble")
+  tab.click("Dismiss the notice")
+  tab.store(:local, "children-of-chaos", "dust")
+  wait(1s)
+  expect has_notice(tab)
+  expect tab.stored(:local, "children-of-chaos.unread") == "rubble"
+  expect tab.stored(:local, "children-of-chaos.unread.2") == "dust"
+}
+
+test "the notice stays dismissed while there's no room to move the save" {
+  tab = open_blank_tab()
+  tab.store(:local, "children-of-chaos", "rubble")
+  tab.set_storage_full(true)
+  tab.visit("/")
+  tab.click("Dismiss the notice")
+  wait(3s)
+  expect not has_notice(tab) and tab.stored(:local, "children-of-chaos") == "rubble"
+  expect tab.texts(css("#force")) == ["19"]
+  tab.set_storage_full(false)
+  wait(2s)
+  expect not has_notice(tab) and tab.stored(:local, "children-of-chaos.unread") == "rubble"
+}
+
+test "of two windows, the one that sets a save aside says so" {
+  one = open_tab("/")
+  other = open_tab("/")
+  one.store(:local, "children-of-chaos", "rubble")
+  wait(2s)
+  expect has_notice(one) != has_notice(other)
+}
+
+test "the notice covers no control, on a phone or a desktop" {
+  tab = open_save("rubble")
+  for (width, height) in [(320, 568), (390, 844), (1280, 800)] {
+    tab.resize(width, height)
+    notice = tab.bounding_box(css(".notice"))
+    expect notice.y >= 0.0 and not tab.overflows_horizontally(css("html"))
+    for control in tab.bounding_boxes(css(".scene button, .deity, .panel button")) {
+      expect not control.overlaps(notice)
+    }
+  }
+}
+
 fn expect_set_aside(save: Str) {
   tab = open_save(save)
   wait(1s)
   expect tab.texts(css("#age")) == ["The First Age · You are Chaos"]
   expect tab.texts(css(".deity")) == ["Earth", "Night"]
-  expect tab.stored(:local, "children-of-chaos.unread") == save
+  expect tab.stored(:local, "children-of-chaos.unread") == save and has_notice(tab)
 }
 
 const earth = `{"name":"Earth","domains":["earth"]}`
