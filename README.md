@@ -65,7 +65,7 @@ It's also proved that:
 - Any two deities may marry, more than once, and kinship is no bar.
 - A new age remembers the names of domains that you've seen, and a line about each earlier reign. Force isn't kept.
 - Setting the device's clock back plays those seconds again.
-- A save that can't be read, or that fails the checks above, is set aside in the browser's storage, and a new game begins.
+- A save that can't be read, or that fails the checks above, is set aside in the browser's storage, and a new game begins. The window that sets it aside says so, until you dismiss the notice or leave the page. If storage is full, the old save stays where it was until there's room.
 
 ## The code
 
@@ -76,4 +76,4 @@ It's also proved that:
 | scenery/ | A drawing for each domain |
 | The rest | The views, starting from app.stet, with their styles and tests beside them |
 
-It uses Stet's look, icons, zoomable, data_table, dialog, tabs, toasts and tooltips. It leaves out tree_view, which draws an outline where each item has one parent, while here each has two. It also leaves out shortcuts, since there are no commands that need keys of their own.
+It uses Stet's look, icons, zoomable, data_table, dialog, tabs, toasts and tooltips. It leaves out tree_view, which draws an outline where each item has one parent, while here each has two. It also leaves out shortcuts, since there are no commands that need keys of their own. The notice of an unreadable save is the look's alert and not a toast, which would cover Earth and Night on a phone.

@@ -9,6 +9,9 @@ import ./stage { Stage }
 // Starting over erases everything, so it's never done without asking.
 claim before play.start_over() { dialog.confirm returned true }
 
+// Nothing is saved except by the function that tells the player when a save is set aside.
+claim never uses Storage.set except [play.change]
+
 view Page() {
   <main class="game dark">
     <Stage/>

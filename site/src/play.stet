@@ -27,6 +27,23 @@ task count_beginnings {
   @beginnings += 1
 }
 
+// Whether there's news of a save that couldn't be read, which the player hasn't yet dismissed.
+pub var has_save_notice = false
+
+pub fn dismiss_save_notice() { @has_save_notice = false }
+
+// An unreadable save stays where it is while storage is full, and is news only once.
+var was_left_unreadable = false
+
+// Saving sets aside whatever couldn't be read, so every change to the game goes through here.
+fn change<R: Owned>(make_change: pure fn(edit Game) -> R) -> R {
+  @saved.read_again()
+  if @saved.is_unreadable and not @was_left_unreadable { @has_save_notice = true }
+  outcome = @saved.change(make_change)
+  @was_left_unreadable = @saved.is_unreadable
+  outcome
+}
+
 pub var is_paused = false
 
 pub fn set_paused(paused: Bool) { @is_paused = paused }
@@ -42,7 +59,7 @@ task follow_the_clock {
     now = clock_second()
     is_visible = Window.is_visible()
     if is_visible and @game.clock != now {
-      gathered = @saved.change(it => it.catch_up(now, was_away))
+      gathered = change(it => it.catch_up(now, was_away))
       if gathered > 0 {
         toasts.show("While the gods slept, you gathered {amount(gathered)} force.")
       }
@@ -54,23 +71,23 @@ task follow_the_clock {
 }
 
 pub fn stir() {
-  @saved.change(it => it.reign.gather(economy.stir_yield(it.reign.world)))
+  change(it => it.reign.gather(economy.stir_yield(it.reign.world)))
 }
 
 pub fn marry(couple: Couple, calling: Domain) -> Bool {
   roll = u16(Random.below(65_536))
-  @saved.change(it => {
+  change(it => {
     name = invent_name(it.reign, calling.house, roll)
     it.reign.marry(couple, calling, name)
   })
 }
 
-pub fn feast(house: House) { _ = @saved.change(it => it.reign.feast(house)) }
+pub fn feast(house: House) { _ = change(it => it.reign.feast(house)) }
 
-pub fn give(domain: Domain, id: DeityId) { _ = @saved.change(it => it.reign.give(domain, id)) }
+pub fn give(domain: Domain, id: DeityId) { _ = change(it => it.reign.give(domain, id)) }
 
-pub fn open_gates() { @saved.change(it => it.reign.open_gates()) }
+pub fn open_gates() { change(it => it.reign.open_gates()) }
 
-pub fn begin_next_age() { @saved.change(it => it.begin_next_age()) }
+pub fn begin_next_age() { change(it => it.begin_next_age()) }
 
-pub fn start_over() { @saved.set(Game()) }
+pub fn start_over() { change(it => it = Game()) }

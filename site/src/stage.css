@@ -9,6 +9,9 @@
 
 .behold { position: absolute; inset: auto auto 0.5rem 0.5rem; background: #14101fcc }
 
+.notice { flex: none; display: flex; align-items: center; gap: 0.75rem; margin: 0; border-radius: 0 }
+.notice p { flex: 1; margin: 0 }
+
 @media (max-width: 56rem) {
   .scene { flex: none; height: calc(clamp(19rem, 52dvh, 110vw) + var(--button-strip)) }
 }

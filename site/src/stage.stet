@@ -18,6 +18,7 @@ pub view Stage() {
   }
 
   <div class="stage">
+    if play.has_save_notice { <SaveNotice/> }
     <div class="scene" class.veiled={not @is_tree_hidden and play.family.has(:sun)}>
       <Landscape present={play.family.domains()}/>
       <Masthead/>
@@ -30,5 +31,17 @@ pub view Stage() {
     </div>
     <Narrator/>
     <Revolt/>
+  </div>
+}
+
+// It has a strip of its own, since a toast that stayed would cover Earth and Night on a phone.
+view SaveNotice() {
+  <div class="notice alert warning">
+    <p role="alert">
+      "Your saved game couldn't be read. It has been set aside, not erased, and a new game has begun."
+    </p>
+    <button class="small" aria-label="Dismiss the notice" on.click={play.dismiss_save_notice()}>
+      "Dismiss"
+    </button>
   </div>
 }
