@@ -1,7 +1,10 @@
 import test_tabs { BrowserTab, css, wait }
+import ./rules/domains { House }
 import ./rules/game { Game }
+import ./rules/model { Twins }
 import ./rules/reign { Reign }
 import ./rules/samples { nerea, rainy_world, reign_for }
+import ./rules/words { listed }
 import ./staging { open_game }
 
 with test_tabs
@@ -43,4 +46,46 @@ test "a gift that would lose everything says so, and can be made all the same" {
   tab.click("Give Rain to Nerea")
   expect warning_on(tab, "Give Rain to Nerea") is none
   expect await_fall(tab, "Drowned Court", 85).is_empty()
+}
+
+fn expect_true_warnings(tab: BrowserTab, twins: Twins, house: House) {
+  family = twins.game.reign.world.family
+  var shown = List<Text>()
+  for id in family.children_of(house) {
+    child = family.members[id]
+    for domain in child.domains.filter(domain => not domain.is_primordial()) {
+      expected = twins.model.warning(domain, child.name)
+        .map(((lost, victors, seconds)) => loses(listed(lost), victors.faction, seconds))
+      expect warning_on(tab, "Give {domain.label} to {child.name}") == expected
+      if expected is some(text) { shown.push(text) }
+    }
+  }
+
+  expect tab.texts(css(".loss")) == shown
+}
+
+test "each offer warns of just what it would lose, as seconds pass and gifts are made" {
+  set_time_limit(120s)
+  house = House.all[each(0..4)]
+  var twins = Twins()
+  for _ in 0..12 { twins.follow_omen(0) }
+  family = copy twins.game.reign.world.family
+  for id in family.children_of(:sea) { twins.endow(id) }
+  for _ in 0..each(20, 100) { twins.pass_second() }
+  tab = open_game(twins.game)
+  tab.click("Gifts for the {house.label}")
+  for id in family.children_of(house) {
+    expect_true_warnings(tab, twins, house)
+    wait(1s)
+    twins.pass_second()
+    expect_true_warnings(tab, twins, house)
+    child = family.members[id]
+    for domain in child.domains.filter(domain => twins.game.reign.world.can_give(domain, id)) {
+      tab.click("Give {domain.label} to {child.name}")
+    }
+
+    twins.endow(id)
+  }
+
+  expect_true_warnings(tab, twins, house)
 }

@@ -90,6 +90,29 @@ pub fn Model.next_age(self) -> Model {
   Model { ruler: ranked[0].name, held: @spoils(victors) }
 }
 
+// Plays every second until the fall, and returns how many there were.
+fn Model.do_nothing(edit self) -> Int {
+  var seconds = 0
+  while not @has_fallen() {
+    @pass_second()
+    seconds += 1
+  }
+
+  seconds
+}
+
+// What a gift would lose, to whom and in how many seconds, found by playing out both falls.
+pub fn Model.warning(self, domain: Domain, name: Str) -> (List<Domain>, House, Int)? {
+  var generous = copy self, idle = copy self
+  if not generous.give(domain, name) { return none }
+  seconds = generous.do_nothing()
+  _ = idle.do_nothing()
+  at_stake = idle.next_age().held + [domain]
+  kept = generous.next_age().held
+  lost = Domain.all.filter(other => at_stake.has(other) and not kept.has(other))
+  if lost.is_empty() { none } else { (lost, try generous.besiegers, seconds) }
+}
+
 // Each of its methods makes one move in both. The model has no prices, so the game is kept rich.
 pub data Twins { game: Game, model: Model }
 
