@@ -3,6 +3,7 @@ import json
 import ./domains { House }
 import ./factions { faction_domains, faction_strength, throne_strength }
 import ./family { Couple }
+import ./forecast { Outlook }
 import ./game { Game }
 import ./model { Twins }
 import ./reign { Standing }
@@ -73,4 +74,35 @@ test "strengths, sieges and successions agree with a plain model" (scripts: [Scr
   }
 
   expect twins.game.past.size == 3
+}
+
+fn expect_true_warnings(twins: Twins) {
+  reign = twins.game.reign
+  if reign.is_over() { return }
+  outlook = Outlook(reign)
+  for id, deity in reign.world.family.members {
+    for domain in deity.domains.filter(domain => reign.world.can_give(domain, id)) {
+      foreseen = outlook.warning(domain, id).map(it => (copy it.lost, it.victors, it.seconds))
+      expect foreseen == twins.model.warning(domain, deity.name)
+    }
+  }
+}
+
+test "every gift's warning is what the model gets by playing out both falls" (
+  scripts: [Script; 2],
+) {
+  set_time_limit(120s)
+  var twins = Twins()
+  for script in scripts {
+    for choice in script.omens { twins.follow_omen(choice) }
+    for (move, seconds) in script.moves {
+      make_move(edit twins, move)
+      pause(edit twins, seconds)
+      expect_true_warnings(twins)
+    }
+
+    while twins.model.besiegers is none { pause(edit twins, 1) }
+    expect_true_warnings(twins)
+    twins.yield_the_throne()
+  }
 }
