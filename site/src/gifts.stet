@@ -5,8 +5,12 @@ import ./play
 import ./rules/domains { Domain, House }
 import ./rules/factions { faction_strength, might, mood, patience, throne_strength }
 import ./rules/family { DeityId }
-import ./rules/words { temper }
+import ./rules/forecast { Outlook }
+import ./rules/words { caution, longest_caution, temper }
 import ./sigils { NamedSigil }
+
+live outlook = Outlook(play.reign)
+live room_for_caution = longest_caution(play.family)
 
 pub view GiftDialog(house: House, on.close) {
   <dialog.Dialog class="gifts house-{house.name}" aria-label="Gifts" on.close={on.close()}>
@@ -44,22 +48,34 @@ view Heir(id: DeityId) {
   </li>
 }
 
-// It keeps its place once it's spent, so that a double click can't land on another gift.
+// It keeps its place once it's spent, so that a double click can't land on another gift. For the
+// same reason it keeps room for the longest warning, unless it was spent before the gifts opened.
 view Offer(domain: Domain, id: DeityId, name: Str) {
-  <button
-    class="offer"
-    class.held={play.world.holder(domain) == id}
-    aria-label="Give {domain.label} to {name}"
-    disabled={not play.world.can_give(domain, id)}
-    on.click={play.give(domain, id)}
-  >
-    <NamedSigil domain={domain}/>
-    <small>
-      match play.world.holder(domain) {
-        some(holder) if holder == id => "holds it"
-        some(_) => "another's"
-        none => "give · {might(domain)} strength"
-      }
-    </small>
-  </button>
+  var needs_room = play.world.can_give(domain, id)
+  live is_open = play.world.can_give(domain, id)
+  live warning = if @is_open { @outlook.warning(domain, id) } else { none }
+  live warning_id: HtmlName = "loss-{domain.name}-{id}"
+
+  <div class="prospect" data-room={if @needs_room { @room_for_caution } else { "" }}>
+    <button
+      class="offer"
+      class.held={play.world.holder(domain) == id}
+      aria-label="Give {domain.label} to {name}"
+      aria-describedby={if @warning is none { none } else { @warning_id }}
+      disabled={not @is_open}
+      on.click={play.give(domain, id)}
+    >
+      <NamedSigil domain={domain}/>
+      <small>
+        match play.world.holder(domain) {
+          some(holder) if holder == id => "holds it"
+          some(_) => "another's"
+          none => "give · {might(domain)} strength"
+        }
+      </small>
+    </button>
+    if @warning is some(warning) {
+      <p class="caution"><span class="loss" id={@warning_id}>{caution(warning)}</span></p>
+    }
+  </div>
 }

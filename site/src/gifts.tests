@@ -1,11 +1,12 @@
-import test_tabs { BrowserTab, css, wait }
+import json
+import test_tabs { BrowserTab, css, open_blank_tab, wait }
 import ./rules/domains { House }
 import ./rules/game { Game }
 import ./rules/model { Twins }
 import ./rules/reign { Reign }
 import ./rules/samples { nerea, rainy_world, reign_for }
 import ./rules/words { listed }
-import ./staging { open_game }
+import ./staging { open_game, rainy_game }
 
 with test_tabs
 
@@ -46,6 +47,56 @@ test "a gift that would lose everything says so, and can be made all the same" {
   tab.click("Give Rain to Nerea")
   expect warning_on(tab, "Give Rain to Nerea") is none
   expect await_fall(tab, "Drowned Court", 85).is_empty()
+}
+
+test "a child who rejoins in the very second of the fall keeps her gifts" {
+  tab = open_sea_gifts(200, 350)
+  expect warning_on(tab, "Give Rain to Nerea") is none
+  tab.click("Give Rain to Nerea")
+  expect await_fall(tab, "Drowned Court", 90) == ["Sea", "Rain"]
+}
+
+test "a warning comes while the gifts are open, in the second that it turns true" {
+  tab = open_sea_gifts(200, 350)
+  wait(1s)
+  expect warning_on(tab, "Give Rain to Nerea") == loses("Sea and Rain", "Drowned Court", 89)
+}
+
+test "a gift that lets another faction win names it" {
+  tab = open_sea_gifts(200, 355)
+  expect warning_on(tab, "Give Sky to Thalis") == loses("Sky and Sea", "Bright Host", 135)
+  expect warning_on(tab, "Give Sky to Nerea") is none
+  tab.click("Give Sky to Thalis")
+  expect await_fall(tab, "Bright Host", 135).is_empty()
+}
+
+test "at the start, only a gift to the house that won't win has a warning" {
+  tab = open_game(rainy_game(0))
+  tab.click("Gifts for the House of the Sea")
+  expect tab.count(css(".offer")) == 5 and tab.count(css(".loss")) == 0
+  for label in ["Done", "Gifts for the House of the Sky"] { tab.click(label) }
+  expect warning_on(tab, "Give Sky to Aurel") == loses("Sky", "Drowned Court", 310)
+}
+
+test "a gift that lifts a siege for long enough has no warning" {
+  tab = open_sea_gifts(0, 240)
+  expect tab.is_visible("The Drowned Court strikes in 30s")
+  expect warning_on(tab, "Give Rain to Nerea") is none
+  tab.click("Give Rain to Nerea")
+  expect tab.count(css(".siege")) == 0
+  expect await_fall(tab, "Drowned Court", 120) == ["Sea", "Rain"]
+}
+
+test "looking at the gifts changes nothing in the game" {
+  looking = open_game(rainy_game(295))
+  elsewhere = open_blank_tab(browser: "elsewhere")
+  elsewhere.store(:local, "children-of-chaos", json.encode(rainy_game(295)))
+  elsewhere.visit("/")
+  looking.click("Gifts for the House of the Sky")
+  wait(20s)
+  expect looking.count(css(".loss")) == 1
+  expect looking.stored(:local, "children-of-chaos")
+    == elsewhere.stored(:local, "children-of-chaos")
 }
 
 fn expect_true_warnings(tab: BrowserTab, twins: Twins, house: House) {

@@ -2,6 +2,7 @@
 import ./domains { Domain, House }
 import ./factions { is_rebel, neglect, patience, rebels, strength_of }
 import ./family { DeityId, Family }
+import ./forecast { Warning }
 import ./world { World }
 
 // An amount of force. From a million up it's cut short, and never rounded up.
@@ -49,6 +50,23 @@ pub fn parentage(family: Family, id: DeityId) -> Text {
 pub fn temper(world: World, child: DeityId) -> Text {
   if is_rebel(world, child) { return "A rebel, of strength {strength_of(world, child)}" }
   "Loyal for {patience - neglect(world, child)}s more"
+}
+
+pub fn caution(warning: Warning) -> Text {
+  time = warning.seconds.with_noun("second", "seconds")
+  "Loses {listed(warning.lost)} if you do nothing more: you'd fall to the {warning.victors.faction} in {time} of play."
+}
+
+// No caution in this family is longer, whatever is given. A gift can lose only its own domain and
+// what one house holds. Mountains and the Drowned Court have the longest names of their kinds.
+pub fn longest_caution(family: Family) -> Text {
+  House.all
+    .map(house => {
+      heirs = family.children_of(house)
+      birthright = Domain.all.filter(domain => not domain.is_primordial() and heirs.any(id => family.members[id].domains.has(domain)))
+      caution(Warning { lost: birthright + [Domain.mountains], victors: :sea, seconds: 9999 })
+    })
+    .max_by(text => text.size) else panic("there are four houses")
 }
 
 pub fn house_news(world: World, house: House) -> Text {
