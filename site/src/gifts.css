@@ -27,4 +27,8 @@ footer { display: flex; justify-content: space-between; align-items: center }
   li { flex-wrap: wrap; row-gap: 0.2rem }
   .who { flex: 1; display: flex; justify-content: space-between; align-items: baseline }
   .offers { flex: none; width: 100% }
+
+  /* The line about a siege has its place kept too. */
+  footer { display: grid; grid-template: 1lh 1lh / 1fr auto; gap: 0 0.5rem; font-size: 0.78rem }
+  footer button { grid-area: 1 / 2 / 3 }
 }

@@ -4,9 +4,9 @@ import ./rules/domains { House }
 import ./rules/game { Game }
 import ./rules/model { Twins }
 import ./rules/reign { Reign }
-import ./rules/samples { nerea, rainy_world, reign_for }
+import ./rules/samples { let_pass, nerea, rainy_world, reign_for }
 import ./rules/words { listed }
-import ./staging { open_game, rainy_game }
+import ./staging { crowded_game, open_game, rainy_game }
 
 with test_tabs
 
@@ -139,4 +139,58 @@ test "each offer warns of just what it would lose, as seconds pass and gifts are
   }
 
   expect_true_warnings(tab, twins, house)
+}
+
+const screens = [(320, 568), (390, 844), (720, 600), (1280, 800)]
+
+test "no button moves as warnings come and go, even with the siege" {
+  set_time_limit(120s)
+  (width, height) = screens[each(0..4)]
+  tab = open_sea_gifts(200, 339)
+  tab.resize(width, height)
+  tab.focus("Give Rain to Nerea")
+  buttons = css(".gifts button")
+  places = tab.bounding_boxes(buttons)
+  expect warning_on(tab, "Give Rain to Nerea") is none and tab.count(css(".peril")) == 0
+  wait(16s)
+  expect warning_on(tab, "Give Rain to Nerea") is not none and tab.count(css(".peril")) == 1
+  expect tab.bounding_boxes(buttons) == places
+  tab.press("enter")
+  expect warning_on(tab, "Give Rain to Nerea") is none and tab.count(css(".peril")) == 0
+  expect tab.bounding_boxes(buttons) == places
+}
+
+// The Drowned Court has been given all but Myth and Cities, and will form in one second. Giving
+// either away would let the Bright Host reach the gates first.
+fn game_on_a_knife_edge() -> Game {
+  var world = crowded_game().reign.world
+  let_pass(edit world, 25)
+  for house in [House.sea, :earth, :night] { world.hold_feast(house) }
+  for id in world.family.children_of(:sea) {
+    for domain in copy world.family.members[id].domains {
+      if domain is not :myth | :cities and world.can_give(domain, id) { world.give(domain, id) }
+    }
+  }
+
+  let_pass(edit world, 89)
+  Game { reign: Reign("Chaos", world) }
+}
+
+test "a warning of 33 domains fits its offer in a family of 75, and moves no button" {
+  set_time_limit(120s)
+  (width, height) = screens[each(0..4)]
+  tab = open_game(game_on_a_knife_edge())
+  tab.resize(width, height)
+  tab.click("Gifts for the House of the Sea")
+  expect tab.texts(css(".loss")).any(text => text.split(',').list().size == 32)
+  expect not tab.overflows_horizontally(css(".gifts, .gifts ul"))
+  offers = tab.bounding_boxes(css(".prospect:has(.loss)"))
+  for i, warning in tab.bounding_boxes(css(".loss")) {
+    expect offers[i].y <= warning.y and warning.y + warning.height <= offers[i].y + offers[i].height
+  }
+
+  places = tab.bounding_boxes(css(".gifts button"))
+  wait(1s)
+  expect tab.texts(css(".loss")).all(text => text.split(',').list().size < 32)
+  expect tab.bounding_boxes(css(".gifts button")) == places
 }

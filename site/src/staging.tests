@@ -1,7 +1,11 @@
 // Opens the page partway through a game.
 import json
 import test_tabs { BrowserTab, open_blank_tab }
+import ./rules/domains { Domain }
+import ./rules/economy { most_force }
+import ./rules/family { Couple }
 import ./rules/game { Game }
+import ./rules/names { invent_name }
 import ./rules/reign { Reign }
 import ./rules/samples { rainy_world, reign_for }
 
@@ -18,5 +22,23 @@ pub fn open_save(text: Str) -> BrowserTab {
 pub fn rainy_game(seconds: Int) -> Game {
   var reign = Reign("Chaos", rainy_world())
   reign_for(edit reign, seconds)
+  Game { reign }
+}
+
+// A whole world of 75 deities. Those born after the last omen are all of the House of the Sea.
+pub fn crowded_game() -> Game {
+  var reign = Game().reign
+  while reign.world.family.members.size < 75 {
+    family = copy reign.world.family
+    (couple, calling) = if family.omens().first() is some(omen) {
+      (omen.couple, omen.calling)
+    } else {
+      (Couple { first: 3, second: family.members.size - 32 }, Domain.sea)
+    }
+
+    reign.gather(most_force)
+    expect reign.marry(couple, calling, invent_name(reign, calling.house, 0))
+  }
+
   Game { reign }
 }
