@@ -28,11 +28,12 @@ These hold for calls that return, in site/src/rules.
 
 1. **Every child has two different, older parents.** Each of its domains is a parent's, or combines one from each parent. "Older" means earlier in the order of birth, and never later by the clock, though it may be in the same second. Earth and Night are the eldest in every age, and nobody in the tree changes after their birth. (family.stet, domains.stet)
 2. **You're besieged or deposed only while that faction's strength exceeds yours.** A tie isn't enough. No second, marriage, gift or feast ends in peace while some faction is stronger than you. (reign.stet, game.stet)
-   - A new siege gets its full 30 seconds, even when one faction takes another's place. It loses one for each second played, and none to a deed. Catching up with the clock never plays more seconds than have passed on it.
+   - A new siege is begun by the strongest faction, and gets its full 30 seconds, even when one faction takes another's place. It loses one for each second played, and none to a deed. Catching up with the clock never plays more seconds than have passed on it.
    - You fall only to the besiegers, when their countdown runs out or you open the gates. Opening them changes nothing else, and does nothing in peace.
 3. **The new ruler holds exactly the domains that the winning faction held,** and the new world has only those, Earth and Night. A gift is kept only if its holder is in that faction when you fall. (game.stet, succession.stet, factions.stet)
    - A faction's members are just the children of its house who have gone 90 seconds with no gift and no feast.
    - The new ruler was one of them, and none of them held more domains. The reign begins in peace, and the old one is recorded once.
+4. **If you make a gift and then do nothing more, its warning comes true exactly:** that faction wins, in that second, and the gift loses just the domains that it names. If it had no warning, you keep that gift and all that you'd have kept without it. Putting the warning into words, beside the right offer, is only tested. (forecast.stet, forecast_proof.stet)
 
 It's also proved that:
 
@@ -47,12 +48,14 @@ It's also proved that:
 ### Checked as it runs
 
 - **Each save is checked when it's read.** It has to keep rule 1, have no revolt by too weak a faction, give no domain twice or to someone who wasn't born to it, and have its dates in order and none in the future. One that's at peace with a stronger faction is loaded, and the siege begins in the next second. Saves that only editing by hand could make, such as one that lists a deity's domain twice, get no more checks than these.
-- **It isn't proved that nothing panics.** Some indexes and sums keep a guard, such as the one that stops a reign's clock at 2^56 seconds.
+- **It isn't proved that nothing panics.** Some indexes and sums keep a guard, such as the one that stops a reign's clock at 2^56 seconds. That the forecast always finds a fall is checked on every call.
 
 ### Only tested
 
 - **How strengths add up, and who leads when rebels hold equally many domains.** Generated games of three ages are compared with a plain model, after each move and each second. (rules/whole_games.tests)
 - **That the page shows the numbers that rule 2 compares.** They're read off it for each second of a siege, for each house in each of three ages, and as factions replace each other at the gates. (odds.tests)
+- **That each offer shows its own warning, and keeps it up to date.** They're read off the page and compared with the plain model, which plays out both falls. It's also tested that looking at the gifts changes nothing, that the longest warning fits on a phone, and that no button moves as warnings come and go. Their speed was measured by hand, in a family of 75. (gifts.tests)
+- That a save which is set aside gets its notice. (play.tests)
 - **That each button calls the right rule,** with what you chose, and the other figures and words on the page.
 - That following the omens makes the world whole, whoever founded the age.
 - Which of its parents' domains a child inherits, tribute and prices, the pace of a whole game, saving and loading, two tabs at once, and the tree's layout.
@@ -72,7 +75,7 @@ It's also proved that:
 
 | In site/src | What it has |
 |-|-|
-| rules/ | The game, as plain values and functions. Read domains, family, world, factions, reign and succession, in that order |
+| rules/ | The game, as plain values and functions. Read domains, family, world, factions, reign, succession and forecast, in that order |
 | play.stet, betrothal.stet | The state: the saved game, and the marriage that's being arranged |
 | scenery/ | A drawing for each domain |
 | The rest | The views, starting from app.stet, with their styles and tests beside them |

@@ -6,13 +6,16 @@
 import ./domains { Domain, House }
 import ./factions { might, neglect, patience, seconds_per_grudge, throne_strength }
 import ./family { DeityId }
+import ./forecast_proof {
+  describes, ends_in, follows_gift, is_challenger, is_peace, is_reviewed, muster,
+}
 import ./reign { Reign, Standing, siege_seconds }
 import ./world { Gift, World }
 
 // A deity rebels at the second `rebels_at`, with this much strength. A founder has no faction.
-data Courtier { faction: House?, rebels_at: Int, strength: Int }
+pub data Courtier { faction: House?, rebels_at: Int, strength: Int }
 
-fn courtier(world: World, id: DeityId) -> Courtier {
+pub fn courtier(world: World, id: DeityId) -> Courtier {
   deity = world.family.members[id]
   Courtier {
     faction: if id < world.family.founder_count { none } else { deity.house() },
@@ -21,7 +24,7 @@ fn courtier(world: World, id: DeityId) -> Courtier {
   }
 }
 
-fn Courtier.is_in_faction(self, house: House, second: Int) -> Bool {
+pub fn Courtier.is_in_faction(self, house: House, second: Int) -> Bool {
   @faction == house and @rebels_at <= second
 }
 
@@ -32,14 +35,18 @@ fn Courtier.strength_for(self, house: House, second: Int) -> Int {
 
 // All that decides how a reign ends. It's worked out once, and shared by every offer.
 pub type Outlook {
-  now: Size,
-  standing: Standing,
-  throne: Int,
-  courtiers: List<Courtier>,
-  gifts: List<Gift>,
+  pub readonly now: Size,
+  pub readonly standing: Standing,
+  pub readonly throne: Int,
+  pub readonly courtiers: List<Courtier>,
+  pub readonly gifts: List<Gift>,
 }
+  claim every courtier in @courtiers { courtier.strength >= 0 }
+  claim every gift in @gifts { gift.holder < @courtiers.size }
 
 pub fn Outlook.new(reign: Reign) -> Outlook {
+  claim describes(result, reign.world)
+
   world = reign.world
   Outlook {
     now: world.now,
@@ -51,17 +58,26 @@ pub fn Outlook.new(reign: Reign) -> Outlook {
 }
 
 fn Outlook.strength(self, house: House, second: Int) -> Int {
+  claim result == muster(@courtiers, house, second)
+
   @courtiers.sum(courtier => courtier.strength_for(house, second))
 }
 
 // The faction that would lay siege at this second, if none had yet.
 fn Outlook.challenger(self, second: Int) -> House? {
+  claim match result {
+    some(house) => is_challenger(self, house, second)
+    none => is_peace(self, second)
+  }
+
   House.all
     .filter(house => @strength(house, second) > @throne)
     .min_by(house => -@strength(house, second))
 }
 
-fn Outlook.after_gift(self, domain: Domain, id: DeityId) -> Outlook {
+pub fn Outlook.after_gift(self, domain: Domain, id: DeityId) -> Outlook {
+  claim follows_gift(self, result, domain, id) and is_reviewed(result, @standing, result.standing)
+
   var after = copy self
   after.gifts.push(Gift { domain, holder: id, at: @now })
   after.throne -= might(domain)
@@ -80,9 +96,11 @@ fn Outlook.after_gift(self, domain: Domain, id: DeityId) -> Outlook {
 }
 
 // `at` is in seconds since the reign began.
-data Fall { victors: House, at: Int }
+pub data Fall { victors: House, at: Int }
 
-fn Outlook.fall(self) -> Fall {
+pub fn Outlook.fall(self) -> Fall {
+  claim ends_in(self, result)
+
   match @standing {
     :deposed(victors) => Fall { victors, at: @now }
     :besieged(victors, seconds_left) => Fall { victors, at: @now + seconds_left }
@@ -97,23 +115,39 @@ fn Outlook.fall(self) -> Fall {
   }
 }
 
-fn Outlook.keeps(self, fall: Fall, domain: Domain) -> Bool {
-  @gifts.any(
-    gift => gift.domain == domain and @courtiers[gift.holder].is_in_faction(fall.victors, fall.at)
-  )
+pub fn Outlook.keeps(self, fall: Fall, domain: Domain) -> Bool {
+  gift = @gifts.first_where(gift => gift.domain == domain) else return false
+  @courtiers[gift.holder].is_in_faction(fall.victors, fall.at)
 }
 
 // What's lost in a fall to `victors`, after this many more seconds have been played.
 pub data Warning { lost: List<Domain>, victors: House, seconds: Int }
 
-// For a gift that can be made. It loses its own domain unless its fall keeps that, and whatever
-// else would have been kept without it and now isn't.
+// A gift loses its own domain unless its fall keeps that, and whatever else would have been kept
+// without it and now isn't.
+pub fn losses(
+  gift: Domain,
+  before: Outlook,
+  fall_without: Fall,
+  after: Outlook,
+  fall: Fall,
+) -> List<Domain> {
+  claim every domain: Domain {
+    result.has(domain)
+      == ((domain == gift or before.keeps(fall_without, domain)) and not after.keeps(fall, domain))
+  }
+
+  Domain.all.filter(
+    domain => (domain == gift or before.keeps(fall_without, domain))
+      and not after.keeps(fall, domain)
+  )
+}
+
+// For a gift that can be made.
 pub fn Outlook.warning(self, domain: Domain, id: DeityId) -> Warning? {
   after = @after_gift(domain, id)
-  (fall, fall_without) = (after.fall(), @fall())
-  lost = Domain.all.filter(
-    other => (other == domain or @keeps(fall_without, other)) and not after.keeps(fall, other)
-  )
+  fall = after.fall()
+  lost = losses(domain, self, @fall(), after, fall)
   if lost.is_empty() { return none }
   Warning { lost, victors: fall.victors, seconds: fall.at - @now }
 }

@@ -50,6 +50,17 @@ pub type Reign {
       @standing.challenger() == house
     }
   }
+  // It's the strongest faction that begins a siege, or the first in House's order if some are
+  // equal.
+  claim every method {
+    if @standing is :besieged(house, _) and old @standing.challenger() != house {
+      every rival: House {
+        faction_strength(@world, rival) < faction_strength(@world, house)
+          or (faction_strength(@world, rival) == faction_strength(@world, house)
+            and Int(house) <= Int(rival))
+      }
+    }
+  }
   // Nothing that happens in the world leaves the ruler at peace with a stronger faction.
   claim every method {
     if @standing is :secure and not identical(@world, old @world) {
@@ -197,7 +208,7 @@ pub fn Reign.give(edit self, domain: Domain, id: DeityId) -> Bool {
     identical(self, old self)
   }
 
-  // A gift is never wasted: that child holds the domain, and has all of its patience again.
+  // A gift always takes effect: that child holds the domain, and has all of its patience again.
   claim if result { @world.holder(domain) == id and neglect(@world, id) == 0 }
   claim @force == old @force and @world.family == before.family and @world.feasts == before.feasts
 

@@ -61,12 +61,16 @@ pub fn caution(warning: Warning) -> Text {
 // what one house holds. Mountains and the Drowned Court have the longest names of their kinds.
 pub fn longest_caution(family: Family) -> Text {
   House.all
-    .map(house => {
-      heirs = family.children_of(house)
-      birthright = Domain.all.filter(domain => not domain.is_primordial() and heirs.any(id => family.members[id].domains.has(domain)))
-      caution(Warning { lost: birthright + [Domain.mountains], victors: :sea, seconds: 9999 })
-    })
-    .max_by(text => text.size) else panic("there are four houses")
+      .map(house => {
+        heirs = family.children_of(house)
+        birthright = Domain.all.filter(
+          domain => not domain.is_primordial()
+            and heirs.any(id => family.members[id].domains.has(domain))
+        )
+        caution(Warning { lost: birthright + [Domain.mountains], victors: :sea, seconds: 9999 })
+      })
+      .max_by(text => text.size)
+    else panic("there are four houses")
 }
 
 pub fn house_news(world: World, house: House) -> Text {
