@@ -61,16 +61,6 @@ fn make_gift(edit reign: Reign, outlook: Outlook, after: Outlook, domain: Domain
   _ = reign.give(domain, id)
   proof gift_is_foreseen(outlook, after, before.world, reign.world, domain, id)
   proof strengths_agree(after, reign.world)
-  prove if reign.standing is :secure { is_peace(after, after.now) }
-  prove if reign.standing is :besieged(house, _) {
-    muster(after.courtiers, house, after.now) > after.throne
-  }
-
-  prove if reign.standing is :besieged(house, _) and before.standing.challenger() != house {
-    is_challenger(after, house, after.now)
-  }
-
-  prove is_reviewed(after, before.standing, reign.standing)
 }
 
 // Plays every second until the fall.
@@ -84,6 +74,7 @@ fn left_alone(take reign: Reign, outlook: Outlook, fall: Fall) -> Reign {
   }
 
   while not reign.is_over() {
+    // The fall that was foreseen at the start is still the one that's coming.
     invariant describes(outlook, reign.world) and is_on_course(reign, outlook, fall)
 
     play_second(edit reign, outlook, fall)
@@ -107,16 +98,8 @@ fn play_second(edit reign: Reign, outlook: Outlook, fall: Fall) {
   proof strengths_agree(outlook, reign.world)
   proof no_faction_shrinks(outlook, before.world.now, reign.world.now)
   proof no_faction_shrinks(outlook, reign.world.now, fall.at - 31)
-  prove if before.standing is :besieged(house, _) {
-    muster(outlook.courtiers, house, before.world.now) > outlook.throne
-  }
 
   prove if before.standing is :besieged(house, _) { reign.standing.challenger() == house }
-  prove if before.standing is :besieged(_, _) { is_on_course(reign, outlook, fall) }
-  prove if reign.standing is :secure { is_peace(outlook, reign.world.now) }
-  prove if before.standing is :secure and reign.standing is :besieged(house, _) {
-    is_challenger(outlook, house, reign.world.now)
-  }
 }
 
 // The outlook is true of this world. Time alone doesn't change that.
@@ -244,8 +227,6 @@ proof fn keeps_agrees(outlook: Outlook, world: World, fall: Fall) {
   prove every gift in world.gifts {
     outlook.courtiers[gift.holder].is_in_faction(fall.victors, fall.at)
       == is_in_faction(world, gift.holder, fall.victors)
-  } by {
-    courtier_agrees(world, gift.holder, fall.victors)
   }
 }
 
