@@ -3,7 +3,7 @@ import json
 import test_tabs { BrowserTab, open_blank_tab }
 import ./rules/domains { Domain }
 import ./rules/economy { most_force }
-import ./rules/family { Couple }
+import ./rules/family { Couple, DeityId }
 import ./rules/game { Game }
 import ./rules/names { invent_name }
 import ./rules/reign { Reign }
@@ -22,6 +22,18 @@ pub fn open_save(text: Str) -> BrowserTab {
 pub fn rainy_game(seconds: Int) -> Game {
   var reign = Reign("Chaos", rainy_world())
   reign_for(edit reign, seconds)
+  Game { reign }
+}
+
+// The same reign at the second `now`, after each of these gifts was made at its own second.
+pub fn generous_game(gifts: [(Domain, DeityId, Int)], now: Int) -> Game {
+  var reign = Reign("Chaos", rainy_world())
+  for (domain, id, second) in gifts {
+    reign_for(edit reign, second - reign.world.now)
+    expect reign.give(domain, id)
+  }
+
+  reign_for(edit reign, now - reign.world.now)
   Game { reign }
 }
 
