@@ -27,7 +27,7 @@ fn expect_fair_odds(tab: BrowserTab, plain: Model) {
   expect tab.is_visible(css(".fall")) == plain.has_fallen()
   if plain.has_fallen() { return }
   expect tab.is_visible("The {house.faction} is at your gates")
-  kept = plain.spoils(house).size
+  kept = plain.kept_by_waiting().size
   expect tab.has_text(role(:timer), "You fall in {plain.seconds_left}s, keeping {kept} domain")
 }
 

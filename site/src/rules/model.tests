@@ -101,6 +101,12 @@ fn Model.do_nothing(edit self) -> Int {
   seconds
 }
 
+pub fn Model.kept_by_waiting(self) -> List<Domain> {
+  var patient = copy self
+  _ = patient.do_nothing()
+  patient.next_age().held
+}
+
 // What a gift would lose, to whom and in how many seconds, found by playing out both falls.
 pub fn Model.warning(self, domain: Domain, name: Str) -> (List<Domain>, House, Int)? {
   var generous = copy self, idle = copy self
