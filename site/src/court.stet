@@ -58,7 +58,7 @@ view Faction(house: House) {
     </div>
     if not @held.is_empty() {
       <p class="holdings">
-        <span>"Would keep"</span>
+        <span>"Holds now"</span>
         for domain in @held { <NamedSigil domain={domain}/> }
       </p>
     }

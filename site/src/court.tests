@@ -42,6 +42,6 @@ test "a gift costs strength and tribute, buys 90 seconds, and then arms the fact
   expect tab.count(css("[aria-label=Nerea] .held")) == 1 and tab.count(css(".held")) == 1
   expect tab.count(css(".holdings")) == 0
   wait(90s)
-  expect tab.texts(css("#faction-sea .holdings > *")) == ["Would keep", "Sea"]
+  expect tab.texts(css("#faction-sea .holdings > *")) == ["Holds now", "Sea"]
   expect tab.texts(css("#faction-sea .strength")) == ["24"]
 }

@@ -5,11 +5,9 @@ import ./play
 import ./rules/domains { Domain, House }
 import ./rules/factions { faction_strength, might, mood, patience, throne_strength }
 import ./rules/family { DeityId }
-import ./rules/forecast { Outlook }
 import ./rules/words { caution, longest_caution, temper }
 import ./sigils { NamedSigil }
 
-live outlook = Outlook(play.reign)
 live room_for_caution = longest_caution(play.family)
 
 pub view GiftDialog(house: House, on.close) {
@@ -53,7 +51,7 @@ view Heir(id: DeityId) {
 view Offer(domain: Domain, id: DeityId, name: Str) {
   var needs_room = play.world.can_give(domain, id)
   live is_open = play.world.can_give(domain, id)
-  live warning = if @is_open { @outlook.warning(domain, id) } else { none }
+  live warning = if @is_open { play.outlook.warning(domain, id) } else { none }
   live warning_id: HtmlName = "loss-{domain.name}-{id}"
 
   <div class="prospect" data-room={if @needs_room { @room_for_caution } else { "" }}>

@@ -4,6 +4,7 @@ import widgets/toasts
 import ./rules/domains { Domain, House }
 import ./rules/economy
 import ./rules/family { Couple, DeityId }
+import ./rules/forecast { Outlook }
 import ./rules/game { Game }
 import ./rules/names { invent_name }
 import ./rules/words { amount }
@@ -14,6 +15,7 @@ pub live game = @saved.value
 pub live reign = @game.reign
 pub live world = @reign.world
 pub live family = @world.family
+pub live outlook = Outlook(@reign)
 
 // This changes whenever another age begins, in any tab. The number of ages isn't enough, since
 // starting over may leave that as it was.

@@ -24,7 +24,7 @@ view Odds(house: House) {
 }
 
 view Siege(house: House, seconds_left: Int) {
-  live kept = faction_domains(play.world, house).size
+  live kept = play.outlook.kept_by_waiting().size
   live price = feast_price(play.world)
 
   <div class="tremor"></div>

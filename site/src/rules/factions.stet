@@ -99,7 +99,7 @@ pub fn faction_holds(world: World, house: House, domain: Domain) -> Bool {
 }
 
 pub fn faction_domains(world: World, house: House) -> List<Domain> {
-  // The page promises this list, so it has to be what a new reign would keep.
+  // The fall shows this list, so it has to be what a new reign would keep if it began now.
   claim every domain: Domain { result.has(domain) == faction_holds(world, house, domain) }
 
   Domain.all.filter(domain => faction_holds(world, house, domain))

@@ -120,6 +120,13 @@ pub fn Outlook.keeps(self, fall: Fall, domain: Domain) -> Bool {
   @courtiers[gift.holder].is_in_faction(fall.victors, fall.at)
 }
 
+// What the next reign begins with, if the ruler does nothing more. A child who's loyal now may have
+// joined the victors by then, so this can be more than they hold now.
+pub fn Outlook.kept_by_waiting(self) -> List<Domain> {
+  fall = @fall()
+  Domain.all.filter(domain => @keeps(fall, domain))
+}
+
 // What's lost in a fall to `victors`, after this many more seconds have been played.
 pub data Warning { lost: List<Domain>, victors: House, seconds: Int }
 
