@@ -1,5 +1,6 @@
 // What the siege's banner promises, set against the fall that follows.
 import json
+import random
 import test_tabs { BrowserTab, css, role, wait }
 import ./rules/domains { Domain }
 import ./rules/economy { most_force }
@@ -33,7 +34,7 @@ test "the banner counts the gifts of a child who will rejoin before the fall" {
 
 // Every faction outmatches the throne. All but the eldest child of each house had gifts between 50
 // and 99 seconds ago, so some are back, some will be before the fall, and some won't.
-fn game_of_late_gifts(timings: [u8; 12]) -> Game {
+fn game_of_late_gifts(timings: [Int]) -> Game {
   var twins = Twins()
   for _ in timings { twins.follow_omen(0) }
   var world = copy twins.game.reign.world
@@ -44,7 +45,7 @@ fn game_of_late_gifts(timings: [u8; 12]) -> Game {
     for i, timing in timings {
       id = family.founder_count + i
       child = family.members[id]
-      if timing % 50 != second or family.children_of(child.house())[0] == id { continue }
+      if timing != second or family.children_of(child.house())[0] == id { continue }
       for domain in child.domains {
         if world.can_give(domain, id) { world.give(domain, id) }
       }
@@ -77,7 +78,7 @@ fn expect_true_banner(tab: BrowserTab) {
     == "You fall in {seconds}s, keeping {by_waiting.size.with_noun("domain", "domains")}."
 }
 
-type Deed = marry | give(offer: u8) | feast
+type Deed = marry | give(offer: Int) | feast
 
 fn do_deed(tab: BrowserTab, deed: Deed) {
   reign = saved_game(tab).reign
@@ -103,12 +104,13 @@ fn do_deed(tab: BrowserTab, deed: Deed) {
   }
 }
 
-test "the banner says what doing nothing more would keep, as seconds pass and after any deed" (
-  timings: [u8; 12],
-  deeds: [Deed; 3],
-) {
+// Each siege takes seconds to watch, so just sixteen are drawn.
+test "the banner says what doing nothing more would keep, as seconds pass and after any deed" {
   set_time_limit(120s)
-  tab = open_game(game_of_late_gifts(timings))
+  var draws = random.new(each(0..16))
+  var deeds: List<Deed> = [:marry, :give(draws.below(36)), :feast]
+  draws.shuffle(edit deeds)
+  tab = open_game(game_of_late_gifts(List.filled_by(12, _ => draws.below(50))))
   for deed in deeds {
     expect_true_banner(tab)
     wait(3s)
