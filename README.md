@@ -17,7 +17,7 @@ Bring all 36 domains into the world at once. That usually takes several reigns.
 - **Neglected** children join their house's faction after 90 seconds. One that gets stronger than you lays siege, and deposes you 30 seconds later. A feast breaks it up, for a while.
 - **Give** domains to the children of one house, wait until they rebel, and let their faction win. You go on as its leader, with the domains that it held.
 - **A warning** on an offer says what that gift would lose if you then did nothing more, and left the gates shut. That's its own domain if the fall doesn't keep it, and any other that you'd have kept without the gift. It names the faction that would win and the seconds of play until then, and forbids nothing.
-- **The siege's banner** counts the domains that you'll keep when its countdown runs out, if you do nothing more. That includes gifts to a child who will have joined the besiegers by then. The court lists only what each faction holds now.
+- **The siege's banner** counts the domains that you'll keep when its countdown runs out, if you do nothing more. That includes gifts to a child who will have joined the besiegers by then. If opening the gates now would keep less, a caution names each domain that it would lose, and forbids nothing. The court lists only what each faction holds now.
 
 The game is saved in the browser. While the page is closed or hidden, or "How to play" is open, nobody's grudge grows, and you earn a quarter of your income for up to eight hours. "How to play" pauses only its own window, so a second one that's in sight plays on.
 

@@ -45,7 +45,11 @@ dialog h2 { font-size: 1.5rem; font-weight: 400 }
 
 @media (max-width: 56rem) {
   .game { display: block; height: auto; min-height: 100dvh }
+
+  /* The page can be scrolled clear of the siege's banner, even with its longest caution. */
   .game:has(.siege) { padding-bottom: 6rem }
+  .game:has(#gates-caution) { padding-bottom: 15rem }
+
   .panel { border: 0 }
 }
 

@@ -25,18 +25,24 @@ view Odds(house: House) {
 
 view Siege(house: House, seconds_left: Int) {
   live kept = play.outlook.kept_by_waiting().size
+  live at_risk = play.outlook.lost_by_yielding()
   live price = feast_price(play.world)
 
   <div class="tremor"></div>
   <div class="siege">
     <Icon name={icons.swords}/>
-    <p>
+    <p class="tidings">
       <strong role="alert">"The {house.faction} is at your gates"</strong>
       <Odds house={house}/>
       <span role="timer">
         " You fall in {seconds_left}s, keeping {@kept.with_noun("domain", "domains")}."
       </span>
     </p>
+    if not @at_risk.is_empty() {
+      <p id="gates-caution">
+        "Opening the gates now would lose {listed(@at_risk)}, which waiting would keep."
+      </p>
+    }
     <div class="answers">
       // Another faction may take their place at once, and a double click mustn't feast it too.
       <button
@@ -45,7 +51,12 @@ view Siege(house: House, seconds_left: Int) {
       >
         "Feast them for {amount(@price)}"
       </button>
-      <button on.click={play.open_gates()}>"Open the gates"</button>
+      <button
+        aria-describedby={if @at_risk.is_empty() { none } else { "gates-caution" }}
+        on.click={play.open_gates()}
+      >
+        "Open the gates"
+      </button>
     </div>
   </div>
 }

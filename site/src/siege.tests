@@ -2,17 +2,30 @@
 import json
 import random
 import test_tabs { BrowserTab, css, role, wait }
-import ./rules/domains { Domain }
+import ./rules/domains { Domain, House }
 import ./rules/economy { most_force }
+import ./rules/family { Couple }
 import ./rules/game { Game }
 import ./rules/model { Twins }
 import ./rules/reign { Reign }
-import ./rules/samples { let_pass, nerea, reign_for }
-import ./staging { generous_game, open_game }
+import ./rules/samples { aurel, earth, let_pass, nerea, night, rainy_world, reign_for, thalis }
+import ./rules/words { listed }
+import ./staging { crowded_game, generous_game, open_game }
 
 with test_tabs
 
 fn countdown(tab: BrowserTab) -> Text { tab.texts(role(:timer)).join(" ") }
+
+// The caution has to be both in sight and told to a screen reader.
+fn caution(tab: BrowserTab) -> Text? {
+  id = tab.attribute("Open the gates", "aria-describedby")
+  expect tab.has_text(css(".siege"), "would lose") == (id is not none)
+  tab.texts(css(".siege #{try id}")).join(" ")
+}
+
+fn would_lose(domains: Str) -> Text {
+  "Opening the gates now would lose {domains}, which waiting would keep."
+}
 
 fn kept(tab: BrowserTab) -> List<Text> {
   expect tab.is_visible(css(".fall"))
@@ -30,6 +43,72 @@ test "the banner counts the gifts of a child who will rejoin before the fall" {
   expect countdown(tab) == "You fall in 30s, keeping 2 domains."
   wait(30s)
   expect kept(tab) == ["Sea", "Rain"]
+}
+
+test "the caution lasts until that child rejoins, and then the court lists her gifts" {
+  tab = open_siege(335)
+  expect caution(tab) == would_lose("Sea and Rain") and tab.count(css(".holdings")) == 0
+  wait(14s)
+  expect caution(tab) == would_lose("Sea and Rain") and tab.count(css(".holdings")) == 0
+  wait(1s)
+  expect caution(tab) is none and countdown(tab) == "You fall in 15s, keeping 2 domains."
+  expect tab.texts(css("#faction-sea .holdings > *")) == ["Holds now", "Sea", "Rain"]
+}
+
+test "one click opens the gates, and keeps just what the besiegers hold by then" {
+  is_patient = each(false, true)
+  tab = open_siege(335)
+  if is_patient { wait(15s) }
+  tab.click("Open the gates")
+  expect kept(tab).join(" ") == if is_patient { "Sea Rain" } else { "" }
+}
+
+test "a gift that keeps her loyal past the fall ends both the promise and the caution" {
+  tab = open_siege(335)
+  wait(2s)
+  for label in ["Gifts for the House of the Sea", "Give Sky to Nerea", "Done"] { tab.click(label) }
+  expect countdown(tab) == "You fall in 28s, keeping 0 domains." and caution(tab) is none
+}
+
+test "a child who rejoins in the second of the fall counts, and one a second later doesn't" {
+  is_in_time = each(true, false)
+  tab = open_siege(if is_in_time { 350 } else { 351 })
+  for seconds in reverse 1..=30 {
+    if is_in_time {
+      expect countdown(tab) == "You fall in {seconds}s, keeping 2 domains."
+      expect caution(tab) == would_lose("Sea and Rain")
+    } else {
+      expect countdown(tab) == "You fall in {seconds}s, keeping 0 domains." and caution(tab) is none
+    }
+
+    wait(1s)
+  }
+
+  expect kept(tab).join(" ") == if is_in_time { "Sea Rain" } else { "" }
+}
+
+test "the caution leaves out what the besiegers already hold" {
+  tab = open_game(generous_game([(:sea, thalis, 0), (:rain, nerea, 100), (:sky, nerea, 230)], 310))
+  expect countdown(tab) == "You fall in 30s, keeping 3 domains."
+  expect caution(tab) == would_lose("Sky and Rain")
+  if each(true, false) {
+    tab.click("Open the gates")
+    expect kept(tab) == ["Sea"]
+  } else {
+    wait(30s)
+    expect kept(tab) == ["Sky", "Sea", "Rain"]
+  }
+}
+
+test "a child who rejoins another faction before the fall counts for nothing" {
+  tab = open_game(generous_game([(:sea, nerea, 200), (:sky, aurel, 250)], 320))
+  for seconds in reverse 1..=30 {
+    expect countdown(tab) == "You fall in {seconds}s, keeping 1 domain." and caution(tab) is none
+    expect tab.is_visible(css("#faction-sky .holdings")) == (seconds <= 10)
+    wait(1s)
+  }
+
+  expect kept(tab) == ["Sea"]
 }
 
 // Every faction outmatches the throne. All but the eldest child of each house had gifts between 50
@@ -68,14 +147,20 @@ fn inheritance(take game: Game) -> List<Domain> {
   game.reign.world.throne_domains()
 }
 
-// Plays out a copy of the saved game, to see what the banner should say.
+// Gives both answers to copies of the saved game, to see what the banner should say.
 fn expect_true_banner(tab: BrowserTab) {
-  var patient = saved_game(tab)
+  var patient = saved_game(tab), hasty = copy patient
   :besieged(_, seconds) = patient.reign.standing else panic("a faction is at the gates")
   reign_for(edit patient.reign, seconds)
   by_waiting = inheritance(patient)
   expect countdown(tab)
     == "You fall in {seconds}s, keeping {by_waiting.size.with_noun("domain", "domains")}."
+
+  hasty.reign.open_gates()
+  by_yielding = inheritance(hasty)
+  expect by_yielding.all(domain => by_waiting.has(domain))
+  lost = by_waiting.filter(domain => not by_yielding.has(domain))
+  expect caution(tab) == if lost.is_empty() { none } else { would_lose(listed(lost)) }
 }
 
 type Deed = marry | give(offer: Int) | feast
@@ -105,7 +190,7 @@ fn do_deed(tab: BrowserTab, deed: Deed) {
 }
 
 // Each siege takes seconds to watch, so just sixteen are drawn.
-test "the banner says what doing nothing more would keep, as seconds pass and after any deed" {
+test "the banner says what waiting and yielding would keep, as seconds pass and after any deed" {
   set_time_limit(120s)
   var draws = random.new(each(0..16))
   var deeds: List<Deed> = [:marry, :give(draws.below(36)), :feast]
@@ -122,4 +207,64 @@ test "the banner says what doing nothing more would keep, as seconds pass and af
     expect_true_banner(tab)
     wait(1s)
   }
+}
+
+// The Drowned Court is at the gates. The children who hold its gifts all rejoin it in two seconds.
+fn game_with_all_at_risk() -> Game {
+  var world = crowded_game().reign.world
+  let_pass(edit world, 500)
+  for id in world.family.children_of(:sea) {
+    for domain in copy world.family.members[id].domains {
+      if world.can_give(domain, id) { world.give(domain, id) }
+    }
+  }
+
+  for house in [House.sky, :earth, :night] { world.hold_feast(house) }
+  let_pass(edit world, 87)
+  var reign = Reign("Chaos", world)
+  reign.pass_second()
+  Game { reign }
+}
+
+const screens = [(320, 568), (390, 844), (900, 600), (1280, 800)]
+
+test "a caution of all 34 domains fits the screen, covers no button, and moves none as it goes" {
+  set_time_limit(120s)
+  (width, height) = screens[each(0..4)]
+  tab = open_game(game_with_all_at_risk())
+  tab.resize(width, height)
+  expect caution(tab) == would_lose(listed(Domain.all.filter(domain => not domain.is_primordial())))
+  words = tab.bounding_box(css("#gates-caution"))
+  expect 0.0 <= words.x and words.x + words.width <= F64(width)
+  expect 0.0 <= words.y and words.y + words.height <= F64(height)
+  expect not tab.overflows_horizontally(css(".siege, #gates-caution"))
+
+  tab.scroll_by(css("#gates-caution"), 0.0, 5000.0)
+  banner = tab.bounding_box(css(".siege"))
+  expect not tab.bounding_boxes(css(".scene button, .court li")).any(part => part.overlaps(banner))
+
+  places = tab.bounding_boxes(css(".siege button"))
+  wait(2s)
+  expect caution(tab) is none and tab.bounding_boxes(css(".siege button")) == places
+}
+
+// After a feast, the Bright Host takes the place of the Drowned Court, and Helion will rejoin it in
+// time.
+test "no button moves as a caution comes with another faction" {
+  set_time_limit(120s)
+  (width, height) = screens[each(0..4)]
+  var world = rainy_world()
+  world.add_child(Couple { first: earth, second: night }, :sky, "Helion")
+  let_pass(edit world, 1000)
+  world.give(:sky, world.family.members.size - 1)
+  let_pass(edit world, 70)
+  var reign = Reign("Chaos", world)
+  reign.gather(most_force)
+  reign.pass_second()
+  tab = open_game(Game { reign })
+  tab.resize(width, height)
+  expect caution(tab) is none
+  places = tab.bounding_boxes(css(".siege button"))
+  tab.click(css(".siege button:first-child"))
+  expect caution(tab) == would_lose("Sky") and tab.bounding_boxes(css(".siege button")) == places
 }

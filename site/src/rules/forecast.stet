@@ -127,6 +127,12 @@ pub fn Outlook.kept_by_waiting(self) -> List<Domain> {
   Domain.all.filter(domain => @keeps(fall, domain))
 }
 
+// During a siege, what waiting would keep and opening the gates now wouldn't.
+pub fn Outlook.lost_by_yielding(self) -> List<Domain> {
+  early_fall = Fall { victors: @fall().victors, at: @now }
+  @kept_by_waiting().filter(domain => not @keeps(early_fall, domain))
+}
+
 // What's lost in a fall to `victors`, after this many more seconds have been played.
 pub data Warning { lost: List<Domain>, victors: House, seconds: Int }
 
