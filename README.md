@@ -15,7 +15,7 @@ Bring all 36 domains into the world at once. That usually takes several reigns.
 
 - **Marry** two deities, by choosing them in the tree or by following an omen. Their child combines and inherits their domains, and raises your income. If one founder has both of a domain's sources, its omen arranges an heir first.
 - **Neglected** children join their house's faction after 90 seconds. One that gets stronger than you lays siege, and deposes you 30 seconds later. A feast breaks it up, for a while.
-- **Give** domains to the children of one house, wait until they rebel, and let their faction win. You go on as its leader, with the domains that it held.
+- **Give** domains to the children of one house, wait until they rebel, and let their faction win. You go on as its leader, with the domains that it held. An offer of a domain that another child already holds names that child.
 - **A warning** on an offer says what that gift would lose if you then did nothing more, and left the gates shut. That's its own domain if the fall doesn't keep it, and any other that you'd have kept without the gift. It names the faction that would win and the seconds of play until then, and forbids nothing.
 - **The siege's banner** counts the domains that you'll keep when its countdown runs out, if you do nothing more. That includes gifts to a child who will have joined the besiegers by then. If opening the gates now would keep less, a caution names each domain that it would lose, and forbids nothing. The court lists only what each faction holds now.
 

@@ -34,7 +34,7 @@ test "a gift costs strength and tribute, buys 90 seconds, and then arms the fact
   tab.double_click("Give Sea to Nerea")
   expect tab.texts(css(".who small")) == ["A rebel, of strength 5", "Loyal for 90s more"]
   expect tab.texts(css(".offer small"))
-    == ["another's", "give · 4 strength", "give · 8 strength", "give · 4 strength", "holds it"]
+    == ["held by Nerea", "give · 4 strength", "give · 8 strength", "give · 4 strength", "holds it"]
   expect tab.texts(css("#balance")) == ["You 42 · The Drowned Court 5"]
   expect tab.is_disabled("Give Sea to Thalis")
   tab.click("Done")

@@ -11,6 +11,7 @@ small { display: block; font-size: 0.72rem; font-weight: 400; color: var(--faded
 
 .offers { flex: 1 }
 .offer { float: left; flex-direction: column; gap: 0; width: 6.75rem; height: 2.65rem; margin-right: 0.5rem; padding: 0; font-size: 0.85rem }
+.offer:disabled:not(.held) small { color: white }
 .offer.held { opacity: 1; border-color: var(--house); background: color-mix(in srgb, var(--house) 18%, transparent) }
 
 /* A warning takes up no height. It lies over an unseen copy of the longest, which does. */

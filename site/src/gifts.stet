@@ -53,24 +53,24 @@ view Offer(domain: Domain, id: DeityId, name: Str) {
   live is_open = play.world.can_give(domain, id)
   live warning = if @is_open { play.outlook.warning(domain, id) } else { none }
   live warning_id: HtmlName = "loss-{domain.name}-{id}"
+  live holding: Text? = match play.world.holder(domain) {
+    some(holder) if holder == id => "holds it"
+    some(holder) => "held by {play.family.members[holder].name}"
+    none => none
+  }
 
   <div class="prospect" data-room={if @needs_room { @room_for_caution } else { "" }}>
     <button
       class="offer"
       class.held={play.world.holder(domain) == id}
       aria-label="Give {domain.label} to {name}"
+      aria-description={@holding}
       aria-describedby={if @warning is none { none } else { @warning_id }}
       disabled={not @is_open}
       on.click={play.give(domain, id)}
     >
       <NamedSigil domain={domain}/>
-      <small>
-        match play.world.holder(domain) {
-          some(holder) if holder == id => "holds it"
-          some(_) => "another's"
-          none => "give · {might(domain)} strength"
-        }
-      </small>
+      <small>{@holding else "give · {might(domain)} strength"}</small>
     </button>
     if @warning is some(warning) {
       <p class="caution"><span class="loss" id={@warning_id}>{caution(warning)}</span></p>

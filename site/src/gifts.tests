@@ -1,12 +1,13 @@
 import json
 import test_tabs { BrowserTab, css, open_blank_tab, wait }
 import ./rules/domains { House }
+import ./rules/family { Couple }
 import ./rules/game { Game }
 import ./rules/model { Twins }
 import ./rules/reign { Reign }
-import ./rules/samples { let_pass, nerea, rainy_world, reign_for }
+import ./rules/samples { aurel, earth, let_pass, nerea, night, rainy_world, reign_for }
 import ./rules/words { listed }
-import ./staging { crowded_game, open_game, rainy_game }
+import ./staging { crowded_game, generous_game, open_game, rainy_game }
 
 with test_tabs
 
@@ -85,6 +86,35 @@ test "a gift that lifts a siege for long enough has no warning" {
   tab.click("Give Rain to Nerea")
   expect tab.count(css(".siege")) == 0
   expect await_fall(tab, "Drowned Court", 120) == ["Sea", "Rain"]
+}
+
+test "an offer of a domain that another child holds names that child, of whichever house" {
+  tab = open_game(generous_game([(:sea, nerea, 200), (:sky, aurel, 250)], 250))
+  tab.click("Gifts for the House of the Sea")
+  for (offer, words) in [
+    ("Give Sea to Thalis", "held by Nerea"),
+    ("Give Sky to Thalis", "held by Aurel"),
+    ("Give Sky to Nerea", "held by Aurel"),
+    ("Give Sea to Nerea", "holds it"),
+  ] {
+    expect tab.texts(css("[aria-label='{offer}'] small")) == [words]
+    expect tab.attribute(offer, "aria-description") == words
+  }
+
+  expect tab.attribute("Give Rain to Nerea", "aria-description") is none
+}
+
+test "a long name fits the offers that it's on, and moves no button" {
+  var world = rainy_world()
+  world.add_child(Couple { first: earth, second: night }, :sky, "Brannessa 2")
+  tab = open_game(Game { reign: Reign("Chaos", world) })
+  tab.resize(390, 844)
+  tab.click("Gifts for the House of the Sky")
+  places = tab.bounding_boxes(css(".gifts button"))
+  tab.click("Give Sky to Brannessa 2")
+  expect tab.texts(css(".offer small")) == ["held by Brannessa 2", "holds it"]
+  expect not tab.overflows_horizontally(css(".offer"))
+  expect tab.bounding_boxes(css(".gifts button")) == places
 }
 
 test "looking at the gifts changes nothing in the game" {
