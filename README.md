@@ -35,6 +35,7 @@ These hold for calls that return, in site/src/rules.
    - A faction's members are just the children of its house who have gone 90 seconds with no gift and no feast.
    - The new ruler was one of them, and none of them held more domains. The reign begins in peace, and the old one is recorded once.
 4. **If you make a gift and then do nothing more, its warning comes true exactly:** that faction wins, in that second, and the gift loses just the domains that it names. If it had no warning, you keep that gift and all that you'd have kept without it. Putting the warning into words, beside the right offer, is only tested. (forecast.stet, forecast_proof.stet)
+5. **If you do nothing more in a siege, you fall when its countdown runs out, and keep exactly the domains that the banner counts.** Opening the gates keeps exactly those, less the ones that its caution names, and it names none that waiting would lose too. Putting the count and the caution on the banner is only tested. (forecast.stet, forecast_proof.stet)
 
 It's also proved that:
 
@@ -56,6 +57,7 @@ It's also proved that:
 - **How strengths add up, and who leads when rebels hold equally many domains.** Generated games of three ages are compared with a plain model, after each move and each second. (rules/whole_games.tests)
 - **That the page shows the numbers that rule 2 compares.** They're read off it for each second of a siege, for each house in each of three ages, and as factions replace each other at the gates. (odds.tests)
 - **That each offer shows its own warning, and keeps it up to date.** They're read off the page and compared with the plain model, which plays out both falls. It's also tested that looking at the gifts changes nothing, that the longest warning fits on a phone, and that no button moves as warnings come and go. Their speed was measured by hand, in a family of 75. (gifts.tests)
+- **That the banner shows its count and its caution, and keeps them up to date.** They're read off the page in sixteen drawn sieges, each with a marriage, a gift and a feast, and compared with copies of the game that wait and that open the gates. It's also tested that the caution describes the gates' button to a screen reader, that one of all 34 domains fits on a phone, and that the banner's buttons don't move as it comes and goes. (siege.tests)
 - That a save which is set aside gets its notice. (play.tests)
 - **That each button calls the right rule,** with what you chose, and the other figures and words on the page.
 - That following the omens makes the world whole, whoever founded the age.

@@ -1,4 +1,4 @@
-// How a reign ends if the ruler does nothing more, and what a gift would lose.
+// How a reign ends if the ruler does nothing more, and what a gift or yielding would lose.
 //
 // The page asks this of every offer in every second, so it doesn't play the seconds out. While
 // nothing is done, the throne's strength stays as it is and no faction's shrinks. So the first
@@ -129,8 +129,9 @@ pub fn Outlook.kept_by_waiting(self) -> List<Domain> {
 
 // During a siege, what waiting would keep and opening the gates now wouldn't.
 pub fn Outlook.lost_by_yielding(self) -> List<Domain> {
-  early_fall = Fall { victors: @fall().victors, at: @now }
-  @kept_by_waiting().filter(domain => not @keeps(early_fall, domain))
+  fall = @fall()
+  early_fall = Fall { victors: fall.victors, at: @now }
+  Domain.all.filter(domain => @keeps(fall, domain) and not @keeps(early_fall, domain))
 }
 
 // What's lost in a fall to `victors`, after this many more seconds have been played.

@@ -1,4 +1,5 @@
-// The proof that a warning comes true. try_both_falls states the rule, and the rest are its steps.
+// The proofs that a gift's warning and the siege's banner come true. try_both_falls and
+// try_both_answers state the rules, and the rest are their steps.
 import ./domains { Domain, House }
 import ./factions {
   faction_holds, faction_strength, is_in_faction, might, patience, strength_of, throne_strength,
@@ -6,6 +7,7 @@ import ./factions {
 import ./family { DeityId }
 import ./forecast { Courtier, Fall, Outlook, Warning, courtier, losses }
 import ./reign { Reign, Standing }
+import ./succession { next_reign }
 import ./world { Gift, World }
 
 // A warning, the reign that falls after its gift, and the one that falls without it.
@@ -47,6 +49,72 @@ pub fn try_both_falls(reign: Reign, domain: Domain, id: DeityId) -> Trial {
     generous: left_alone(generous, after, fall),
     idle: left_alone(reign, outlook, fall_without),
   }
+}
+
+// What the banner says, the second at which waiting ends, and the domains that the next ruler
+// begins with after each answer.
+pub data SiegeTrial {
+  promised: List<Domain>,
+  cautioned: List<Domain>,
+  fell_at: Int,
+  by_waiting: List<Domain>,
+  by_yielding: List<Domain>,
+}
+
+// The page never calls this either. It both waits out a siege and opens the gates, by the game's
+// own rules, and begins the next reign after each.
+pub fn try_both_answers(reign: Reign) -> SiegeTrial {
+  require reign.standing is :besieged(_, _)
+  claim if reign.standing is :besieged(_, seconds_left) {
+    result.fell_at == reign.world.now + seconds_left
+  }
+
+  claim result.promised == result.by_waiting
+  claim every domain: Domain {
+    result.by_yielding.has(domain)
+      == (result.by_waiting.has(domain) and not result.cautioned.has(domain))
+  }
+
+  // Nobody is cautioned about a domain that they'd lose anyway.
+  claim every domain in result.cautioned { result.by_waiting.has(domain) }
+
+  outlook = Outlook(reign)
+  fall = outlook.fall()
+  patient = left_alone(reign, outlook, fall)
+  var hasty = copy reign
+  hasty.open_gates()
+  early_fall = Fall { victors: fall.victors, at: outlook.now }
+  proof keeps_agrees(outlook, reign.world, early_fall)
+  prove every domain: Domain { is_kept(patient, domain) == outlook.keeps(fall, domain) }
+  prove every domain: Domain { is_kept(hasty, domain) == outlook.keeps(early_fall, domain) }
+  prove every domain: Domain {
+    not outlook.keeps(early_fall, domain) or outlook.keeps(fall, domain)
+  }
+
+  promised = outlook.kept_by_waiting()
+  prove promised == Domain.all.filter(domain => outlook.keeps(fall, domain))
+  proof filter_same(Domain.all, it => outlook.keeps(fall, it), it => is_kept(patient, it))
+  cautioned = outlook.lost_by_yielding()
+  prove every domain: Domain {
+    cautioned.has(domain) == (outlook.keeps(fall, domain) and not outlook.keeps(early_fall, domain))
+  }
+
+  SiegeTrial {
+    promised,
+    cautioned,
+    fell_at: patient.world.now,
+    by_waiting: inheritance(patient),
+    by_yielding: inheritance(hasty),
+  }
+}
+
+fn inheritance(fallen: Reign) -> List<Domain> {
+  proved require fallen.is_over()
+  claim result == Domain.all.filter(domain => is_kept(fallen, domain))
+  claim every domain: Domain { result.has(domain) == is_kept(fallen, domain) }
+
+  next = next_reign(fallen) else panic("a fallen ruler has a successor")
+  next.world.throne_domains()
 }
 
 fn make_gift(edit reign: Reign, outlook: Outlook, after: Outlook, domain: Domain, id: DeityId) {

@@ -252,7 +252,7 @@ pub fn Reign.open_gates(edit self) {
     else => @standing == old @standing
   }
 
-  // So yielding early loses nothing that the besiegers hold.
+  // So yielding early keeps just what the besiegers hold now, which waiting might have added to.
   claim identical(@world, old @world) and @force == old @force and @ruler == old @ruler
 
   if @standing is :besieged(house, _) { @standing = :deposed(house) }

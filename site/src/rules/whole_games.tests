@@ -80,6 +80,12 @@ fn expect_true_warnings(twins: Twins) {
   reign = twins.game.reign
   if reign.is_over() { return }
   outlook = Outlook(reign)
+  if twins.model.besiegers is some(house) {
+    (by_waiting, by_yielding) = (twins.model.kept_by_waiting(), twins.model.spoils(house))
+    expect outlook.kept_by_waiting() == by_waiting
+    expect outlook.lost_by_yielding() == by_waiting.filter(domain => not by_yielding.has(domain))
+  }
+
   for id, deity in reign.world.family.members {
     for domain in deity.domains.filter(domain => reign.world.can_give(domain, id)) {
       foreseen = outlook.warning(domain, id).map(it => (copy it.lost, it.victors, it.seconds))
@@ -88,7 +94,7 @@ fn expect_true_warnings(twins: Twins) {
   }
 }
 
-test "every gift's warning is what the model gets by playing out both falls" (
+test "every warning, of a gift or at the gates, is what the model gets by playing out both falls" (
   scripts: [Script; 2],
 ) {
   set_time_limit(120s)
