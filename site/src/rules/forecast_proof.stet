@@ -83,6 +83,9 @@ pub fn try_both_answers(reign: Reign) -> SiegeTrial {
   patient = left_alone(reign, outlook, fall)
   var hasty = copy reign
   hasty.open_gates()
+
+  // Yielding is the same fall, only earlier. Nobody leaves a faction in between, so it keeps no
+  // more.
   early_fall = Fall { victors: fall.victors, at: outlook.now }
   proof keeps_agrees(outlook, reign.world, early_fall)
   prove every domain: Domain { is_kept(patient, domain) == outlook.keeps(fall, domain) }
@@ -161,12 +164,15 @@ fn play_second(edit reign: Reign, outlook: Outlook, fall: Fall) {
 
   spec before = reign
   reign.pass_second()
+
+  // A second that passes leaves the outlook true.
   proof time_changes_nothing(outlook, before.world, reign.world)
   proof strengths_agree(outlook, before.world)
   proof strengths_agree(outlook, reign.world)
   proof no_faction_shrinks(outlook, before.world.now, reign.world.now)
   proof no_faction_shrinks(outlook, reign.world.now, fall.at - 31)
 
+  // No faction shrinks, so the besiegers stay.
   prove if before.standing is :besieged(house, _) { reign.standing.challenger() == house }
 }
 
