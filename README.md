@@ -9,6 +9,10 @@ It's written in Stet, whose pages are experimental. It has been tried only in Ch
     stet prove          # proves the claims
     stet release        # writes the site to site/dist
 
+## An open question
+
+**What should the steward do if it gets its first chance with one second left?** That happens if you switch it on, change your house, make a gift or come by the price just then. Decrees act at the end of a second, and the next ends in your fall, yet a steward that can pay mustn't let you fall. The game keeps that promise: the steward feasts just before the last second is played, as you could have, and the banner says "in 1s". That second's income comes too late to help.
+
 ## How to play
 
 Bring all 36 domains into the world at once. That usually takes several reigns.
@@ -18,6 +22,26 @@ Bring all 36 domains into the world at once. That usually takes several reigns.
 - **Give** domains to the children of one house, wait until they rebel, and let their faction win. You go on as its leader, with the domains that it held. An offer of a domain that another child already holds names that child.
 - **A warning** on an offer says what that gift would lose if you then did nothing more, and left the gates shut. That's its own domain if the fall doesn't keep it, and any other that you'd have kept without the gift. It names the faction that would win and the seconds of play until then, and forbids nothing.
 - **The siege's banner** counts the domains that you'll keep when its countdown runs out, if you do nothing more. That includes gifts to a child who will have joined the besiegers by then. If opening the gates now would keep less, a caution names each domain that it would lose, and forbids nothing. The court lists only what each faction holds now.
+
+### Decrees
+
+Decrees appear once your first reign has three children, and in every later age. Choose an heir house, and then switch each on or off, free, at any time. They start off, and your choices last until "Start over".
+
+They act at the end of each second played, after its income and any new siege. In peace the matchmaker acts and then the almoner, and otherwise only the steward does.
+
+- **The matchmaker** makes one marriage, if you can pay. It follows the first omen for a domain of your house, or else the first. A couple that you're arranging stays chosen.
+- **The almoner** gives each domain that you hold to the youngest child of your house who was born to it. It goes in the court's order, heeds no warnings, and stops if a siege begins.
+- **The steward** feasts the besiegers once five seconds or fewer are left, as soon as you can pay. It leaves them be only if they're your house, and waiting would keep every domain that its children hold.
+
+When the steward is going to feast, the banner says when, and how many domains opening the gates now would keep, in place of its countdown, its count and its caution. It also says if the steward can't pay in time. A gift's warning supposes that your decrees do nothing more either, and says so while any is on.
+
+Decrees sleep when the gods do, and make up nothing afterwards. They never open the gates or begin the next age.
+
+### The family tree
+
+Choosing a deity brings out the lines to its parents and its children, and fades the rest. A name is at least 10 pixels high. Where the names don't fit, only the chosen deities' are shown, until you zoom in. Rebels differ in their looks, and those at your gates stand out.
+
+### Saving and resting
 
 The game is saved in the browser. While the page is closed or hidden, or "How to play" is open, nobody's grudge grows, and you earn a quarter of your income for up to eight hours. "How to play" pauses only its own window, so a second one that's in sight plays on.
 
