@@ -1,5 +1,7 @@
-// Everything that's saved: this reign, the ages before it, and how far the clock has been followed.
+// Everything that's saved: this reign, the ages before it, the decrees, and how far the clock has
+// been followed.
 import json { Json }
+import ./decrees { Decree, Decrees }
 import ./domains { Domain, House }
 import ./economy { income }
 import ./factions { faction_holds, is_in_faction, leader }
@@ -17,6 +19,8 @@ const longest_watched_gap = 3
 const sleeping_share = 4
 const longest_paid_sleep = 8 * 60 * 60
 
+const children_before_decrees = 3
+
 // A reign that has ended.
 pub data Age {
   ruler: Text,
@@ -33,6 +37,7 @@ pub data Game {
   past: List<Age> = [],
   // The second, counted from 1970, that the game has been played up to.
   clock: Size? = none,
+  decrees: Decrees? = none,
 }
 
 pub Game is Json
@@ -42,6 +47,33 @@ pub fn Game.new() -> Game { Game { reign: Reign("Chaos", World(Family())) } }
 // Whether a domain has been seen in any age.
 pub fn Game.knows(self, domain: Domain) -> Bool {
   @reign.world.family.has(domain) or @past.any(age => age.domains.has(domain))
+}
+
+pub fn Game.offers_decrees(self) -> Bool {
+  not @past.is_empty() or @reign.world.family.child_count() >= children_before_decrees
+}
+
+pub fn Game.choose_house(edit self, house: House) {
+  if not @offers_decrees() { return }
+  if edit @decrees is some(decrees) { decrees.house = house } else { @decrees = Decrees { house } }
+}
+
+// Does nothing until a house has been chosen.
+pub fn Game.switch_decree(edit self, decree: Decree, is_on: Bool) {
+  if edit @decrees is some(decrees) { decrees.switch(decree, is_on) }
+}
+
+pub fn Game.has_decreed(self, decree: Decree) -> Bool {
+  @decrees is some(decrees) and decrees.is_on(decree)
+}
+
+// The clock picks the names of the matchmaker's children, so that two windows which play the same
+// second at once agree on them.
+fn Game.play_second(edit self, clock_second: Size) {
+  match @decrees {
+    some(decrees) => decrees.play_second(edit @reign, u16.wrap(clock_second) *% 40_503)
+    none => @reign.pass_second()
+  }
 }
 
 // Plays up to the second `now`, and returns the force that gathered while nobody was watching.
@@ -68,7 +100,7 @@ pub fn Game.catch_up(edit self, now: Size, was_away: Bool) -> Int {
   gap = max(now - (@clock else now), 0)
   @clock = now
   if not was_away and gap <= longest_watched_gap {
-    for _ in 0..gap { @reign.pass_second() }
+    for behind in reverse 0..gap { @play_second(now - behind) }
     return 0
   }
 

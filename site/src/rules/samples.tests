@@ -1,6 +1,10 @@
 // A small world that the tests share.
+import ./decrees { Decree }
+import ./domains { House }
+import ./economy { Force }
 import ./family { Couple, Family }
-import ./reign { Reign }
+import ./game { Game }
+import ./reign { Reign, SavedReign }
 import ./world { World }
 
 pub const earth = 0
@@ -23,4 +27,26 @@ pub fn let_pass(edit world: World, seconds: Int) {
 
 pub fn reign_for(edit reign: Reign, seconds: Int) {
   for _ in 0..seconds { reign.pass_second() }
+}
+
+// Chaos rules that world at second 0, with no force and an income of 31, and has just made these
+// decrees.
+pub fn decreed_game(house: House, decrees: [Decree]) -> Game {
+  var game = with_force(Game { reign: Reign("Chaos", rainy_world()) }, 0)
+  game.choose_house(house)
+  for decree in decrees { game.switch_decree(decree, true) }
+  game
+}
+
+pub fn with_force(game: Game, force: Force) -> Game {
+  saved = SavedReign { ..game.reign.stand_in(), force }
+  Game { ..game, reign: Reign.from_stand_in(saved) else panic("any force can be saved") }
+}
+
+// Watches the game until this second of the reign, or its fall. The clock is left unset, so that a
+// page can go on from there.
+pub fn play_until(edit game: Game, second: Size) {
+  game.clock = game.reign.world.now
+  for now in game.reign.world.now + 1..=second { _ = game.catch_up(now, was_away: false) }
+  game.clock = none
 }
