@@ -1,6 +1,6 @@
 // Standing orders, which do for the ruler what the ruler could have done by hand.
 import json { Json }
-import ./domains { House }
+import ./domains { Domain, House }
 import ./economy { marriage_price }
 import ./family { Family, Omen }
 import ./names { invent_name }
@@ -22,7 +22,10 @@ pub fn Decrees.switch(edit self, decree: Decree, is_on: Bool) {
 // Plays one second of the reign. `roll` picks the name of any child who's born in it.
 pub fn Decrees.play_second(self, edit reign: Reign, roll: u16) {
   reign.pass_second()
-  if reign.standing is :secure and @is_on(:matchmaker) { make_match(edit reign, @house, roll) }
+  if reign.standing is :secure {
+    if @is_on(:matchmaker) { make_match(edit reign, @house, roll) }
+    if @is_on(:almoner) { give_alms(edit reign, @house) }
+  }
 }
 
 fn favored_omen(family: Family, house: House) -> Omen? {
@@ -35,4 +38,13 @@ fn make_match(edit reign: Reign, house: House, roll: u16) {
   if not reign.can_pay(marriage_price(reign.world.family)) { return }
   omen = favored_omen(reign.world.family, house) else return
   _ = reign.marry(omen.couple, omen.calling, invent_name(reign, omen.calling.house, roll))
+}
+
+fn give_alms(edit reign: Reign, house: House) {
+  children = reign.world.family.children_of(house)
+  for domain in Domain.all {
+    if reign.standing is not :secure { return }
+    youngest = children.last_where(id => reign.world.can_give(domain, id)) else continue
+    _ = reign.give(domain, youngest)
+  }
 }

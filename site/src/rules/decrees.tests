@@ -1,10 +1,11 @@
 import json
 import ./domains { Domain }
 import ./economy { most_force }
+import ./factions { faction_domains, faction_strength, throne_strength }
 import ./family { Couple }
 import ./game { Game }
 import ./samples { aurel, decreed_game, earth, nerea, night, play_until, thalis, with_force }
-import ./world { World }
+import ./world { Gift, World }
 
 // The calling and the second of birth of each child after the first three.
 fn births(game: Game) -> List<(Domain, Int)> {
@@ -76,4 +77,38 @@ test "no match is made in a siege, even in the second that it begins" {
   game.switch_decree(:matchmaker, true)
   play_until(edit game, 400)
   expect births(game).is_empty() and game.reign.standing == :deposed(:sea)
+}
+
+test "the almoner gives each domain to the youngest heir of its house, in the court's order" {
+  var game = decreed_game(:sea, [:almoner])
+  play_until(edit game, 120)
+  expect game.reign.world.gifts
+    == [Domain.sky, :sea, :rain].map(domain => Gift { domain, holder: nerea, at: 1 })
+  expect game.reign.standing == :secure
+  play_until(edit game, 121)
+  expect game.reign.standing == :besieged(:sea, 30)
+  expect faction_strength(game.reign.world, :sea) == 31 and throne_strength(game.reign.world) == 30
+  play_until(edit game, 200)
+  expect game.reign.is_over() and game.reign.world.now == 151
+  expect faction_domains(game.reign.world, :sea) == [:sky, :sea, :rain]
+}
+
+test "the almoner gives the matchmaker's child its domains in the second of its birth" {
+  var game = decreed_game(:night, [:matchmaker, :almoner])
+  play_until(edit game, 12)
+  expect game.reign.world.gifts
+    == [Domain.sky, :stars].map(domain => Gift { domain, holder: nerea + 1, at: 12 })
+}
+
+// Aurel has 41. Sky leaves the throne with 44 and Sea with 38, so Rain is never given.
+test "the almoner stops at the gift that begins a siege, and gives nothing during it" {
+  var game = decreed_game(:sea, [])
+  play_until(edit game, 290)
+  expect game.reign.feast(:sea)
+  play_until(edit game, 479)
+  game.switch_decree(:almoner, true)
+  play_until(edit game, 480)
+  expect game.reign.standing == :besieged(:sky, 30)
+  play_until(edit game, 600)
+  expect game.reign.world.gifts.map(gift => gift.domain) == [:sky, :sea]
 }
