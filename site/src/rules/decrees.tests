@@ -1,10 +1,12 @@
 import json
 import ./domains { Domain }
-import ./economy { most_force }
+import ./economy { income, most_force }
 import ./factions { faction_domains, faction_strength, throne_strength }
 import ./family { Couple }
 import ./game { Game }
-import ./samples { aurel, decreed_game, earth, nerea, night, play_until, thalis, with_force }
+import ./samples {
+  aurel, decreed_game, earth, nerea, night, play_until, stewarded_game, thalis, with_force,
+}
 import ./world { Gift, World }
 
 // The calling and the second of birth of each child after the first three.
@@ -111,4 +113,98 @@ test "the almoner stops at the gift that begins a siege, and gives nothing durin
   expect game.reign.standing == :besieged(:sky, 30)
   play_until(edit game, 600)
   expect game.reign.world.gifts.map(gift => gift.domain) == [:sky, :sea]
+}
+
+fn feasts(game: Game) -> List<(House, Int)> {
+  game.reign.world.feasts.map(feast => (feast.house, feast.at))
+}
+
+fn stewardship(game: Game) -> Stewardship {
+  (game.decrees else panic("a house has been chosen")).stewardship(game.reign)
+}
+
+// Plays until this second, and returns what was spent in it.
+fn spent_at(edit game: Game, second: Size) -> Int {
+  play_until(edit game, second - 1)
+  unspent = game.reign.force + income(game.reign.world)
+  play_until(edit game, second)
+  unspent - game.reign.force
+}
+
+fn expect_fall(edit game: Game, victors: House, second: Int, kept: [Domain]) {
+  play_until(edit game, second + 100)
+  expect game.reign.standing == :deposed(victors) and game.reign.world.now == second
+  expect faction_domains(game.reign.world, victors) == kept
+}
+
+test "the steward feasts another house with five seconds left, and leaves its own be" {
+  var game = decreed_game(:sky, [:steward])
+  play_until(edit game, 300)
+  expect game.reign.standing == :besieged(:sea, 30) and stewardship(game) == :feasts_in(25)
+  expect spent_at(edit game, 325) == 310
+  play_until(edit game, 560)
+  expect game.reign.standing == :besieged(:sky, 30) and stewardship(game) == :stands_by
+  expect_fall(edit game, :sky, 590, [])
+  expect feasts(game) == [(:sea, 325)]
+}
+
+test "the steward feasts its own house if the fall would lose a domain of its children's" {
+  var game = stewarded_game(351)
+  expect spent_at(edit game, 435) == 230 and game.reign.standing == :besieged(:sky, 30)
+  expect spent_at(edit game, 460) == 460
+  play_until(edit game, 595)
+  expect game.reign.standing == :besieged(:sea, 30)
+  expect_fall(edit game, :sea, 625, [:sea, :rain])
+  expect feasts(game) == [(:sea, 435), (:sky, 460)]
+}
+
+test "the steward counts on a child who rejoins in the very second of the fall" {
+  var game = stewarded_game(350)
+  expect_fall(edit game, :sea, 440, [:sea, :rain])
+  expect feasts(game).is_empty()
+}
+
+test "the steward doesn't mind losing what another house's child holds" {
+  var game = decreed_game(:sea, [:steward])
+  expect game.reign.give(:sky, aurel)
+  expect_fall(edit game, :sea, 310, [])
+  expect feasts(game).is_empty()
+}
+
+test "the steward feasts as soon as it can pay, but the last second's income is too late" {
+  var game = stewarded_game(351)
+  play_until(edit game, 433)
+  var enough = with_force(game, 92), too_little = with_force(game, 91)
+  expect stewardship(enough) == :feasts_in(6) and stewardship(too_little) == :cannot_pay_in_time
+  play_until(edit enough, 439)
+  expect feasts(enough) == [(:sea, 439)] and enough.reign.force == 0
+  expect_fall(edit too_little, :sea, 440, [])
+}
+
+test "a steward that's switched on with one second left feasts before that second is played" {
+  var game = decreed_game(:sky, [])
+  play_until(edit game, 329)
+  game.switch_decree(:steward, true)
+  expect game.reign.standing == :besieged(:sea, 1) and stewardship(game) == :feasts_in(1)
+  var by_hand = copy game.reign
+  expect by_hand.feast(:sea)
+  by_hand.pass_second()
+  play_until(edit game, 330)
+  expect game.reign == by_hand and game.reign.standing == :secure
+}
+
+test "the matchmaker waits for the second after the steward's feast" {
+  var game = decreed_game(:sky, [:steward])
+  play_until(edit game, 300)
+  game.switch_decree(:matchmaker, true)
+  play_until(edit game, 326)
+  expect feasts(game) == [(:sea, 325)] and births(game) == [(:stars, 326)]
+}
+
+test "all three decrees run a reign to its end" {
+  var game = decreed_game(:sky, Decree.all)
+  expect_fall(edit game, :sky, 305, [:sky, :sea, :stars, :rain, :sun, :clouds, :dawn, :rainbow])
+  expect births(game)
+    == [(:stars, 13), (:sun, 30), (:clouds, 58), (:dawn, 90), (:rainbow, 131), (:mountains, 198)]
+  expect feasts(game) == [(:sky, 166), (:sea, 275)] and game.past.is_empty()
 }

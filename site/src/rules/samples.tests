@@ -1,6 +1,6 @@
 // A small world that the tests share.
 import ./decrees { Decree }
-import ./domains { House }
+import ./domains { Domain, House }
 import ./economy { Force }
 import ./family { Couple, Family }
 import ./game { Game }
@@ -49,4 +49,16 @@ pub fn play_until(edit game: Game, second: Size) {
   game.clock = game.reign.world.now
   for now in game.reign.world.now + 1..=second { _ = game.catch_up(now, was_away: false) }
   game.clock = none
+}
+
+// The steward serves the House of the Sea. Nerea was given Sea at second 200, and has just been
+// given Rain.
+pub fn stewarded_game(rain_at: Size) -> Game {
+  var game = decreed_game(:sea, [:steward])
+  for (domain, second) in [(Domain.sea, 200), (Domain.rain, rain_at)] {
+    play_until(edit game, second)
+    expect game.reign.give(domain, nerea)
+  }
+
+  game
 }
