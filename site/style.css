@@ -30,7 +30,7 @@
   background: var(--background);
 }
 
-.panel { display: flex; flex-direction: column; min-height: 0; border-inline-start: 1px solid var(--border) }
+.panel { display: flex; flex-direction: column; min-height: 0; overflow-y: auto; border-inline-start: 1px solid var(--border) }
 
 h2, h3 { font-family: var(--font-heading); letter-spacing: 0 }
 dialog h2 { font-size: 1.5rem; font-weight: 400 }

@@ -3,6 +3,7 @@ import widgets/toasts
 import widgets/tooltips
 import ./altar { Altar }
 import ./books { Books }
+import ./edicts { Edicts }
 import ./play
 import ./stage { Stage }
 
@@ -17,6 +18,7 @@ view Page() {
     <Stage/>
     <aside class="panel">
       <Altar/>
+      if play.game.offers_decrees() { <Edicts/> }
       <Books/>
     </aside>
     <dialog.ConfirmDialog/>

@@ -19,10 +19,17 @@ pub live calling: Domain? = if @wish is some(wish) and @callings.has(wish) {
 }
 
 // Ids mean someone else in a new age, or after starting over.
-task clear_when_the_family_changes {
-  restart on play.era, play.family.members.size
+task clear_when_an_age_begins {
+  restart on play.era
 
   clear()
+}
+
+// The matchmaker's marriages leave a couple chosen.
+task clear_when_the_family_changes {
+  restart on play.family.members.size
+
+  if not play.game.has_decreed(:matchmaker) { clear() }
 }
 
 pub fn clear() {

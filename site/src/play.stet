@@ -1,6 +1,7 @@
 // The game in progress. It's saved in the browser at each change, and is the same in every tab.
 import storage
 import widgets/toasts
+import ./rules/decrees { Decree }
 import ./rules/domains { Domain, House }
 import ./rules/economy
 import ./rules/family { Couple, DeityId }
@@ -87,6 +88,10 @@ pub fn marry(couple: Couple, calling: Domain) -> Bool {
 pub fn feast(house: House) { _ = change(it => it.reign.feast(house)) }
 
 pub fn give(domain: Domain, id: DeityId) { _ = change(it => it.reign.give(domain, id)) }
+
+pub fn choose_house(house: House) { change(it => it.choose_house(house)) }
+
+pub fn switch_decree(decree: Decree, is_on: Bool) { change(it => it.switch_decree(decree, is_on)) }
 
 pub fn open_gates() { change(it => it.reign.open_gates()) }
 
