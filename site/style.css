@@ -48,7 +48,9 @@ dialog h2 { font-size: 1.5rem; font-weight: 400 }
 
   /* The page can be scrolled clear of the siege's banner, even with its longest caution. */
   .game:has(.siege) { padding-bottom: 6rem }
+  .game:has(.stewarded) { padding-bottom: 9rem }
   .game:has(#gates-caution) { padding-bottom: 15rem }
+  .game:has(.stewarded #gates-caution) { padding-bottom: 18rem }
 
   .panel { border: 0 }
 }

@@ -1,7 +1,7 @@
 // The game in progress. It's saved in the browser at each change, and is the same in every tab.
 import storage
 import widgets/toasts
-import ./rules/decrees { Decree }
+import ./rules/decrees { Decree, Stewardship }
 import ./rules/domains { Domain, House }
 import ./rules/economy
 import ./rules/family { Couple, DeityId }
@@ -17,6 +17,7 @@ pub live reign = @game.reign
 pub live world = @reign.world
 pub live family = @world.family
 pub live outlook = Outlook(@reign)
+pub live stewardship: Stewardship = @game.decrees.map(it => it.stewardship(@reign)) else :stands_by
 
 // This changes whenever another age begins, in any tab. The number of ages isn't enough, since
 // starting over may leave that as it was.

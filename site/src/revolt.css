@@ -21,6 +21,7 @@
 .siege p { margin: 0; font-size: 0.82rem; line-height: 1.3; color: var(--parchment) }
 .siege strong { display: block; font: 1.3rem var(--font-heading); color: var(--wrath) }
 .tidings { flex: 1 }
+.shortfall { color: var(--gold) }
 #gates-caution { order: -1; width: 100%; padding-bottom: 0.4rem; color: var(--gold) }
 
 /* The buttons keep to the bottom corner, with room for any price, so that no words move them. */

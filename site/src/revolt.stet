@@ -25,18 +25,27 @@ view Odds(house: House) {
 
 view Siege(house: House, seconds_left: Int) {
   live kept = play.outlook.kept_by_waiting().size
-  live at_risk = play.outlook.lost_by_yielding()
+  live held = faction_domains(play.world, house).size
+  live at_risk: List<Domain> =
+    if play.stewardship is :feasts_in(_) { [] } else { play.outlook.lost_by_yielding() }
   live price = feast_price(play.world)
 
   <div class="tremor"></div>
-  <div class="siege">
+  <div class="siege" class.stewarded={play.stewardship != :stands_by}>
     <Icon name={icons.swords}/>
     <p class="tidings">
       <strong role="alert">"The {house.faction} is at your gates"</strong>
       <Odds house={house}/>
       <span role="timer">
-        " You fall in {seconds_left}s, keeping {@kept.with_noun("domain", "domains")}."
+        if play.stewardship is :feasts_in(seconds) {
+          " The steward will feast them in {seconds}s. Opening the gates now would keep {@held.with_noun("domain", "domains")}."
+        } else {
+          " You fall in {seconds_left}s, keeping {@kept.with_noun("domain", "domains")}."
+        }
       </span>
+      if play.stewardship is :cannot_pay_in_time {
+        <span class="shortfall">" The steward can't pay for a feast in time."</span>
+      }
     </p>
     if not @at_risk.is_empty() {
       <p id="gates-caution">

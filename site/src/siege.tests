@@ -3,12 +3,15 @@ import json
 import random
 import test_tabs { BrowserTab, css, role, wait }
 import ./rules/domains { Domain, House }
-import ./rules/economy { most_force }
+import ./rules/economy { Force, most_force }
 import ./rules/family { Couple }
 import ./rules/game { Game }
 import ./rules/model { Twins }
 import ./rules/reign { Reign }
-import ./rules/samples { aurel, earth, let_pass, nerea, night, rainy_world, reign_for, thalis }
+import ./rules/samples {
+  aurel, decreed_game, earth, let_pass, nerea, night, play_until, rainy_world, reign_for,
+  stewarded_game, thalis, with_force,
+}
 import ./rules/words { listed }
 import ./staging { crowded_game, generous_game, open_game }
 
@@ -267,4 +270,105 @@ test "no button moves as a caution comes with another faction" {
   places = tab.bounding_boxes(css(".siege button"))
   tab.click(css(".siege button:first-child"))
   expect caution(tab) == would_lose("Sky") and tab.bounding_boxes(css(".siege button")) == places
+}
+
+fn will_feast(seconds: Int, kept: Str) -> Text {
+  "The steward will feast them in {seconds}s. Opening the gates now would keep {kept}."
+}
+
+fn is_short(tab: BrowserTab) -> Bool {
+  tab.is_visible("The steward can't pay for a feast in time.")
+}
+
+fn switch_steward(tab: BrowserTab) {
+  for target in [css(".edicts summary"), "Steward", css(".edicts summary")] { tab.click(target) }
+}
+
+test "the banner counts down to the steward's feast, and to the fall as soon as it's switched off" {
+  var game = decreed_game(:sky, [:steward])
+  play_until(edit game, 300)
+  tab = open_game(game)
+  expect countdown(tab) == will_feast(25, "0 domains")
+  switch_steward(tab)
+  expect countdown(tab) == "You fall in 30s, keeping 0 domains." and not is_short(tab)
+  switch_steward(tab)
+  for seconds in reverse 1..=25 {
+    expect countdown(tab) == will_feast(seconds, "0 domains") and not is_short(tab)
+    wait(1s)
+  }
+
+  expect tab.count(css(".siege")) == 0 and tab.texts(css("#force")) == ["9,765"]
+  wait(235s)
+  expect tab.is_visible("The Bright Host is at your gates")
+  expect countdown(tab) == "You fall in 30s, keeping 0 domains." and not is_short(tab)
+}
+
+fn with_steward(take game: Game, house: House) -> Game {
+  game.choose_house(house)
+  game.switch_decree(:steward, true)
+  game
+}
+
+test "the steward's banner has no caution, and counts just what opening the gates would keep" {
+  game = generous_game([(:sea, thalis, 0), (:rain, nerea, 100), (:sky, nerea, 230)], 310)
+  tab = open_game(with_steward(game, :sky))
+  expect countdown(tab) == will_feast(25, "1 domain") and caution(tab) is none
+  wait(10s)
+  expect countdown(tab) == will_feast(15, "3 domains")
+  tab.click("Open the gates")
+  expect kept(tab) == ["Sky", "Sea", "Rain"]
+}
+
+fn open_poor_siege(force: Force) -> BrowserTab {
+  var game = stewarded_game(351)
+  play_until(edit game, 433)
+  open_game(with_force(game, force))
+}
+
+test "a steward that has to save up feasts in the second that the banner names" {
+  tab = open_poor_siege(92)
+  for seconds in reverse 1..=6 {
+    expect countdown(tab) == will_feast(seconds, "0 domains") and not is_short(tab)
+    wait(1s)
+  }
+
+  expect tab.is_visible("The Bright Host is at your gates") and tab.texts(css("#force")) == ["0"]
+}
+
+test "the banner says when the steward can't pay in time, until a last stir of the void pays" {
+  tab = open_poor_siege(91)
+  for seconds in reverse 1..=7 {
+    expect countdown(tab) == "You fall in {seconds}s, keeping 0 domains." and is_short(tab)
+    if seconds > 1 { wait(1s) }
+  }
+
+  is_stirred = each(false, true)
+  if is_stirred {
+    tab.click("Stir the void")
+    expect countdown(tab) == will_feast(1, "0 domains") and not is_short(tab)
+  }
+
+  wait(1s)
+  expect tab.is_visible(css(".fall")) == not is_stirred
+}
+
+test "the steward's words fit the screen, cover no button, and move none" {
+  set_time_limit(120s)
+  (width, height) = screens[each(0..4)]
+  game = game_with_all_at_risk()
+  tab = open_game(game)
+  tab.resize(width, height)
+  places = tab.bounding_boxes(css(".siege button"))
+  for force in [most_force, 0] {
+    // The fourth feast costs 40 seconds of income, which can't be saved up in a siege.
+    stewarded = with_steward(with_force(game, force), :sky)
+    tab.store(:local, "children-of-chaos", json.encode(stewarded))
+    expect is_short(tab) == (force == 0) and (caution(tab) is none) == (force > 0)
+    expect tab.bounding_boxes(css(".siege button")) == places
+    tab.scroll_by(css(".tidings"), 0.0, 5000.0)
+    banner = tab.bounding_box(css(".siege"))
+    expect banner.y >= 0.0 and not tab.overflows_horizontally(css(".siege"))
+    expect not tab.bounding_boxes(css(".scene button, .court li"))
+      .any(part => part.overlaps(banner))
+  }
 }
