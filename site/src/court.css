@@ -15,5 +15,6 @@ h2 { display: flex; justify-content: space-between; margin: 0; font-size: 1.1rem
 .dealings > button { flex: none; font-size: 0.75rem }
 p { margin: 0; font-size: 0.78rem; line-height: 1.25; color: var(--faded) }
 #counsel { min-height: 2lh }
+#counsel.long { min-height: 3lh }
 .news { flex: 1 }
 .holdings { display: flex; flex-wrap: wrap; gap: 0.15rem 0.6rem; margin-top: 0.25rem; color: var(--parchment) }

@@ -23,7 +23,7 @@ pub view Court() {
         <span class="strength">{@throne}</span>
       </h2>
       <Bar strength={@throne}/>
-      <p id="counsel">{counsel(play.world)}</p>
+      <p id="counsel" class.long={play.game.offers_decrees()}>{counsel(play.game)}</p>
     </li>
     for house in House.all { <Faction house={house}/> }
   </ul>

@@ -140,3 +140,26 @@ test "a reign runs itself, in one window or two, and its fall waits for an answe
   expect tab.has_text(css("#age"), "The Second Age")
   expect in_force(tab) == "House of the Sky: Matchmaker, Almoner, Steward on"
 }
+
+test "the court's advice names a decree that would help, once there are any" {
+  expect not open_tab("/", browser: "newcomer").has_text(css("#counsel"), "ecree")
+  tab = open_game(rainy_game(89))
+  expect tab.has_text(css("#counsel"), "Under Decrees, the matchmaker can help.")
+  wait(1s)
+  expect tab.has_text(css("#counsel"), "Under Decrees, the almoner can help.")
+  open_decrees(tab)
+  for label in ["House of the Sea", "Almoner"] { tab.click(label) }
+  expect tab.has_text(css("#counsel"), "By your decree, the almoner is helping.")
+  wait(1s)
+  expect tab.has_text(css("#counsel"), "Under Decrees, the steward can help.")
+}
+
+test "how to play explains the decrees, which sleep while it's read" {
+  tab = open_game(decreed_game(:sea, [:matchmaker, :almoner]))
+  tab.click("How to play")
+  expect tab.has_text(css(".guide"), "choose an heir house")
+  wait(100s)
+  tab.click("Wake the gods")
+  expect tab.texts(css("#force")) == ["775"]
+  expect tab.count(css(".deity")) == 5 and tab.count(css(".held")) == 0
+}

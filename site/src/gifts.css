@@ -4,6 +4,10 @@ p { color: var(--faded) }
 p strong { font-weight: 400; color: var(--parchment) }
 
 ul { list-style: none; padding: 0; max-height: 52dvh; overflow-y: auto; outline: none }
+
+/* The matchmaker may add a child while the gifts are open, which mustn't make the dialog jump. */
+.growing { height: 52dvh }
+
 li { display: flex; align-items: center; gap: 0.5rem; margin: 0; padding-block: 0.35rem; border-top: 1px solid var(--border) }
 .who { flex: none; width: 8.5rem }
 .who strong { font: 1.1rem var(--font-heading) }

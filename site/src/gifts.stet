@@ -2,13 +2,15 @@
 import widgets/dialog
 import ./face { Portrait }
 import ./play
+import ./rules/decrees { Decree }
 import ./rules/domains { Domain, House }
 import ./rules/factions { faction_strength, might, mood, patience, throne_strength }
 import ./rules/family { DeityId }
 import ./rules/words { caution, longest_caution, temper }
 import ./sigils { NamedSigil }
 
-live room_for_caution = longest_caution(play.family)
+live has_decrees = Decree.all.any(decree => play.game.has_decreed(decree))
+live room_for_caution = longest_caution(play.family, @has_decrees)
 
 pub view GiftDialog(house: House, on.close) {
   <dialog.Dialog class="gifts house-{house.name}" aria-label="Gifts" on.close={on.close()}>
@@ -17,7 +19,7 @@ pub view GiftDialog(house: House, on.close) {
       "A gift keeps a child loyal for {patience} seconds. It costs you half of that domain's tribute, and all of its strength. "
       <strong>"If that child later helps to depose you, the domain lives on."</strong>
     </p>
-    <ul tabindex="-1" autofocus>
+    <ul class.growing={play.game.has_decreed(:matchmaker)} tabindex="-1" autofocus>
       for id in play.family.children_of(house) { <Heir id={id}/> }
     </ul>
     <footer>
@@ -73,7 +75,9 @@ view Offer(domain: Domain, id: DeityId, name: Str) {
       <small>{@holding else "give · {might(domain)} strength"}</small>
     </button>
     if @warning is some(warning) {
-      <p class="caution"><span class="loss" id={@warning_id}>{caution(warning)}</span></p>
+      <p class="caution">
+        <span class="loss" id={@warning_id}>{caution(warning, @has_decrees)}</span>
+      </p>
     }
   </div>
 }

@@ -1,11 +1,14 @@
 import json
-import test_tabs { BrowserTab, css, open_blank_tab, wait }
+import test_tabs { BrowserTab, becomes_true, css, open_blank_tab, wait }
+import ./rules/decrees { Decree }
 import ./rules/domains { House }
 import ./rules/family { Couple }
 import ./rules/game { Game }
 import ./rules/model { Twins }
 import ./rules/reign { Reign }
-import ./rules/samples { aurel, earth, let_pass, nerea, night, rainy_world, reign_for }
+import ./rules/samples {
+  aurel, decreed_game, earth, let_pass, nerea, night, rainy_world, reign_for,
+}
 import ./rules/words { listed }
 import ./staging { crowded_game, generous_game, open_game, rainy_game }
 
@@ -223,4 +226,31 @@ test "a warning of 33 domains fits its offer in a family of 75, and moves no but
   wait(1s)
   expect tab.texts(css(".loss")).all(text => text.split(',').list().size < 32)
   expect tab.bounding_boxes(css(".gifts button")) == places
+}
+
+test "while any decree is on, a warning is the same, and supposes that they do nothing either" {
+  decrees = [Decree.matchmaker, :almoner, :steward].filter(_ => each(false, true))
+  tab = open_game(decreed_game(:sky, decrees))
+  tab.click("Gifts for the House of the Sky")
+  expect warning_on(tab, "Give Sky to Aurel")
+    == if decrees.is_empty() {
+      loses("Sky", "Drowned Court", 310)
+    } else {
+      "Loses Sky if you do nothing more, and your decrees do nothing more either: you'd fall to the Drowned Court in 310 seconds of play."
+    }
+}
+
+test "the longer warning fits its offer, and the matchmaker's child moves no button" {
+  set_time_limit(120s)
+  (width, height) = screens[each(0..4)]
+  tab = open_game(decreed_game(:sky, [:matchmaker]))
+  tab.resize(width, height)
+  wait(12s)
+  tab.click("Gifts for the House of the Sky")
+  (offer, warning) = (tab.bounding_box(css(".prospect")), tab.bounding_box(css(".loss")))
+  expect warning.y + warning.height <= offer.y + offer.height
+  buttons = css("[aria-label='Give Sky to Aurel'], .gifts footer button")
+  places = tab.bounding_boxes(buttons)
+  expect becomes_true(30s, () => tab.count(css(".gifts li")) == 2)
+  expect tab.bounding_boxes(buttons) == places
 }

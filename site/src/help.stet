@@ -43,9 +43,13 @@ pub view Help() {
         <dd>
           "You can give a child any domain that it was born to, except Earth and Night. When you fall, you go on as the winners' leader, with just the domains that they held. Those pay {heirloom_factor} times as much, and marriages are cheap again. So breed many domains into one house, give generously, and let it win."
         </dd>
+        <dt>"Decree"</dt>
+        <dd>
+          "Once you have three children, and in every later age, you can choose an heir house and leave free decrees. The matchmaker marries, the almoner gives to that house, and the steward feasts besiegers. They pay what you would, and never open the gates or begin the next age."
+        </dd>
         <dt>"Rest"</dt>
         <dd>
-          "While you're away, or reading this, the gods sleep. They bear no new grudges, and pay a quarter of their tribute for up to eight hours."
+          "While you're away, or reading this, the gods sleep, and so do your decrees. The gods bear no new grudges, and pay a quarter of their tribute for up to eight hours."
         </dd>
       </dl>
       <footer>

@@ -1,9 +1,18 @@
-// A sentence of advice for wherever the player has got to.
+// Advice for wherever the player has got to.
+import ./decrees { Decree }
 import ./domains { Domain, House }
 import ./factions { rebels }
-import ./world { World }
+import ./game { Game }
 
-pub fn counsel(world: World) -> Text {
+// Adds a word about the decree that would help, once there are decrees.
+fn with_decree(game: Game, advice: Str, decree: Decree) -> Text {
+  if not game.offers_decrees() { return advice }
+  if game.has_decreed(decree) { return "{advice} By your decree, the {decree.name} is helping." }
+  "{advice} Under Decrees, the {decree.name} can help."
+}
+
+pub fn counsel(game: Game) -> Text {
+  world = game.reign.world
   family = world.family
   has_rebels = House.all.any(house => not rebels(world, house).is_empty())
   if family.is_whole() {
@@ -11,12 +20,12 @@ pub fn counsel(world: World) -> Text {
   }
 
   if not world.gifts.is_empty() {
-    return "Neglect the house that holds your gifts, and feast its rivals, so that the right faction wins."
+    return with_decree(game, "Neglect the house that holds your gifts, and feast its rivals, so that the right faction wins.", :steward)
   }
 
   if has_rebels {
-    return "You will fall, and keep only what the winning faction holds. Pick a house, and give it gifts."
+    return with_decree(game, "You will fall, and keep only what the winning faction holds. Pick a house, and give it gifts.", :almoner)
   }
 
-  "Bring all {Domain.all.size} domains into the world. Every child adds to your income, but resents being neglected."
+  with_decree(game, "Bring all {Domain.all.size} domains into the world. Every child adds to your income, but resents being neglected.", :matchmaker)
 }
