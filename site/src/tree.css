@@ -2,7 +2,11 @@
 svg { display: block; width: 100%; height: 100cqh; padding-bottom: var(--button-strip); margin-inline: auto; overflow: visible }
 
 .descent { fill: none; stroke: var(--house); stroke-width: 1.2; opacity: 0.65; transition: d 0.7s, opacity 0.3s; animation: appear 1.5s }
-.descent.traced { stroke-width: 2.4; opacity: 1 }
+.descent.faded { opacity: 0.14 }
+
+/* A dark edge sets it off from the landscape, and it doesn't thin as the family grows. */
+.descent.traced { stroke-width: 2.6; vector-effect: non-scaling-stroke; opacity: 1; filter: drop-shadow(0 0 1.5px var(--ink)) drop-shadow(0 0 1.5px var(--ink)) }
+.to-child { animation-duration: 0.3s }
 
 .deity { transition: translate 0.7s; cursor: pointer; outline: none }
 .aura { fill: transparent; stroke: transparent; stroke-width: 1.5; transition: fill 0.2s, stroke 0.2s }

@@ -28,9 +28,11 @@ pub view Tree() {
           <path
             class="descent house-{deity.house().name}"
             class.traced={betrothal.chosen.has(id)}
+            class.faded={not betrothal.chosen.is_empty() and not betrothal.chosen.has(id)}
             d="{descent(@frame.spots[parents.first], child)}{descent(@frame.spots[parents.second], child)}"
           />
         }
+        for id in betrothal.chosen { <LinesToChildren parent={id} spots={@frame.spots}/> }
         for id, deity in play.family.members key id {
           <Member id={id} deity={deity} spot={@frame.spots[id]}/>
         }
@@ -44,6 +46,18 @@ fn descent(parent: Spot, child: Spot) -> Text {
   (top, bottom) = (parent.y + 36, child.y - 20)
   bend = min((bottom - top) * 3 / 4, 60)
   "M{parent.x} {top}C{parent.x} {top + bend} {child.x} {bottom - bend} {child.x} {bottom}"
+}
+
+// A child's own path leads to both of its parents, so the half that's wanted is drawn over it.
+view LinesToChildren(parent: DeityId, spots: [Spot]) {
+  for id, child in play.family.members key id {
+    if child.parents is some(parents) and (parents.first == parent or parents.second == parent) {
+      <path
+        class="descent traced to-child house-{child.house().name}"
+        d={descent(spots[parent], spots[id])}
+      />
+    }
+  }
 }
 
 view Member(id: DeityId, deity: Deity, spot: Spot) {

@@ -16,6 +16,23 @@ test "the tree shows everyone, with a line to each child from both of its parent
     == "M-96 84C-96 105 0 91 0 112M96 84C96 105 0 91 0 112"
 }
 
+test "choosing a deity brings out the lines to its parents and its children, and fades the rest" {
+  tab = open_game(rainy_game(0))
+  expect tab.count(css(".traced, .faded")) == 0
+  tab.click("Thalis")
+
+  // Thalis, at (-40, 216), is the child of Earth and Aurel. The line from there to Nerea, at
+  // (40, 300), is brought out, and the one from her other parent isn't.
+  expect tab.attribute(css(".traced:not(.to-child)"), "d")
+    == "M-96 84C-96 144 -40 136 -40 196M0 168C0 189 -40 175 -40 196"
+  expect tab.attribute(css(".to-child"), "d") == "M-40 252C-40 273 40 259 40 280"
+  expect tab.count(css(".faded")) == 2
+  tab.click("Earth")
+  expect tab.count(css(".to-child")) == 3 and tab.count(css(".traced")) == 4
+  for name in ["Release Earth", "Release Thalis"] { tab.click(name) }
+  expect tab.count(css(".traced, .faded")) == 0
+}
+
 test "faces show neglect" {
   tab = open_game(rainy_game(59))
   expect tab.count(css(".deity .content")) == 3
