@@ -32,7 +32,7 @@ pub view Edicts() {
           <span class="house-{house.name}">"{house.label}: "</span>
           if @in_force.is_empty() { "all off" } else { "{@in_force.map(title).join(", ")} on" }
         } else {
-          "Choose an heir house, and leave standing orders"
+          "Choose an heir house"
         }
       </span>
     </summary>

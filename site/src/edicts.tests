@@ -5,7 +5,7 @@ import ./staging { open_game, open_save, rainy_game }
 with test_tabs
 
 const switches = ["Matchmaker", "Almoner", "Steward"]
-const no_house = "Choose an heir house, and leave standing orders"
+const no_house = "Choose an heir house"
 
 fn in_force(tab: BrowserTab) -> Text { tab.texts(css("#in-force")).join(" ") }
 

@@ -16,12 +16,37 @@ svg { display: block; width: 100%; height: 100cqh; padding-bottom: var(--button-
 .deity:focus-visible .aura { stroke: white; stroke-width: 3 }
 .figure { animation: birth 0.9s cubic-bezier(0.2, 1.5, 0.4, 1) }
 
+/* A name is at least 10 pixels high on the screen. --size is what that takes in the tree's own
+   units, and --fits is 1 if there's room for it, or else 0. tan(atan2(a, b)) divides two lengths. */
+@property --shown-width { syntax: "<length>"; inherits: false; initial-value: 0px }
+@property --shown-height { syntax: "<length>"; inherits: false; initial-value: 0px }
+
+.family {
+  --shown-width: min(100cqw, var(--width) + 200px);
+  --shown-height: calc(100cqh - var(--button-strip));
+  --shrinkage: max(tan(atan2(var(--width), var(--shown-width))), tan(atan2(var(--height), var(--shown-height))));
+  --size: max(var(--usual-size), 10.2 * var(--shrinkage) / var(--zoom));
+  --fits: round(down, min(1, var(--room) / var(--size)), 1);
+}
+
+.name { font-size: calc(1px * var(--size) * var(--fits)) }
+
+.callout text {
+  font-size: calc(1px * var(--size) * (1 - var(--fits)));
+  transform-box: fill-box;
+  translate: clamp(50% - var(--width) / 2 - var(--x), 0px, var(--width) / 2 - var(--x) - 50%) var(--drop, 0px);
+  pointer-events: none;
+}
+
+/* If the two are within eight letters' heights of each other, this one keeps a line below. */
+.lower { --drop: calc(max(0px, 1.3em - var(--down)) * round(down, min(1, 8 * var(--size) / max(var(--across), 1)), 1)) }
+
 text {
-  font: 13px var(--font-heading);
+  font-family: var(--font-heading);
   text-anchor: middle;
   fill: var(--parchment);
   stroke: var(--ink);
-  stroke-width: 3;
+  stroke-width: 0.23em;
   stroke-linejoin: round;
   paint-order: stroke;
 }

@@ -1,26 +1,37 @@
 // The family tree.
 import icons { Icon }
-import extra/zoomable { Zoomable }
+import extra/zoomable { Zoom, Zoomable }
 import ./betrothal
 import ./face { Face }
 import ./play
 import ./rules/domains { Domain }
 import ./rules/factions { mood }
 import ./rules/family { Deity, DeityId }
-import ./rules/layout { Spot, lay_out }
+import ./rules/layout { Layout, Spot, lay_out, name_size }
 import ./rules/words { listed }
 import ./sigils { sigil }
 
 pub view Tree() {
+  var zoom = Zoom()
   live frame = lay_out(play.family)
+  live name_room = @frame.name_room(play.family.members.map(caption))
+
+  // Even the deepest family can be enlarged until its names fit a phone.
+  live most_zoom = max(4.0, F64(@frame.width) / 300.0)
 
   <div class="tree">
-    <Zoomable label="The family tree" fills={true} most={4.0}>
+    <Zoomable label="The family tree" fills={true} zoom={edit @zoom} most={@most_zoom}>
       // A small family isn't blown up to fill the stage, since it would hide the landscape.
       <svg
+        class="family"
         viewBox="{-@frame.width / 2} 0 {@frame.width} {@frame.height}"
         preserveAspectRatio="xMidYMin"
         style.max-width="{@frame.width + 200}px"
+        style.--width="{@frame.width}px"
+        style.--height="{@frame.height}px"
+        style.--zoom={@zoom.scale}
+        style.--usual-size={name_size}
+        style.--room={@name_room}
       >
         for id, deity in play.family.members key id {
           parents = deity.parents else continue
@@ -36,6 +47,7 @@ pub view Tree() {
         for id, deity in play.family.members key id {
           <Member id={id} deity={deity} spot={@frame.spots[id]}/>
         }
+        <Callouts frame={@frame}/>
       </svg>
     </Zoomable>
   </div>
@@ -83,13 +95,38 @@ view Member(id: DeityId, deity: Deity, spot: Spot) {
       for place, domain in deity.domains key place {
         <Badge domain={domain} place={place} is_held={play.world.holder(domain) == id}/>
       }
-      if deity.name == play.reign.ruler and deity.parents is none {
-        <text class="ruler" y="33">"{deity.name} (you)"</text>
-      } else {
-        <text y="33">{deity.name}</text>
-      }
+      <Name deity={deity} class="name"/>
     </g>
   </g>
+}
+
+fn is_ruler(deity: Deity) -> Bool { deity.name == play.reign.ruler and deity.parents is none }
+
+fn caption(deity: Deity) -> Text {
+  if is_ruler(deity) { "{deity.name} (you)" } else { deity.name }
+}
+
+view Name(deity: Deity, ...text) {
+  <text class.ruler={is_ruler(deity)} y="23.5" dy="0.73em" ...>{caption(deity)}</text>
+}
+
+// The chosen deities' names, in front of everyone, for when the others don't fit. tree.css decides
+// that, and keeps these two in the frame and off each other.
+view Callouts(frame: Layout) {
+  live from_the_top = betrothal.chosen.sorted_by(id => frame.spots[id].y)
+
+  for id in @from_the_top {
+    (spot, upper) = (frame.spots[id], frame.spots[@from_the_top[0]])
+    <g class="callout" aria-hidden="true" style.translate="{spot.x}px {spot.y}px">
+      <Name
+        deity={play.family.members[id]}
+        class={if spot == upper { "upper" } else { "lower" }}
+        style.--x="{spot.x}px"
+        style.--across={(spot.x - upper.x).abs()}
+        style.--down="{spot.y - upper.y}px"
+      />
+    </g>
+  }
 }
 
 // The calling is large and on the left, and the other domains are on the right.

@@ -1,8 +1,11 @@
 import json
-import test_tabs { css, open_blank_tab, wait }
+import test_tabs { BrowserTab, css, open_blank_tab, wait }
 import ./rules/economy { most_force }
+import ./rules/family { Couple }
 import ./rules/game { Game }
-import ./staging { open_game, rainy_game }
+import ./rules/layout { lay_out }
+import ./rules/names { invent_name }
+import ./staging { crowded_game, open_game, rainy_game }
 
 with test_tabs
 
@@ -75,4 +78,84 @@ test "no button covers a deity, whatever the size of the family or the screen" {
       expect not buttons.any(button => button.overlaps(deity))
     }
   }
+}
+
+// Checks that the names which show can be read, and returns how many there are. A line of text is
+// about a tenth higher than its size.
+fn legible_names(tab: BrowserTab) -> Int {
+  wait(1s)
+  names = tab.bounding_boxes(css(".family text")).filter(name => name.height > 0.0)
+  for i, name in names {
+    expect name.height >= 10.5 and not names[..i].any(other => other.overlaps(name))
+  }
+
+  names.size
+}
+
+// Each child is the parent of the next, so the tree is as deep as it can be.
+fn dynasty(children: Int) -> Game {
+  var game = Game()
+  for elder in 1..=children {
+    game.reign.gather(most_force)
+    calling = game.reign.world.family.members[elder].calling()
+    name = invent_name(game.reign, :earth, u16(elder * 31))
+    expect game.reign.marry(Couple { first: 0, second: elder }, calling, name)
+  }
+
+  game
+}
+
+test "names that don't fit a phone show only for the chosen, until it's zoomed in" {
+  set_time_limit(120s)
+  game = match each(0..3) {
+    0 => game_of_omens(28)
+    1 => crowded_game()
+    else => dynasty(60)
+  }
+
+  members = game.reign.world.family.members
+  tab = open_game(game)
+  tab.resize(390, 844)
+  if game.reign.world.family.is_whole() { tab.click("Show the family") }
+  expect legible_names(tab) == 0
+  for count, deity in members[members.size - 2..] {
+    tab.press_in(deity.name, "enter")
+    expect legible_names(tab) == count + 1
+  }
+
+  expect tab.texts(css(".callout")).sorted() == tab.texts(css(".suitor strong")).sorted()
+  while tab.is_enabled("Zoom in") {
+    tab.click("Zoom in")
+    shown = legible_names(tab)
+    expect shown == 2 or shown == members.size
+  }
+
+  expect legible_names(tab) == members.size
+}
+
+test "two chosen neighbors at the edge of a phone keep their names apart, and on the screen" {
+  game = crowded_game()
+  family = game.reign.world.family
+  spots = lay_out(family).spots
+  side = each(-1, 1)
+  outermost = family.ids().sorted_by(id => (spots[id].x * side, spots[id].y))
+  neighbor = outermost[1..].first_where(id => spots[id].y == spots[outermost[0]].y)
+    else panic("the widest row has several deities")
+  tab = open_game(game)
+  tab.resize(320, 568)
+  tab.click("Show the family")
+  for id in [outermost[0], neighbor] { tab.press_in(family.members[id].name, "enter") }
+  expect legible_names(tab) == 2
+  for name in tab.bounding_boxes(css(".callout text")) {
+    expect name.x >= -1.0 and name.x + name.width <= 321.0
+  }
+}
+
+test "names that fit are all shown, and grow to be read" {
+  set_time_limit(120s)
+  (children, width, height) = each((3, 320, 568), (10, 390, 844), (28, 1000, 600), (28, 1280, 800))
+  tab = open_game(game_of_omens(children))
+  tab.resize(width, height)
+  tab.press_in("Earth", "enter")
+  expect legible_names(tab) == children + 2
 }

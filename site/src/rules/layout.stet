@@ -57,3 +57,24 @@ fn sway(depth: Int, spare: Int) -> Int {
   lean = min(spare / 2, 40)
   if depth % 2 == 0 { -lean } else { lean }
 }
+
+// Names are drawn this large, and grow when the tree is shown too small to read them. Past the
+// largest size they'd touch the row below.
+pub const name_size = 13
+const largest_name_size = 20
+
+// How large these names can grow before one touches its neighbor or the edge of the frame. Half of
+// a name is taken to be 28 hundredths of its size for each letter, which allows for wide ones.
+pub fn Layout.name_room(self, names: [Text]) -> Int {
+  var room = largest_name_size
+  for id, spot in @spots {
+    half = 28 * names[id].size + 10
+    room = min(room, 100 * (@width / 2 - spot.x.abs()) / half)
+    for elder, other in @spots[..id] {
+      if other.y != spot.y { continue }
+      room = min(room, 100 * (other.x - spot.x).abs() / (half + 28 * names[elder].size))
+    }
+  }
+
+  max(room, name_size)
+}

@@ -34,3 +34,14 @@ test "a very large generation takes several rows" {
   expect_tidy(family)
   expect lay_out(family).width == 11 * 96
 }
+
+test "long names side by side leave less room to grow, but never less than the usual size" {
+  var family = Family()
+  for _ in 0..11 {
+    family.add_child(Couple { first: 0, second: 1 }, :sky, "Someone", 0)
+  }
+
+  for (letters, room) in [(5, 20), (10, 16), (15, 13)] {
+    expect lay_out(family).name_room(List.filled(13, "a".repeat(letters))) == room
+  }
+}
