@@ -22,11 +22,32 @@ const markings: List<Text> = [
   "M-3 15V18M0 15V19M3 15V18M0 -11V-11.5",
 ]
 
-table expression(mood: Mood) -> Str {
-  :serene     => "M-11 -1Q-7 3 -3.5 -1M11 -1Q7 3 3.5 -1M-4 10Q0 12.5 4 10"
-  :content    => "M-11 -5Q-7 -7.5 -4 -5.5M11 -5Q7 -7.5 4 -5.5M-5 9Q0 14 5 9"
-  :restless   => "M-11 -2.5H-3.5M11 -2.5H3.5M-4 11H4"
-  :rebellious => "M-12 -6L-3 -2M12 -6L3 -2M-5 12.5Q0 8 5 12.5"
+const rebel_brows: List<Text> = [
+  "M-12 -6L-3 -2M12 -6L3 -2",                        // A glare.
+  "M-12 -3H-3M3 -5Q8 -12 13 -6",                     // One raised in scorn.
+  "M-12 -3L-4 -8M12 -3L4 -8",                        // Wounded.
+  "M-13 -3H13M-10 3H-4M10 3H4",                      // Narrowed.
+  "M-13 -5L-9 -10L-2 -4M13 -5L9 -10L2 -4",           // Arched.
+]
+
+const rebel_mouths: List<Text> = [
+  "M-5 12.5Q0 8 5 12.5",                             // A scowl.
+  "M-6 12Q2 14 8 7.5",                               // A smirk.
+  "M-7 9H7V14H-7ZM-2.3 9V14M2.3 9V14",               // Clenched teeth.
+  "M-4 12.5A4 4 0 1 0 4 12.5A4 4 0 1 0 -4 12.5",     // A shout.
+  "M-7 9.5H7M-5 9.5L-3.7 14.5L-2.4 9.5M5 9.5L3.7 14.5L2.4 9.5",  // Fangs.
+  "M-9 7Q0 20 9 7Q0 12 -9 7Z",                       // A wicked grin.
+  "M-7 13L-3.5 10L0 13L3.5 10L7 13",                 // A snarl.
+]
+
+// The numbers of brows, mouths and markings have no common factor, so every mix of them turns up.
+fn expression(mood: Mood, looks: Size) -> Text {
+  match mood {
+    :serene => "M-11 -1Q-7 3 -3.5 -1M11 -1Q7 3 3.5 -1M-4 10Q0 12.5 4 10"
+    :content => "M-11 -5Q-7 -7.5 -4 -5.5M11 -5Q7 -7.5 4 -5.5M-5 9Q0 14 5 9"
+    :restless => "M-11 -2.5H-3.5M11 -2.5H3.5M-4 11H4"
+    :rebellious => rebel_brows[looks % rebel_brows.size] + rebel_mouths[looks % rebel_mouths.size]
+  }
 }
 
 pub view Face(name: Str, house: House, mood: Mood) {
@@ -36,7 +57,7 @@ pub view Face(name: Str, house: House, mood: Mood) {
     <path class="headdress" d={headdress(house, @looks % 2 == 0)}/>
     <path class="mask" d="M-18 -2A18 17 0 0 1 18 -2Q18 17 0 20Q-18 17 -18 -2Z"/>
     <path class="marking" d={markings[@looks / 2 % markings.size]}/>
-    <path class="features" d="{expression(mood)}M0 0V5.5H2"/>
+    <path class="features" d="{expression(mood, @looks)}M0 0V5.5H2"/>
     if mood != :serene {
       <circle class="eye" cx="-7" cy="-0.5" r="2.1"/>
       <circle class="eye" cx="7" cy="-0.5" r="2.1"/>

@@ -14,6 +14,7 @@ svg { display: block; width: 100%; height: 100cqh; padding-bottom: var(--button-
 .deity.promising .aura { fill: #f1cf7d33; stroke: var(--gold); stroke-width: 4; stroke-dasharray: 1 6; animation: turn 20s linear infinite }
 .deity[aria-pressed="true"] .aura { fill: #14101f99; stroke: var(--gold); stroke-width: 2 }
 .deity:focus-visible .aura { stroke: white; stroke-width: 3 }
+.blaze { fill: #e0262f; stroke: #ffd9a0; stroke-width: 1.5; stroke-linejoin: round; filter: drop-shadow(0 0 5px #ff3b30); animation: appear 0.6s; pointer-events: none }
 .figure { animation: birth 0.9s cubic-bezier(0.2, 1.5, 0.4, 1) }
 
 /* A name is at least 10 pixels high on the screen. --size is what that takes in the tree's own

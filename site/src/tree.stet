@@ -5,7 +5,7 @@ import ./betrothal
 import ./face { Face }
 import ./play
 import ./rules/domains { Domain }
-import ./rules/factions { mood }
+import ./rules/factions { is_in_faction, mood }
 import ./rules/family { Deity, DeityId }
 import ./rules/layout { Layout, Spot, lay_out, name_size }
 import ./rules/words { listed }
@@ -72,7 +72,13 @@ view LinesToChildren(parent: DeityId, spots: [Spot]) {
   }
 }
 
+// A ring of flames, behind each of the besiegers.
+const blaze = "M0 -41L7 -30L20 -37L20 -24L35 -27L28 -13L42 -9L30 0L40 11L26 13L29 27L15 22L0 30L-15 22L-29 27L-26 13L-40 11L-30 0L-42 -9L-28 -13L-35 -27L-20 -24L-20 -37L-7 -30Z"
+
 view Member(id: DeityId, deity: Deity, spot: Spot) {
+  live is_besieger =
+    play.reign.standing.challenger() is some(house) and is_in_faction(play.world, id, house)
+
   <g
     class="deity house-{deity.house().name}"
     style.translate="{spot.x}px {spot.y}px"
@@ -81,6 +87,7 @@ view Member(id: DeityId, deity: Deity, spot: Spot) {
     tabindex="0"
     aria-pressed={betrothal.chosen.has(id)}
     aria-label={deity.name}
+    aria-description={if @is_besieger { "At your gates" } else { none }}
     data-tip="Born to {listed(deity.domains)}"
     on.click={betrothal.toggle(id)}
     // Choosing someone and quickly letting them go isn't a wish to zoom. Fingers still reach the
@@ -89,6 +96,7 @@ view Member(id: DeityId, deity: Deity, spot: Spot) {
     on.keydown.enter={betrothal.toggle(id)}
     on.keydown.space.prevent={betrothal.toggle(id)}
   >
+    if @is_besieger { <path class="blaze" d={blaze}/> }
     <circle class="aura" r="39"/>
     <g class="figure">
       <Face name={deity.name} house={deity.house()} mood={mood(play.world, id)}/>

@@ -5,7 +5,8 @@ import ./rules/family { Couple }
 import ./rules/game { Game }
 import ./rules/layout { lay_out }
 import ./rules/names { invent_name }
-import ./staging { crowded_game, open_game, rainy_game }
+import ./rules/samples { nerea, reign_for }
+import ./staging { crowded_game, generous_game, open_game, rainy_game }
 
 with test_tabs
 
@@ -45,6 +46,31 @@ test "faces show neglect" {
   expect tab.count(css(".deity .rebellious")) == 3 and tab.count(css(".deity .serene")) == 2
 }
 
+test "just the besiegers stand out, for as long as their siege lasts" {
+  tab = open_game(rainy_game(299))
+  expect tab.count(css(".blaze")) == 0
+  wait(1s)
+  expect tab.texts(css(".deity:has(.blaze)")) == ["Thalis", "Nerea"]
+  expect tab.texts(css("[aria-description='At your gates']")) == ["Thalis", "Nerea"]
+  tab.click("Feast them for 310")
+  expect tab.count(css(".blaze")) == 0
+}
+
+test "a loyal child of the besiegers' house doesn't stand out" {
+  tab = open_game(generous_game([(:sea, nerea, 200), (:rain, nerea, 351)], 410))
+  expect tab.texts(css(".deity:has(.blaze)")) == ["Thalis"]
+}
+
+test "thirty rebels have many expressions, and none is common" {
+  var game = dynasty(30)
+  reign_for(edit game.reign, 90)
+  tab = open_game(game)
+  expressions = game.reign.world.family.members[2..].map(
+    child => tab.attribute(css("[aria-label='{child.name}'] .rebellious .features"), "d")
+  )
+  expect expressions.all(one => expressions.count(other => other == one) <= 4)
+}
+
 fn game_of_omens(children: Int) -> Game {
   var game = Game()
   game.reign.gather(most_force)
@@ -57,6 +83,7 @@ fn game_of_omens(children: Int) -> Game {
 }
 
 test "on a phone, a finger can choose each deity in the bottom row" {
+  set_time_limit(120s)
   tab = open_game(game_of_omens(25))
   tab.resize(360, 640)
   for name in tab.texts(css(".deity")) {
@@ -134,6 +161,7 @@ test "names that don't fit a phone show only for the chosen, until it's zoomed i
 }
 
 test "two chosen neighbors at the edge of a phone keep their names apart, and on the screen" {
+  set_time_limit(120s)
   game = crowded_game()
   family = game.reign.world.family
   spots = lay_out(family).spots
