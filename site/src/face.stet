@@ -23,21 +23,21 @@ const markings: List<Text> = [
 ]
 
 const rebel_brows: List<Text> = [
-  "M-12 -6L-3 -2M12 -6L3 -2",                        // A glare.
-  "M-12 -3H-3M3 -5Q8 -12 13 -6",                     // One raised in scorn.
-  "M-12 -3L-4 -8M12 -3L4 -8",                        // Wounded.
-  "M-13 -3H13M-10 3H-4M10 3H4",                      // Narrowed.
-  "M-13 -5L-9 -10L-2 -4M13 -5L9 -10L2 -4",           // Arched.
+  "M-12 -6L-3 -2M12 -6L3 -2",               // A glare.
+  "M-12 -3H-3M3 -5Q8 -12 13 -6",            // One raised in scorn.
+  "M-12 -3L-4 -8M12 -3L4 -8",               // Wounded.
+  "M-13 -3H13M-10 3H-4M10 3H4",             // Narrowed.
+  "M-13 -5L-9 -10L-2 -4M13 -5L9 -10L2 -4",  // Arched.
 ]
 
 const rebel_mouths: List<Text> = [
-  "M-5 12.5Q0 8 5 12.5",                             // A scowl.
-  "M-6 12Q2 14 8 7.5",                               // A smirk.
-  "M-7 9H7V14H-7ZM-2.3 9V14M2.3 9V14",               // Clenched teeth.
-  "M-4 12.5A4 4 0 1 0 4 12.5A4 4 0 1 0 -4 12.5",     // A shout.
+  "M-5 12.5Q0 8 5 12.5",                                         // A scowl.
+  "M-6 12Q2 14 8 7.5",                                           // A smirk.
+  "M-7 9H7V14H-7ZM-2.3 9V14M2.3 9V14",                           // Clenched teeth.
+  "M-4 12.5A4 4 0 1 0 4 12.5A4 4 0 1 0 -4 12.5",                 // A shout.
   "M-7 9.5H7M-5 9.5L-3.7 14.5L-2.4 9.5M5 9.5L3.7 14.5L2.4 9.5",  // Fangs.
-  "M-9 7Q0 20 9 7Q0 12 -9 7Z",                       // A wicked grin.
-  "M-7 13L-3.5 10L0 13L3.5 10L7 13",                 // A snarl.
+  "M-9 7Q0 20 9 7Q0 12 -9 7Z",                                   // A wicked grin.
+  "M-7 13L-3.5 10L0 13L3.5 10L7 13",                             // A snarl.
 ]
 
 // The numbers of brows, mouths and markings have no common factor, so every mix of them turns up.

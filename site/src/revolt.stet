@@ -26,8 +26,12 @@ view Odds(house: House) {
 view Siege(house: House, seconds_left: Int) {
   live kept = play.outlook.kept_by_waiting().size
   live held = faction_domains(play.world, house).size
-  live at_risk: List<Domain> =
-    if play.stewardship is :feasts_in(_) { [] } else { play.outlook.lost_by_yielding() }
+  live at_risk: List<Domain> = if play.stewardship is :feasts_in(_) {
+    []
+  } else {
+    play.outlook.lost_by_yielding()
+  }
+
   live price = feast_price(play.world)
 
   <div class="tremor"></div>

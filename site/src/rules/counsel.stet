@@ -7,7 +7,10 @@ import ./game { Game }
 // Adds a word about the decree that would help, once there are decrees.
 fn with_decree(game: Game, advice: Str, decree: Decree) -> Text {
   if not game.offers_decrees() { return advice }
-  if game.has_decreed(decree) { return "{advice} By your decree, the {decree.name} is helping." }
+  if game.has_decreed(decree) {
+    return "{advice} By your decree, the {decree.name} is helping."
+  }
+
   "{advice} Under Decrees, the {decree.name} can help."
 }
 
@@ -20,12 +23,24 @@ pub fn counsel(game: Game) -> Text {
   }
 
   if not world.gifts.is_empty() {
-    return with_decree(game, "Neglect the house that holds your gifts, and feast its rivals, so that the right faction wins.", :steward)
+    return with_decree(
+      game,
+      "Neglect the house that holds your gifts, and feast its rivals, so that the right faction wins.",
+      :steward,
+    )
   }
 
   if has_rebels {
-    return with_decree(game, "You will fall, and keep only what the winning faction holds. Pick a house, and give it gifts.", :almoner)
+    return with_decree(
+      game,
+      "You will fall, and keep only what the winning faction holds. Pick a house, and give it gifts.",
+      :almoner,
+    )
   }
 
-  with_decree(game, "Bring all {Domain.all.size} domains into the world. Every child adds to your income, but resents being neglected.", :matchmaker)
+  with_decree(
+    game,
+    "Bring all {Domain.all.size} domains into the world. Every child adds to your income, but resents being neglected.",
+    :matchmaker,
+  )
 }

@@ -54,7 +54,12 @@ pub fn temper(world: World, child: DeityId) -> Text {
 
 pub fn caution(warning: Warning, has_decrees: Bool) -> Text {
   time = warning.seconds.with_noun("second", "seconds")
-  idlers = if has_decrees { "you do nothing more, and your decrees do nothing more either" } else { "you do nothing more" }
+  idlers = if has_decrees {
+    "you do nothing more, and your decrees do nothing more either"
+  } else {
+    "you do nothing more"
+  }
+
   "Loses {listed(warning.lost)} if {idlers}: you'd fall to the {warning.victors.faction} in {time} of play."
 }
 
@@ -68,7 +73,10 @@ pub fn longest_caution(family: Family, has_decrees: Bool) -> Text {
           domain => not domain.is_primordial()
             and heirs.any(id => family.members[id].domains.has(domain))
         )
-        caution(Warning { lost: birthright + [Domain.mountains], victors: :sea, seconds: 9999 }, has_decrees)
+        caution(
+          Warning { lost: birthright + [Domain.mountains], victors: :sea, seconds: 9999 },
+          has_decrees,
+        )
       })
       .max_by(text => text.size)
     else panic("there are four houses")
