@@ -13,7 +13,7 @@ import ./world { Gift, World }
 // A warning, the reign that falls after its gift, and the one that falls without it.
 pub data Trial { warning: Warning?, generous: Reign, idle: Reign }
 
-spec fn is_kept(fallen: Reign, domain: Domain) -> Bool {
+pub spec fn is_kept(fallen: Reign, domain: Domain) -> Bool {
   fallen.standing is :deposed(victors) and faction_holds(fallen.world, victors, domain)
 }
 
@@ -263,7 +263,7 @@ proof fn courtier_agrees(world: World, id: DeityId, house: House) {
   claim courtier(world, id).is_in_faction(house, world.now) == is_in_faction(world, id, house)
 }
 
-proof fn strengths_agree(outlook: Outlook, world: World) {
+pub proof fn strengths_agree(outlook: Outlook, world: World) {
   require describes(outlook, world)
   claim every house: House {
     if faction_strength(world, house) returns strength {
@@ -292,7 +292,7 @@ proof fn eldest_agree(outlook: Outlook, world: World, house: House, count: Size)
   }
 }
 
-proof fn keeps_agrees(outlook: Outlook, world: World, fall: Fall) {
+pub proof fn keeps_agrees(outlook: Outlook, world: World, fall: Fall) {
   require describes(outlook, world) and world.now == fall.at
   claim every domain: Domain {
     faction_holds(world, fall.victors, domain) == outlook.keeps(fall, domain)
@@ -304,14 +304,14 @@ proof fn keeps_agrees(outlook: Outlook, world: World, fall: Fall) {
   }
 }
 
-proof fn no_faction_shrinks(outlook: Outlook, earlier: Int, later: Int) {
+pub proof fn no_faction_shrinks(outlook: Outlook, earlier: Int, later: Int) {
   claim every house: House {
     earlier > later
       or muster(outlook.courtiers, house, earlier) <= muster(outlook.courtiers, house, later)
   }
 }
 
-proof fn time_changes_nothing(outlook: Outlook, before: World, after: World) {
+pub proof fn time_changes_nothing(outlook: Outlook, before: World, after: World) {
   require describes(outlook, before)
   require after.family == before.family
     and after.gifts == before.gifts

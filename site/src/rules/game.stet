@@ -97,6 +97,9 @@ pub fn Game.catch_up(edit self, now: Size, was_away: Bool) -> Int {
       and seconds_left <= elapsed
   }
 
+  // No decree begins the next age, or changes another.
+  claim @past == old @past and @reign.ruler == old @reign.ruler and @decrees == old @decrees
+
   gap = max(now - (@clock else now), 0)
   @clock = now
   if not was_away and gap <= longest_watched_gap {
@@ -151,6 +154,8 @@ pub fn Game.begin_next_age(edit self) {
       and age.domains == fallen.world.family.domains()
       and age.kept == @reign.world.throne_domains()
   }
+
+  claim @decrees == old @decrees
 
   next = next_reign(@reign) else return
   @past.push(Age {
