@@ -160,8 +160,8 @@ fn give_alms(edit reign: Reign, house: House) {
   }
 
   for place, domain in Domain.all {
+    // Only alms have been given, and no earlier domain is left to give.
     invariant is_alms(before, reign, house)
-    invariant if is_fresh(before.standing) { is_fresh(reign.standing) }
     invariant every earlier: Domain {
       Int(earlier) >= place or every id in 0..before.world.family.members.size {
         before.world.family.members[id].house() != house or not reign.world.can_give(earlier, id)
@@ -184,12 +184,10 @@ fn Decrees.opposes(self, reign: Reign, besiegers: House) -> Bool {
   world = reign.world
   outlook = Outlook(reign)
   kept = outlook.kept_by_waiting()
+
+  // The fall keeps a gift to the besiegers' house just if its holder has rebelled by then.
   spec fall = outlook.fall()
   prove every gift in world.gifts { kept.has(gift.domain) == outlook.keeps(fall, gift.domain) }
-  prove every gift in world.gifts {
-    outlook.keeps(fall, gift.domain)
-      == courtier(world, gift.holder).is_in_faction(besiegers, fall.at)
-  }
 
   prove every gift in world.gifts {
     world.family.members[gift.holder].house() != besiegers

@@ -36,6 +36,7 @@ pub fn try_the_decrees(reign: Reign, decrees: Decrees, roll: u16) -> Vigil {
     and fall.at == reign.world.now + left
   var later = copy reign, seconds = 0
   while not later.is_over() and later.world.feasts.size == reign.world.feasts.size {
+    // Either the feast is still to come, or it has just come when it was due.
     invariant seconds >= 0
     invariant if later.world.feasts.size == reign.world.feasts.size {
       has_waited(reign, later, seconds)
@@ -47,7 +48,6 @@ pub fn try_the_decrees(reign: Reign, decrees: Decrees, roll: u16) -> Vigil {
         and later.world.feasts.last()?.house == fall.victors
     }
 
-    proof prices_stand(reign.world, later.world)
     proof forfeit_stands(reign.world, later.world, fall.victors, fall.at)
     wait_a_second(edit later, decrees, outlook, roll)
     seconds += 1
@@ -56,7 +56,6 @@ pub fn try_the_decrees(reign: Reign, decrees: Decrees, roll: u16) -> Vigil {
   promised = outlook.kept_by_waiting()
   prove promised == Domain.all.filter(domain => outlook.keeps(fall, domain))
   if later.is_over() {
-    prove has_waited(reign, later, seconds)
     prove later.standing == :deposed(fall.victors) and later.world.now == fall.at
     proof keeps_agrees(outlook, later.world, fall)
     prove every domain: Domain { is_kept(later, domain) == outlook.keeps(fall, domain) }
@@ -97,6 +96,7 @@ fn wait_a_second(edit reign: Reign, decrees: Decrees, outlook: Outlook, roll: u1
     }
   }
 
+  // With no feast the besiegers stay, and the steward's reasons don't change.
   var idle = copy reign
   idle.pass_second()
   proof time_changes_nothing(outlook, before.world, idle.world)
@@ -104,18 +104,12 @@ fn wait_a_second(edit reign: Reign, decrees: Decrees, outlook: Outlook, roll: u1
   proof strengths_agree(outlook, idle.world)
   proof no_faction_shrinks(outlook, before.world.now, idle.world.now)
   prove has_waited(before, idle, 1)
-  proof prices_stand(before.world, idle.world)
   prove if before.standing is :besieged(house, left) {
     would_forfeit(before.world, house, before.world.now + left)
       == would_forfeit(idle.world, house, before.world.now + left)
   }
 
   decrees.play_second(edit reign, roll)
-}
-
-proof fn prices_stand(before: World, after: World) {
-  require is_same_court(before, after)
-  claim income(after) == income(before) and feast_price(after) == feast_price(before)
 }
 
 proof fn forfeit_stands(before: World, after: World, house: House, second: Int) {
