@@ -25,7 +25,7 @@ Bring all 36 domains into the world at once. That usually takes several reigns.
 
 ### Decrees
 
-Decrees appear once your first reign has three children, and in every later age. Choose an heir house, and then switch each on or off, free, at any time. They start off, and your choices last until "Start over".
+Decrees appear once your first reign has three children, and in every later age. Choose an heir house, in the strip under the altar, and then switch each on or off, free, at any time. They start off, and your choices last until "Start over".
 
 They act at the end of each second played, after its income and any new siege. In peace the matchmaker acts and then the almoner, and otherwise only the steward does.
 
@@ -39,7 +39,7 @@ Decrees sleep when the gods do, and make up nothing afterwards. They never open 
 
 ### The family tree
 
-Choosing a deity brings out the lines to its parents and its children, and fades the rest. A name is at least 10 pixels high. Where the names don't fit, only the chosen deities' are shown, until you zoom in. Rebels differ in their looks, and those at your gates stand out.
+Choosing a deity brings out the lines to its parents and its children, and fades the rest. A name is at least 10 pixels high. Where the names don't fit, only the chosen deities' are shown, until you zoom in. Rebels have different expressions, and those at your gates are ringed with flames.
 
 ### Saving and resting
 
@@ -58,8 +58,16 @@ These hold for calls that return, in site/src/rules.
 3. **The new ruler holds exactly the domains that the winning faction held,** and the new world has only those, Earth and Night. A gift is kept only if its holder is in that faction when you fall. (game.stet, succession.stet, factions.stet)
    - A faction's members are just the children of its house who have gone 90 seconds with no gift and no feast.
    - The new ruler was one of them, and none of them held more domains. The reign begins in peace, and the old one is recorded once.
-4. **If you make a gift and then do nothing more, its warning comes true exactly:** that faction wins, in that second, and the gift loses just the domains that it names. If it had no warning, you keep that gift and all that you'd have kept without it. Putting the warning into words, beside the right offer, is only tested. (forecast.stet, forecast_proof.stet)
-5. **If you do nothing more in a siege, you fall when its countdown runs out, and keep exactly the domains that the banner counts.** Opening the gates keeps exactly those, less the ones that its caution names, and it names none that waiting would lose too. Putting the count and the caution on the banner is only tested. (forecast.stet, forecast_proof.stet)
+4. **If you make a gift, and then you and your decrees do nothing more, its warning comes true exactly:** that faction wins, in that second, and the gift loses just the domains that it names. If it had no warning, you keep that gift and all that you'd have kept without it. Putting the warning into words, beside the right offer, is only tested. (forecast.stet, forecast_proof.stet)
+5. **If you do nothing more in a siege, and the steward holds no feast, you fall when its countdown runs out, and keep exactly the domains that the banner counts.** Opening the gates keeps exactly those, less the ones that its caution names, and it names none that waiting would lose too. Putting the count and the caution on the banner is only tested. (forecast.stet, forecast_proof.stet)
+6. **Whatever decrees are on, if you do nothing more in a siege, the banner comes true.** The steward feasts those besiegers after exactly the seconds that it names. If it names none, you fall when the countdown runs out, and keep what it counts. That's for seconds that are played, since force that gathers while the gods sleep may change the steward's plan. (decrees_proof.stet)
+7. **If the steward is on and you can pay for a feast as a second begins, that second doesn't end in a fall to another house,** or in one that loses a domain which your house's children hold. (decrees.stet)
+8. **A decree does only what you could have done, at the same price.** With all of them off, a second is played just as it is with no decrees. (decrees.stet, game.stet)
+   - The matchmaker makes at most one marriage a second, by the omen that's described above, for exactly its price.
+   - The almoner changes nothing but gifts, each to the youngest child of your house who was born to the domain. Unless there's a siege, it leaves none ungiven.
+   - The steward holds one feast, for exactly its price, just when it's described as doing so.
+   - No decree takes any time, opens the gates, begins an age or acts while the gods sleep, and a new age keeps your choices.
+   - Which of them takes its turn when, the almoner's order and its stopping at a siege are only tested.
 
 It's also proved that:
 
@@ -82,6 +90,10 @@ It's also proved that:
 - **That the page shows the numbers that rule 2 compares.** They're read off it for each second of a siege, for each house in each of three ages, and as factions replace each other at the gates. (odds.tests)
 - **That each offer shows its own warning, and keeps it up to date.** They're read off the page and compared with the plain model, which plays out both falls. It's also tested that looking at the gifts changes nothing, that the longest warning fits on a phone, and that no button moves as warnings come and go. Their speed was measured by hand, in a family of 75. (gifts.tests)
 - **That the banner shows its count and its caution, and keeps them up to date.** They're read off the page in sixteen drawn sieges, each with a marriage, a gift and a feast, and compared with copies of the game that wait and that open the gates. It's also tested that the caution describes the gates' button to a screen reader, that one of all 34 domains fits on a phone, and that the banner's buttons don't move as it comes and goes. (siege.tests)
+- **That decrees take their turns as described.** Generated games, in which the house and the decrees keep changing, are compared after each second with a player who does it all by hand. (rules/decreed_games.tests)
+- **That the banner shows the steward's plan,** with what opening the gates would keep, and that its buttons don't move. (siege.tests)
+- When decrees appear, working them by keyboard and by touch, their labels for a screen reader, that a chosen couple stays chosen, and that a second window doesn't make them act twice. (edicts.tests)
+- Which lines of descent are brought out, which names show and how high they are, that rebels' expressions vary, and who's marked as a besieger. How they look was judged by eye. (tree.tests)
 - That a save which is set aside gets its notice. (play.tests)
 - **That each button calls the right rule,** with what you chose, and the other figures and words on the page.
 - That following the omens makes the world whole, whoever founded the age.
@@ -95,6 +107,8 @@ It's also proved that:
 - Victors who held a domain found the next tree, with just what they held. Their parents stay behind in the old age, and founders never rebel.
 - Any two deities may marry, more than once, and kinship is no bar.
 - A new age remembers the names of domains that you've seen, and a line about each earlier reign. Force isn't kept.
+- The almoner's gifts stay where they are if you change your house.
+- The foot of the gifts counts down to the besiegers' strike even when the steward will feast them, since it too supposes that nothing more is done. A matchmaker's child can lengthen the room that's kept for warnings there, which moves the offers.
 - Setting the device's clock back plays those seconds again.
 - A save that can't be read, or that fails the checks above, is set aside in the browser's storage, and a new game begins. The window that sets it aside says so, until you dismiss the notice or leave the page. If storage is full, the old save stays where it was until there's room.
 
@@ -102,9 +116,9 @@ It's also proved that:
 
 | In site/src | What it has |
 |-|-|
-| rules/ | The game, as plain values and functions. Read domains, family, world, factions, reign, succession and forecast, in that order |
+| rules/ | The game, as plain values and functions. Read domains, family, world, factions, reign, succession, forecast and decrees, in that order |
 | play.stet, betrothal.stet | The state: the saved game, and the marriage that's being arranged |
 | scenery/ | A drawing for each domain |
 | The rest | The views, starting from app.stet, with their styles and tests beside them |
 
-It uses Stet's look, icons, zoomable, data_table, dialog, tabs, toasts and tooltips. It leaves out tree_view, which draws an outline where each item has one parent, while here each has two. It also leaves out shortcuts, since there are no commands that need keys of their own. The notice of an unreadable save is the look's alert and not a toast, which would cover Earth and Night on a phone.
+It uses Stet's look, icons, zoomable, data_table, dialog, tabs, toasts and tooltips. It leaves out tree_view, which draws an outline where each item has one parent, while here each has two. It also leaves out shortcuts, since there are no commands that need keys of their own. The decrees are in a plain `details` and not a tab or a dialog, so that the banner and the court stay in sight. The notice of an unreadable save is the look's alert and not a toast, which would cover Earth and Night on a phone.
