@@ -18,11 +18,12 @@ svg { display: block; width: 100%; height: 100cqh; padding-bottom: var(--button-
 .figure { animation: birth 0.9s cubic-bezier(0.2, 1.5, 0.4, 1) }
 
 /* A name is at least 10 pixels high on the screen. --size is what that takes in the tree's own
-   units, and --fits is 1 if there's room for it, or else 0. tan(atan2(a, b)) divides two lengths. */
+   units, and --fits is 1 if there's room for it, or else 0. tan(atan2(a, b)) divides two lengths.
+   Each name works it out, since on the <svg> it would restyle the whole tree every second. */
 @property --shown-width { syntax: "<length>"; inherits: false; initial-value: 0px }
 @property --shown-height { syntax: "<length>"; inherits: false; initial-value: 0px }
 
-.family {
+text {
   --shown-width: min(100cqw, var(--width) + 200px);
   --shown-height: calc(100cqh - var(--button-strip));
   --shrinkage: max(tan(atan2(var(--width), var(--shown-width))), tan(atan2(var(--height), var(--shown-height))));
