@@ -67,7 +67,7 @@ These hold for calls that return, in site/src/rules.
    - The almoner changes nothing but gifts, each to the youngest child of your house who was born to the domain. Unless there's a siege, it leaves none ungiven.
    - The steward holds one feast, for exactly its price, just when it's described as doing so.
    - No decree takes any time, opens the gates, begins an age or acts while the gods sleep, and a new age keeps your choices.
-   - Which of them takes its turn when, the almoner's order and its stopping at a siege are only tested.
+   - That the clock plays each second with your decrees, which of them takes its turn when, the almoner's order and its stopping at a siege are only tested.
 
 It's also proved that:
 
