@@ -9,10 +9,6 @@ It's written in Stet, whose pages are experimental. It has been tried only in Ch
     stet prove          # proves the claims
     stet release        # writes the site to site/dist
 
-## An open question
-
-**What should the steward do if it gets its first chance with one second left?** That happens if you switch it on, change your house, make a gift or come by the price just then. Decrees act at the end of a second, and the next ends in your fall, yet a steward that can pay mustn't let you fall. The game keeps that promise: the steward feasts just before the last second is played, as you could have, and the banner says "in 1s". That second's income comes too late to help.
-
 ## How to play
 
 Bring all 36 domains into the world at once. That usually takes several reigns.
@@ -20,6 +16,7 @@ Bring all 36 domains into the world at once. That usually takes several reigns.
 - **Marry** two deities, by choosing them in the tree or by following an omen. Their child combines and inherits their domains, and raises your income. If one founder has both of a domain's sources, its omen arranges an heir first.
 - **Neglected** children join their house's faction after 90 seconds. One that gets stronger than you lays siege, and deposes you 30 seconds later. A feast breaks it up, for a while.
 - **Give** domains to the children of one house, wait until they rebel, and let their faction win. You go on as its leader, with the domains that it held. An offer of a domain that another child already holds names that child.
+- **Take back** a gift, yours or the almoner's, by the button beside its holder in the gifts. It's free, and works at any time before you're deposed, but only once for each domain in a reign. The domain is yours again at once, to keep or to give, though the tribute that you missed isn't made up. The child is as loyal, or as aggrieved, as if it had never had that gift, which can lift a siege or begin one. The story keeps the gift, and adds its taking back.
 - **A warning** on an offer says what that gift would lose if you then did nothing more, and left the gates shut. That's its own domain if the fall doesn't keep it, and any other that you'd have kept without the gift. It names the faction that would win and the seconds of play until then, and forbids nothing.
 - **The siege's banner** counts the domains that you'll keep when its countdown runs out, if you do nothing more. That includes gifts to a child who will have joined the besiegers by then. If opening the gates now would keep less, a caution names each domain that it would lose, and forbids nothing. The court lists only what each faction holds now.
 
@@ -33,9 +30,13 @@ They act at the end of each second played, after its income and any new siege. I
 - **The almoner** gives each domain that you hold to the youngest child of your house who was born to it. It goes in the court's order, heeds no warnings, and stops if a siege begins.
 - **The steward** feasts the besiegers once five seconds or fewer are left, as soon as you can pay. It leaves them be only if they're your house, and waiting would keep every domain that its children hold.
 
+The steward may get its first chance with one second left, if you switch it on, change your house, make a gift, take one back or come by the price just then. It then feasts just before that last second is played, as you could have, and the banner says "in 1s". That second's income comes too late to help.
+
+Taking a gift back switches the almoner off, until you switch it on again.
+
 When the steward is going to feast, the banner says when, and how many domains opening the gates now would keep, in place of its countdown, its count and its caution. It also says if the steward can't pay in time. A gift's warning supposes that your decrees do nothing more either, and says so while any is on.
 
-Decrees sleep when the gods do, and make up nothing afterwards. They never open the gates or begin the next age.
+Decrees sleep when the gods do, and make up nothing afterwards. They never take a gift back, open the gates or begin the next age.
 
 ### The family tree
 
