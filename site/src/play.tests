@@ -1,6 +1,7 @@
 // Which saves the page loads, and which it sets aside.
 import json
 import test_tabs { BrowserTab, css, open_blank_tab, open_tab, wait }
+import ./rules/game { Game }
 import ./staging { open_save, rainy_game }
 
 with test_tabs
@@ -205,4 +206,28 @@ test "a save whose child already has the ruler's name keeps it" {
   tab = open_save(played.replace("Helion", "Nerea"))
   wait(1s)
   expect tab.texts(css(".deity")) == ["Earth", "Night", "Nerea (you)", "Gorax", "Nerea"]
+}
+
+// The same game, if Helion had been given Sky and Forest, and both had been taken back.
+const retracted = played.replace(
+  `"feasts":`,
+  `"retractions":[`
+    + `{"gift":{"domain":"sky","holder":4,"at":11},"at":13,"place":0,"gifts_made":2},`
+    + `{"gift":{"domain":"forest","holder":4,"at":12},"at":14,"place":0,"gifts_made":2}],"feasts":`,
+)
+
+test "a save whose gifts couldn't have been taken back as it says is set aside" {
+  expect json.try_decode<Game>(retracted) is not none
+  (real, damaged) = each(
+    (`"domain":"sky"`, `"domain":"forest"`),        // It's taken back twice.
+    (`"domain":"sky"`, `"domain":"myth"`),          // Its holder wasn't born to it.
+    (`"holder":4,"at":11`, `"holder":99,"at":11`),  // Its holder isn't there.
+    (`"at":11}`, `"at":9}`),                        // It's given before its holder is born.
+    (`"at":13,`, `"at":10,`),                       // It's taken back before it's given.
+    (`"at":13,`, `"at":15,`),                       // They're out of order.
+    (`"at":14,`, `"at":21,`),                       // It's given again before it's taken back.
+    (`"at":14,"place":0`, `"at":14,"place":3`),     // It has no place among the gifts.
+    (`"gifts_made":2}]`, `"gifts_made":5}]`),       // It follows a gift that was never made.
+  )
+  expect_set_aside(retracted.replace(real, damaged))
 }

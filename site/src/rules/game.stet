@@ -67,6 +67,13 @@ pub fn Game.has_decreed(self, decree: Decree) -> Bool {
   @decrees is some(decrees) and decrees.is_on(decree)
 }
 
+// The almoner is switched off, or it would give the domain straight away again.
+pub fn Game.take_back(edit self, domain: Domain) -> Bool {
+  if not @reign.take_back(domain) { return false }
+  @switch_decree(:almoner, false)
+  true
+}
+
 // The clock picks the names of the matchmaker's children, so that two windows which play the same
 // second at once agree on them.
 fn Game.play_second(edit self, clock_second: Size) {

@@ -168,7 +168,7 @@ pub fn Reign.is_name_taken(self, name: Str) -> Bool {
   name == @ruler or @world.family.members.any(deity => deity.name == name)
 }
 
-// Each of these three deeds returns whether it was done. One that's refused changes nothing.
+// Each of these four deeds returns whether it was done. One that's refused changes nothing.
 pub fn Reign.marry(edit self, couple: Couple, calling: Domain, child_name: Str) -> Bool {
   proved require not @is_name_taken(child_name)
   spec elders = old @world.family
@@ -214,6 +214,13 @@ pub fn Reign.give(edit self, domain: Domain, id: DeityId) -> Bool {
 
   if @is_over() or not @world.can_give(domain, id) { return false }
   @world.give(domain, id)
+  @standing = review(@world, @standing)
+  true
+}
+
+pub fn Reign.take_back(edit self, domain: Domain) -> Bool {
+  if @is_over() or not @world.can_take_back(domain) { return false }
+  @world.take_back(domain)
   @standing = review(@world, @standing)
   true
 }

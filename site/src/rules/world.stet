@@ -9,9 +9,16 @@ pub data Feast { house: House, at: Size }
 pub Gift is Json
 pub Feast is Json
 
+// A gift that was taken back. Many deeds can share a second, so to keep them in order it has the
+// gift's `place` among those that were held then, and the number of `gifts_made` by then.
+pub data Retraction { gift: Gift, at: Size, place: Size, gifts_made: Size }
+pub Retraction is Json
+
 pub type World {
   pub readonly family: Family,
+  // Those that are still held. One that's taken back leaves this list, and so counts for nothing.
   pub readonly gifts: List<Gift> = [],
+  pub readonly retractions: List<Retraction> = [],
   pub readonly feasts: List<Feast> = [],
   pub readonly now: Size = 0,
 }
@@ -29,6 +36,24 @@ pub type World {
   // Gifts and feasts are listed as they happened, so the last is the latest.
   claim every i in 1..@gifts.size { @gifts[i - 1].at <= @gifts[i].at }
   claim every i in 1..@feasts.size { @feasts[i - 1].at <= @feasts[i].at }
+  // No domain is taken back twice.
+  // allow(slow-guard): There can be no more retractions than there are domains.
+  claim every later in 0..@retractions.size {
+    every earlier in 0..later { @retractions[earlier].gift.domain != @retractions[later].gift.domain }
+  }
+  // What was taken back could have been given, and has its place among the reign's gifts.
+  claim every i, it in @retractions {
+    is_heir(@family, it.gift.holder, it.gift.domain)
+      and @family.members[it.gift.holder].born_at <= it.gift.at <= it.at <= @now
+      and i < it.gifts_made - it.place
+      and it.gifts_made - @retractions.size <= @gifts.size
+  }
+  // Retractions are listed as they happened too, and no domain was given again before its own.
+  claim every i in 1..@retractions.size { @retractions[i - 1].at <= @retractions[i].at }
+  // allow(slow-guard): Neither list is longer than the list of domains.
+  claim every it in @retractions {
+    every gift in @gifts { gift.domain != it.gift.domain or it.at <= gift.at }
+  }
 
 pub World is Json
 
@@ -74,7 +99,7 @@ pub fn World.held_by(self, id: DeityId) -> List<Domain> {
 }
 
 pub fn World.can_give(self, domain: Domain, id: DeityId) -> Bool {
-  // Any domain but Earth and Night can be given, once, to any child who was born to it.
+  // Any domain but Earth and Night can be given to any child who was born to it, if none holds it.
   claim result
     == (domain is not :earth | :night
       and not @gifts.any(gift => gift.domain == domain)
@@ -93,6 +118,19 @@ pub fn World.give(edit self, domain: Domain, id: DeityId) {
   }
 
   @gifts.push(Gift { domain, holder: id, at: @now })
+}
+
+pub fn World.can_take_back(self, domain: Domain) -> Bool {
+  @holder(domain) is not none and not @retractions.any(it => it.gift.domain == domain)
+}
+
+pub fn World.take_back(edit self, domain: Domain) {
+  require @can_take_back(domain)
+
+  place = @gifts.find_where(gift => gift.domain == domain) else panic("a child holds it")
+  gifts_made = @gifts.size + @retractions.size
+  gift = @gifts.remove(place)
+  @retractions.push(Retraction { gift, at: @now, place, gifts_made })
 }
 
 pub fn World.add_child(edit self, couple: Couple, calling: Domain, name: Str) {
