@@ -90,7 +90,12 @@ fn expect_true_stewardship(game: Game) {
   expect not (is_harmed and game.reign.can_pay(feast_price(game.reign.world)))
 }
 
-type Move = choose(House) | switch(Decree, Bool) | endow(heir: u8) | spend_down(tenths: u8)
+type Move =
+  | choose(House)
+  | switch(Decree, Bool)
+  | endow(heir: u8)
+  | take_back(gift: u8)
+  | spend_down(tenths: u8)
 
 fn make_move(edit game: Game, move: Move) {
   match move {
@@ -98,6 +103,10 @@ fn make_move(edit game: Game, move: Move) {
     :switch(decree, is_on) => game.switch_decree(decree, is_on)
     :endow(heir) => for domain in Domain.all {
       _ = game.reign.give(domain, heir % game.reign.world.family.members.size)
+    }
+    :take_back(choice) => {
+      gifts = copy game.reign.world.gifts
+      if not gifts.is_empty() { _ = game.take_back(gifts[choice % gifts.size].domain) }
     }
     :spend_down(tenths) =>
       game = with_force(game, feast_price(game.reign.world) * (tenths % 12) / 10)

@@ -7,11 +7,26 @@ import ./game { Game }
 import ./reign { Reign }
 import ./samples { let_pass }
 
-data Child { name: Text, calling: Domain, held: List<Domain> = [], idle_seconds: Int = 0 }
+// A child's birth, a feast for its house, or a gift that it holds.
+data Favor { gift: Domain? = none, seconds_ago: Int = 0 }
+
+data Child {
+  name: Text,
+  calling: Domain,
+  held: List<Domain> = [],
+  favors: List<Favor> = [Favor {}],
+}
+
+fn Child.idle_seconds(self) -> Int { @favors.last()?.seconds_ago else panic("it was born") }
+
+fn Child.wait(edit self, seconds: Int) {
+  for edit favor in @favors { favor.seconds_ago += seconds }
+}
 
 pub data Model {
   ruler: Text = "Chaos",
   held: List<Domain> = [],
+  taken_back: List<Domain> = [],
   children: List<Child> = [],
   besiegers: House? = none,
   seconds_left: Int = 0,
@@ -19,10 +34,10 @@ pub data Model {
 
 fn worth(domains: [Domain]) -> Int { domains.sum(domain => 2 * domain.depth + 2) }
 
-fn Child.strength(self) -> Int { 1 + @calling.depth + worth(@held) + @idle_seconds / 10 - 9 }
+fn Child.strength(self) -> Int { 1 + @calling.depth + worth(@held) + @idle_seconds() / 10 - 9 }
 
 fn Model.faction(self, house: House) -> List<Child> {
-  @children.filter(child => child.calling.house == house and child.idle_seconds >= 90)
+  @children.filter(child => child.calling.house == house and child.idle_seconds() >= 90)
 }
 
 pub fn Model.throne(self) -> Int { 30 + worth(@held) }
@@ -50,7 +65,7 @@ fn Model.look_at_the_gates(edit self) {
 
 pub fn Model.pass_second(edit self) {
   if @has_fallen() { return }
-  for edit child in @children { child.idle_seconds += 1 }
+  for edit child in @children { child.wait(1) }
   @seconds_left -= 1
   @look_at_the_gates()
 }
@@ -69,7 +84,18 @@ fn Model.give(edit self, domain: Domain, name: Str) -> Bool {
   place = @children.find_where(child => child.name == name) else return false
   @held.retain(other => other != domain)
   @children[place].held.push(domain)
-  @children[place].idle_seconds = 0
+  @children[place].favors.push(Favor { gift: domain })
+  @look_at_the_gates()
+  true
+}
+
+fn Model.take_back(edit self, domain: Domain) -> Bool {
+  if @has_fallen() or @taken_back.has(domain) { return false }
+  place = @children.find_where(child => child.held.has(domain)) else return false
+  @children[place].held.retain(other => other != domain)
+  @children[place].favors.retain(favor => favor.gift != domain)
+  @held.push(domain)
+  @taken_back.push(domain)
   @look_at_the_gates()
   true
 }
@@ -77,7 +103,7 @@ fn Model.give(edit self, domain: Domain, name: Str) -> Bool {
 pub fn Model.feast(edit self, house: House) -> Bool {
   if @has_fallen() or @faction(house).is_empty() { return false }
   for edit child in @children {
-    if child.calling.house == house { child.idle_seconds = 0 }
+    if child.calling.house == house { child.favors.push(Favor {}) }
   }
 
   @look_at_the_gates()
@@ -145,6 +171,10 @@ pub fn Twins.endow(edit self, id: Size) {
   }
 }
 
+pub fn Twins.take_back(edit self, domain: Domain) {
+  expect @game.take_back(domain) == @model.take_back(domain)
+}
+
 pub fn Twins.feast(edit self, house: House) {
   @game.reign.gather(most_force)
   expect @game.reign.feast(house) == @model.feast(house)
@@ -161,7 +191,7 @@ pub fn Twins.store_up_grudges(edit self, seconds: Int) {
   let_pass(edit world, seconds - 1)
   @game.reign = Reign(@model.ruler, world)
   @game.reign.gather(most_force)
-  for edit child in @model.children { child.idle_seconds += seconds - 1 }
+  for edit child in @model.children { child.wait(seconds - 1) }
   @pass_second()
 }
 

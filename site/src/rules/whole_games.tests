@@ -8,7 +8,11 @@ import ./game { Game }
 import ./model { Twins }
 import ./reign { Standing }
 
-type Move = marry(first: u8, second: u8, calling: u8) | endow(heir: u8) | feast(House)
+type Move =
+  | marry(first: u8, second: u8, calling: u8)
+  | endow(heir: u8)
+  | take_back(gift: u8)
+  | feast(House)
 
 // An age opens with some omens. Each move is followed by a pause, which a siege cuts short, so that
 // many moves are made with a faction at the gates.
@@ -39,6 +43,10 @@ fn make_move(edit twins: Twins, move: Move) {
       if not callings.is_empty() { twins.marry(couple, callings[choice % callings.size]) }
     }
     :endow(heir) => twins.endow(heir % size)
+    :take_back(choice) => {
+      gifts = copy twins.game.reign.world.gifts
+      twins.take_back(if gifts.is_empty() { :sky } else { gifts[choice % gifts.size].domain })
+    }
     :feast(house) => twins.feast(house)
   }
 
