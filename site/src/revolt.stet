@@ -91,7 +91,7 @@ view Fall(house: House) {
     <h2 tabindex="-1" autofocus>"{usurper} casts down {play.reign.ruler}"</h2>
     <p>"The {house.faction} has taken the throne. "<Odds house={house}/></p>
     <h3>"What they held lives on"</h3>
-    if play.world.gifts.is_empty() {
+    if play.world.gifts.is_empty() and play.world.retractions.is_empty() {
       <p>"They held nothing, since you gave them nothing."</p>
     } else if @kept.is_empty() {
       <p>"They held nothing."</p>

@@ -2,9 +2,9 @@ import test_tabs { BrowserTab, css, role, wait }
 import ./rules/domains { Domain }
 import ./rules/game { Game }
 import ./rules/reign { Reign }
-import ./rules/samples { aurel, let_pass, nerea, rainy_world, thalis }
+import ./rules/samples { aurel, let_pass, nerea, play_until, rainy_world, thalis }
 import ./rules/words { listed }
-import ./staging { open_game, rainy_game }
+import ./staging { generous_game, open_game, rainy_game }
 
 with test_tabs
 
@@ -114,6 +114,14 @@ test "a ruler whose gift came too late isn't told that they gave nothing" {
   wait(30s)
   expect tab.is_visible("Thalis casts down Chaos")
   expect not tab.has_text(css(".fall"), "you gave them nothing")
+}
+
+test "nor is a ruler who took every gift back" {
+  var game = generous_game([(:rain, nerea, 10)], 20)
+  expect game.take_back(:rain)
+  play_until(edit game, 330)
+  tab = open_game(game)
+  expect tab.is_visible("They held nothing.") and not tab.has_text(css(".fall"), "gave")
 }
 
 type Timing = withheld | early | late

@@ -3,7 +3,7 @@ import ./domains { Domain }
 import ./family { DeityId, Family }
 import ./game { Age }
 import ./words { listed }
-import ./world { World }
+import ./world { Gift, World }
 
 table verse(domain: Domain) -> Str {
   :earth     => "Earth lay down, so that there would be somewhere."
@@ -61,20 +61,35 @@ pub fn birth(family: Family, id: DeityId) -> Passage? {
   }
 }
 
-// This age's events, the latest first.
-pub fn passages(world: World) -> List<Passage> {
-  births = world.family.ids().filter_map(id => birth(world.family, id))
-  gifts = world.gifts.map(gift => Passage {
+pub fn taking_back(family: Family, gift: Gift) -> Text {
+  "You took {gift.domain.label} back from {family.members[gift.holder].name}."
+}
+
+// Every gift and every taking back, in the order that they happened.
+fn dealings(world: World) -> List<Passage> {
+  var gifts = copy world.gifts
+  for it in reverse world.retractions { gifts.insert(it.place, it.gift) }
+  var told = gifts.map(gift => Passage {
     at: gift.at,
     event: "You gave {gift.domain.label} to {world.family.members[gift.holder].name}.",
   })
 
+  for it in reverse world.retractions {
+    told.insert(it.gifts_made, Passage { at: it.at, event: taking_back(world.family, it.gift) })
+  }
+
+  told
+}
+
+// This age's events, the latest first.
+pub fn passages(world: World) -> List<Passage> {
+  births = world.family.ids().filter_map(id => birth(world.family, id))
   feasts = world.feasts.map(feast => Passage {
     at: feast.at,
     event: "You feasted the {feast.house.label}.",
   })
 
-  (births + gifts + feasts).sorted_by(passage => passage.at).reversed()
+  (births + dealings(world) + feasts).sorted_by(passage => passage.at).reversed()
 }
 
 pub fn epitaph(age: Age) -> Text {
