@@ -37,7 +37,7 @@ pub view Edicts() {
       </span>
     </summary>
     // These are buttons, since the arrow keys of a select or a radio group would choose each house
-    // on the way, and the almoner's gifts can't be taken back.
+    // on the way, and the almoner's gifts can be taken back only once.
     <div class="houses" role="group" aria-label="Your heir house">
       for choice in House.all {
         <button

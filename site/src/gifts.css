@@ -14,12 +14,16 @@ li { display: flex; align-items: center; gap: 0.5rem; margin: 0; padding-block: 
 small { display: block; font-size: 0.72rem; font-weight: 400; color: var(--faded) }
 
 .offers { flex: 1 }
-.offer { float: left; flex-direction: column; gap: 0; width: 6.75rem; height: 2.65rem; margin-right: 0.5rem; padding: 0; font-size: 0.85rem }
-.offer:disabled:not(.held) small { color: white }
+.offer, .take-back { flex-direction: column; gap: 0; height: 2.65rem; padding: 0; font-size: 0.85rem }
+.offer { float: left; width: 6.75rem; margin-right: 0.5rem }
+.offer:disabled:not(.held) small, .take-back:disabled small { color: white }
 .offer.held { opacity: 1; border-color: var(--house); background: color-mix(in srgb, var(--house) 18%, transparent) }
 
+/* It lies where the offer's warning would, so that nothing moves as it comes and goes. */
+.take-back { position: absolute; top: 0.2rem; left: 7.25rem; width: min(9.5rem, 100% - 7.25rem) }
+
 /* A warning takes up no height. It lies over an unseen copy of the longest, which does. */
-.prospect { display: flow-root; padding-block: 0.2rem; font-size: 0.75rem; line-height: 1.2 }
+.prospect { position: relative; display: flow-root; padding-block: 0.2rem; font-size: 0.75rem; line-height: 1.2 }
 .prospect + .prospect { border-top: 1px dotted var(--border) }
 .prospect::after { content: attr(data-room); display: block; visibility: hidden }
 .caution { height: 0; margin: 0; font: inherit; color: var(--wrath) }

@@ -1,7 +1,8 @@
-// Giving domains away to the children of one house.
+// Giving domains away to the children of one house, and taking them back.
 import widgets/dialog
 import ./face { Portrait }
 import ./play
+import ./rules/chronicle { taking_back }
 import ./rules/decrees { Decree }
 import ./rules/domains { Domain, House }
 import ./rules/factions { faction_strength, might, mood, patience, throne_strength }
@@ -10,9 +11,14 @@ import ./rules/words { caution, longest_caution, temper }
 import ./sigils { NamedSigil }
 
 live has_decrees = Decree.all.any(decree => play.game.has_decreed(decree))
-live room_for_caution = longest_caution(play.family, @has_decrees)
+
+// Taking a gift back may switch off the last decree, which mustn't shrink the room and move
+// buttons.
+live room_for_caution = longest_caution(play.family, play.game.decrees is not none)
 
 pub view GiftDialog(house: House, on.close) {
+  var earlier_retractions = play.world.retractions.size
+
   <dialog.Dialog class="gifts house-{house.name}" aria-label="Gifts" on.close={on.close()}>
     <h2>"Gifts for the {house.label}"</h2>
     <p>
@@ -22,6 +28,12 @@ pub view GiftDialog(house: House, on.close) {
     <ul class.growing={play.game.has_decreed(:matchmaker)} tabindex="-1" autofocus>
       for id in play.family.children_of(house) { <Heir id={id}/> }
     </ul>
+    <div class="sr-only" role="status">
+      if play.world.retractions.size > @earlier_retractions
+          and play.world.retractions.last() is some(latest) {
+        {taking_back(play.family, latest.gift)}
+      }
+    </div>
     <footer>
       <span id="balance">
         "You {throne_strength(play.world)} · The {house.faction} {faction_strength(play.world, house)}"
@@ -49,9 +61,9 @@ view Heir(id: DeityId) {
 }
 
 // It keeps its place once it's spent, so that a double click can't land on another gift. For the
-// same reason it keeps room for the longest warning, unless it was spent before the gifts opened.
+// same reason it keeps room for the longest warning, unless it can never be made again.
 view Offer(domain: Domain, id: DeityId, name: Str) {
-  var needs_room = play.world.can_give(domain, id)
+  var needs_room = play.world.can_give(domain, id) or play.world.can_take_back(domain)
   live is_open = play.world.can_give(domain, id)
   live warning = if @is_open { play.outlook.warning(domain, id) } else { none }
   live warning_id: HtmlName = "loss-{domain.name}-{id}"
@@ -61,7 +73,9 @@ view Offer(domain: Domain, id: DeityId, name: Str) {
     none => none
   }
 
-  <div class="prospect" data-room={if @needs_room { @room_for_caution } else { "" }}>
+  // The row gets the focus when "Take back" goes, so that a second Enter can't give the domain
+  // away.
+  <div class="prospect" tabindex="-1" data-room={if @needs_room { @room_for_caution } else { "" }}>
     <button
       class="offer"
       class.held={play.world.holder(domain) == id}
@@ -74,10 +88,26 @@ view Offer(domain: Domain, id: DeityId, name: Str) {
       <NamedSigil domain={domain}/>
       <small>{@holding else "give · {might(domain)} strength"}</small>
     </button>
+    if play.world.holder(domain) == id { <TakeBack domain={domain} name={name}/> }
     if @warning is some(warning) {
       <p class="caution">
         <span class="loss" id={@warning_id}>{caution(warning, @has_decrees)}</span>
       </p>
     }
   </div>
+}
+
+view TakeBack(domain: Domain, name: Str) {
+  live is_allowed = play.world.can_take_back(domain)
+  live limit: Text = if @is_allowed { "only once a reign" } else { "already taken back once" }
+
+  <button
+    class="take-back"
+    aria-label="Take back {domain.label} from {name}"
+    aria-description={@limit}
+    disabled={not @is_allowed}
+    on.click={play.take_back(domain)}
+  >
+    "Take back"<small>{@limit}</small>
+  </button>
 }

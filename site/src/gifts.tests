@@ -113,11 +113,12 @@ test "a long name fits the offers that it's on, and moves no button" {
   tab = open_game(Game { reign: Reign("Chaos", world) })
   tab.resize(390, 844)
   tab.click("Gifts for the House of the Sky")
-  places = tab.bounding_boxes(css(".gifts button"))
+  buttons = css(".gifts button:not([aria-label='Take back Sky from Brannessa 2'])")
+  places = tab.bounding_boxes(buttons)
   tab.click("Give Sky to Brannessa 2")
   expect tab.texts(css(".offer small")) == ["held by Brannessa 2", "holds it"]
   expect not tab.overflows_horizontally(css(".offer"))
-  expect tab.bounding_boxes(css(".gifts button")) == places
+  expect tab.bounding_boxes(buttons) == places
 }
 
 test "looking at the gifts changes nothing in the game" {
@@ -182,7 +183,7 @@ test "no button moves as warnings come and go, even with the siege" {
   tab = open_sea_gifts(200, 339)
   tab.resize(width, height)
   tab.focus("Give Rain to Nerea")
-  buttons = css(".gifts button")
+  buttons = css(".gifts button:not([aria-label='Take back Rain from Nerea'])")
   places = tab.bounding_boxes(buttons)
   expect warning_on(tab, "Give Rain to Nerea") is none and tab.count(css(".peril")) == 0
   wait(16s)

@@ -43,6 +43,10 @@ pub view Help() {
         <dd>
           "You can give a child any domain that it was born to, except Earth and Night. When you fall, you go on as the winners' leader, with just the domains that they held. Those pay {heirloom_factor} times as much, and marriages are cheap again. So breed many domains into one house, give generously, and let it win."
         </dd>
+        <dt>"Take back"</dt>
+        <dd>
+          "In the gifts, you can take back each domain once in a reign, for free. The child is then as loyal, or as aggrieved, as if it had never had that gift. Doing so switches the almoner off."
+        </dd>
         <dt>"Decree"</dt>
         <dd>
           "Once you have three children, and in every later age, you can choose an heir house and leave free decrees. The matchmaker marries, the almoner gives to that house, and the steward feasts besiegers. They pay what you would, and never open the gates or begin the next age."

@@ -90,6 +90,8 @@ pub fn feast(house: House) { _ = change(it => it.reign.feast(house)) }
 
 pub fn give(domain: Domain, id: DeityId) { _ = change(it => it.reign.give(domain, id)) }
 
+pub fn take_back(domain: Domain) { _ = change(it => it.take_back(domain)) }
+
 pub fn choose_house(house: House) { change(it => it.choose_house(house)) }
 
 pub fn switch_decree(decree: Decree, is_on: Bool) { change(it => it.switch_decree(decree, is_on)) }
