@@ -7,7 +7,7 @@ import ./factions { faction_holds }
 import ./family { DeityId, Family, Omen }
 import ./forecast { Outlook, courtier }
 import ./names { invent_name }
-import ./reign { Reign }
+import ./reign { Reign, keeps_gifts }
 import ./world { World }
 
 // The steward feasts the besiegers once this many seconds or fewer are left.
@@ -40,7 +40,8 @@ pub fn Decrees.play_second(self, edit reign: Reign, roll: u16) {
   claim @is_on(:steward) or reign.world.feasts == before.feasts
   claim reign.world.family.members.size <= before.family.members.size + 1
 
-  // No decree takes any time, or opens the gates.
+  // No decree takes a gift back, takes any time or opens the gates.
+  claim keeps_gifts(before, reign.world)
   claim reign.ruler == old reign.ruler
   claim if (old reign).is_over() {
     identical(reign, old reign)

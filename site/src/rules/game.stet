@@ -6,7 +6,7 @@ import ./domains { Domain, House }
 import ./economy { income }
 import ./factions { faction_holds, is_in_faction, leader }
 import ./family { Family }
-import ./reign { Reign }
+import ./reign { Reign, keeps_gifts }
 import ./succession { next_reign }
 import ./world { World }
 
@@ -69,6 +69,26 @@ pub fn Game.has_decreed(self, decree: Decree) -> Bool {
 
 // The almoner is switched off, or it would give the domain straight away again.
 pub fn Game.take_back(edit self, domain: Domain) -> Bool {
+  spec before = old @reign
+  claim result == (not before.is_over() and before.world.can_take_back(domain))
+  claim result or identical(self, old self)
+  claim if result {
+    @reign.world.throne_holds(domain) and not @has_decreed(:almoner)
+  }
+
+  claim every other: Domain {
+    other == domain or @reign.world.holder(other) == before.world.holder(other)
+  }
+
+  claim every decree: Decree {
+    decree == :almoner or @has_decreed(decree) == (old self).has_decreed(decree)
+  }
+
+  claim @decrees?.house == old @decrees?.house and @past == old @past
+  claim @reign.force == before.force
+    and @reign.world.now == before.world.now
+    and @clock == old @clock
+
   if not @reign.take_back(domain) { return false }
   @switch_decree(:almoner, false)
   true
@@ -104,7 +124,8 @@ pub fn Game.catch_up(edit self, now: Size, was_away: Bool) -> Int {
       and seconds_left <= elapsed
   }
 
-  // No decree begins the next age, or changes another.
+  // No decree takes a gift back, begins the next age, or changes another.
+  claim keeps_gifts(old @reign.world, @reign.world)
   claim @past == old @past and @reign.ruler == old @reign.ruler and @decrees == old @decrees
 
   gap = max(now - (@clock else now), 0)
@@ -150,6 +171,9 @@ pub fn Game.begin_next_age(edit self) {
   claim if fallen.standing is :deposed(_) {
     @reign.standing == :secure and @reign.world.family.child_count() == 0
   }
+
+  // Every domain can be taken back once more.
+  claim if fallen.standing is :deposed(_) { @reign.world.retractions.is_empty() }
 
   // The fall is recorded once, and no earlier age is forgotten.
   claim if fallen.standing is :deposed(victors) {

@@ -73,6 +73,8 @@ pub type Reign {
   claim every method {
     if old @standing is :deposed(_) { identical(self, old self) }
   }
+  // Nothing else takes a gift from its holder, or uses up or renews the right to take one back.
+  claim every method except [take_back] { keeps_gifts(old @world, @world) }
   // No child is born with the name of the ruler, or of another deity in the tree.
   claim every method {
     every id, child in @world.family.members {
@@ -81,6 +83,12 @@ pub type Reign {
           and every elder in 0..id { @world.family.members[elder].name != child.name })
     }
   }
+
+pub spec fn keeps_gifts(before: World, after: World) -> Bool {
+  after.retractions == before.retractions
+    and after.gifts.size >= before.gifts.size
+    and every place, gift in before.gifts { after.gifts[place] == gift }
+}
 
 pub data SavedReign { ruler: Text, world: World, force: Force, standing: Standing }
 pub SavedReign is Json
@@ -219,6 +227,32 @@ pub fn Reign.give(edit self, domain: Domain, id: DeityId) -> Bool {
 }
 
 pub fn Reign.take_back(edit self, domain: Domain) -> Bool {
+  spec before = old @world
+  claim result
+    == (old @standing is not :deposed(_)
+      and before.gifts.any(gift => gift.domain == domain)
+      and not before.retractions.any(it => it.gift.domain == domain))
+
+  // The gifts are as if that one had never been made, and it's recorded as taken back, now.
+  claim if result {
+    @world.gifts == before.gifts.filter(gift => gift.domain != domain)
+      and @world.retractions.last() is some(latest)
+      and @world.retractions == before.retractions + [latest]
+      and before.gifts.has(latest.gift)
+      and latest.gift.domain == domain
+      and latest.at == before.now
+  } else {
+    identical(self, old self)
+  }
+
+  // The ruler has the domain, nobody else loses one, and it costs nothing.
+  claim if result { @world.throne_holds(domain) }
+  claim every other: Domain {
+    other == domain or @world.holder(other) == before.holder(other)
+  }
+
+  claim @force == old @force and @world.family == before.family and @world.feasts == before.feasts
+
   if @is_over() or not @world.can_take_back(domain) { return false }
   @world.take_back(domain)
   @standing = review(@world, @standing)

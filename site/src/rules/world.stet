@@ -39,7 +39,9 @@ pub type World {
   // No domain is taken back twice.
   // allow(slow-guard): There can be no more retractions than there are domains.
   claim every later in 0..@retractions.size {
-    every earlier in 0..later { @retractions[earlier].gift.domain != @retractions[later].gift.domain }
+    every earlier in 0..later {
+      @retractions[earlier].gift.domain != @retractions[later].gift.domain
+    }
   }
   // What was taken back could have been given, and has its place among the reign's gifts.
   claim every i, it in @retractions {
@@ -53,6 +55,10 @@ pub type World {
   // allow(slow-guard): Neither list is longer than the list of domains.
   claim every it in @retractions {
     every gift in @gifts { gift.domain != it.gift.domain or it.at <= gift.at }
+  }
+  // No retraction is ever forgotten.
+  claim every method {
+    every i in 0..old @retractions.size { @retractions.get(i) == (old @retractions)[i] }
   }
 
 pub World is Json
@@ -126,6 +132,11 @@ pub fn World.can_take_back(self, domain: Domain) -> Bool {
 
 pub fn World.take_back(edit self, domain: Domain) {
   require @can_take_back(domain)
+  claim @gifts == (old @gifts).filter(gift => gift.domain != domain)
+  claim @throne_holds(domain)
+  claim every other: Domain {
+    other == domain or @holder(other) == (old self).holder(other)
+  }
 
   place = @gifts.find_where(gift => gift.domain == domain) else panic("a child holds it")
   gifts_made = @gifts.size + @retractions.size
