@@ -53,11 +53,11 @@ The game is saved in the browser. While the page is closed or hidden, or "How to
 These hold for calls that return, in site/src/rules.
 
 1. **Every child has two different, older parents.** Each of its domains is a parent's, or combines one from each parent. "Older" means earlier in the order of birth, and never later by the clock, though it may be in the same second. Earth and Night are the eldest in every age, and nobody in the tree changes after their birth. (family.stet, domains.stet)
-2. **You're besieged or deposed only while that faction's strength exceeds yours.** A tie isn't enough. No second, marriage, gift or feast ends in peace while some faction is stronger than you. (reign.stet, game.stet)
+2. **You're besieged or deposed only while that faction's strength exceeds yours.** A tie isn't enough. No second, marriage, gift, taking back or feast ends in peace while some faction is stronger than you. (reign.stet, game.stet)
    - A new siege is begun by the strongest faction, and gets its full 30 seconds, even when one faction takes another's place. It loses one for each second played, and none to a deed. Catching up with the clock never plays more seconds than have passed on it.
    - You fall only to the besiegers, when their countdown runs out or you open the gates. Opening them changes nothing else, and does nothing in peace.
 3. **The new ruler holds exactly the domains that the winning faction held,** and the new world has only those, Earth and Night. A gift is kept only if its holder is in that faction when you fall. (game.stet, succession.stet, factions.stet)
-   - A faction's members are just the children of its house who have gone 90 seconds with no gift and no feast.
+   - A faction's members are just the children of its house who have gone 90 seconds with no gift and no feast. A gift that was taken back doesn't count.
    - The new ruler was one of them, and none of them held more domains. The reign begins in peace, and the old one is recorded once.
 4. **If you make a gift, and then you and your decrees do nothing more, its warning comes true exactly:** that faction wins, in that second, and the gift loses just the domains that it names. If it had no warning, you keep that gift and all that you'd have kept without it. Putting the warning into words, beside the right offer, is only tested. (forecast.stet, forecast_proof.stet)
 5. **If you do nothing more in a siege, and the steward holds no feast, you fall when its countdown runs out, and keep exactly the domains that the banner counts.** Opening the gates keeps exactly those, less the ones that its caution names, and it names none that waiting would lose too. Putting the count and the caution on the banner is only tested. (forecast.stet, forecast_proof.stet)
@@ -67,8 +67,13 @@ These hold for calls that return, in site/src/rules.
    - The matchmaker makes at most one marriage a second, by the omen that's described above, for exactly its price.
    - The almoner changes nothing but gifts, each to the youngest child of your house who was born to the domain. Unless there's a siege, it leaves none ungiven.
    - The steward holds one feast, for exactly its price, just when it's described as doing so.
-   - No decree takes any time, opens the gates, begins an age or acts while the gods sleep, and a new age keeps your choices.
+   - No decree takes a gift back, takes any time, opens the gates, begins an age or acts while the gods sleep, and a new age keeps your choices.
    - That the clock plays each second with your decrees, which of them takes its turn when, the almoner's order and its stopping at a siege are only tested.
+9. **Taking a gift back costs no force and no time, and leaves every other domain with its holder. No domain is taken back twice in a reign.** (world.stet, reign.stet, game.stet)
+   - It's done just when a child holds the domain, it hasn't been taken back in this reign, and you aren't deposed. One that's refused changes nothing, not even the almoner.
+   - The domain is yours again, and the gifts are what they'd be if that one had never been made. The family and the feasts stay as they were. The tribute, strength and loyalty that follow from that are only tested.
+   - It switches the almoner off, and changes neither your house nor the other decrees.
+   - Nothing else in a reign takes a gift from its holder, or forgets that one was taken back, and a new age begins with none taken back. That a reload and a second window remember is only tested.
 
 It's also proved that:
 
@@ -82,7 +87,7 @@ It's also proved that:
 
 ### Checked as it runs
 
-- **Each save is checked when it's read.** It has to keep rule 1, have no revolt by too weak a faction, give no domain twice or to someone who wasn't born to it, and have its dates in order and none in the future. One that's at peace with a stronger faction is loaded, and the siege begins in the next second. Saves that only editing by hand could make, such as one that lists a deity's domain twice, get no more checks than these.
+- **Each save is checked when it's read.** It has to keep rule 1, have no revolt by too weak a faction, have no domain held twice, taken back twice or given to someone who wasn't born to it, and have its dates in order and none in the future. One that's at peace with a stronger faction is loaded, and the siege begins in the next second. Saves that only editing by hand could make, such as one that lists a deity's domain twice, get no more checks than these.
 - **It isn't proved that nothing panics.** Some indexes and sums keep a guard, such as the one that stops a reign's clock at 2^56 seconds. That the forecast always finds a fall is checked on every call.
 
 ### Only tested
@@ -93,6 +98,9 @@ It's also proved that:
 - **That the banner shows its count and its caution, and keeps them up to date.** They're read off the page in sixteen drawn sieges, each with a marriage, a gift and a feast, and compared with copies of the game that wait and that open the gates. It's also tested that the caution describes the gates' button to a screen reader, that one of all 34 domains fits on a phone, and that the banner's buttons don't move as it comes and goes. (siege.tests)
 - **That decrees take their turns as described.** Generated games, in which the house and the decrees keep changing, are compared after each second with a player who does it all by hand. (rules/decreed_games.tests)
 - **That the banner shows the steward's plan,** with what opening the gates would keep, and that its buttons don't move. (siege.tests)
+- **That a child whose gift is taken back is as if it had never had it.** The generated games take gifts back too, and rules/taking_back.tests has cases that were worked out by hand.
+- That the story has each gift and each taking back in order, even within a second. (rules/chronicle.tests)
+- The "Take back" button: where it is, why it's disabled, double clicks and taps, the keyboard, what it tells a screen reader, that it fits a phone and moves no other button, and that it works on an old save. (taking_back.tests)
 - When decrees appear, working them by keyboard and by touch, their labels for a screen reader, that a chosen couple stays chosen, and that a second window doesn't make them act twice. (edicts.tests)
 - Which lines of descent are brought out, which names show and how high they are, that rebels' expressions vary, and who's marked as a besieger. How they look was judged by eye. (tree.tests)
 - That a save which is set aside gets its notice. (play.tests)
@@ -108,7 +116,9 @@ It's also proved that:
 - Victors who held a domain found the next tree, with just what they held. Their parents stay behind in the old age, and founders never rebel.
 - Any two deities may marry, more than once, and kinship is no bar.
 - A new age remembers the names of domains that you've seen, and a line about each earlier reign. Force isn't kept.
-- The almoner's gifts stay where they are if you change your house.
+- The almoner's gifts stay where they are if you change your house, until you take them back.
+- A domain that you've taken back has no "Take back" button while you hold it. The disabled one appears when you give it again.
+- An offer keeps room for a warning for as long as its domain could be taken back, so that nothing moves when it is.
 - The foot of the gifts counts down to the besiegers' strike even when the steward will feast them, since it too supposes that nothing more is done. A matchmaker's child can lengthen the room that's kept for warnings there, which moves the offers.
 - Setting the device's clock back plays those seconds again.
 - A save that can't be read, or that fails the checks above, is set aside in the browser's storage, and a new game begins. The window that sets it aside says so, until you dismiss the notice or leave the page. If storage is full, the old save stays where it was until there's room.
