@@ -98,6 +98,10 @@ pub fn try_both_answers(reign: Reign) -> SiegeTrial {
   prove promised == Domain.all.filter(domain => outlook.keeps(fall, domain))
   proof filter_same(Domain.all, it => outlook.keeps(fall, it), it => is_kept(patient, it))
   cautioned = outlook.lost_by_yielding()
+
+  // Spelling out the filter spares the prover a long search.
+  prove cautioned
+    == Domain.all.filter(it => outlook.keeps(fall, it) and not outlook.keeps(early_fall, it))
   prove every domain: Domain {
     cautioned.has(domain) == (outlook.keeps(fall, domain) and not outlook.keeps(early_fall, domain))
   }
