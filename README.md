@@ -50,40 +50,43 @@ The game is saved in the browser. While the page is closed or hidden, or "How to
 
 ### Proved
 
-These hold for calls that return, in site/src/rules.
+The proofs are about the game's rules, in site/src/rules, and say nothing about a step that crashes or never ends. The page around the rules is only tested: its buttons, the words and numbers that it shows, and saving. With two windows in sight, saving now and then loses a move (see REVIEWS.md). The sums behind each strength and price are only tested too.
 
-1. **Every child has two different, older parents.** Each of its domains is a parent's, or combines one from each parent. "Older" means earlier in the order of birth, and never later by the clock, though it may be in the same second. Earth and Night are the eldest in every age, and nobody in the tree changes after their birth. (family.stet, domains.stet)
+1. **Every child has two different, older parents.** Each of its domains is a parent's, or combines one from each parent. (family.stet, domains.stet)
+   - "Older" means born first, though it may be in the same second. Earth and Night are the eldest in every age.
+   - Nobody in the tree changes during an age. Those who found an age aren't children in it, and have no parents there.
 2. **You're besieged or deposed only while that faction's strength exceeds yours.** A tie isn't enough. No second, marriage, gift, taking back or feast ends in peace while some faction is stronger than you. (reign.stet, game.stet)
-   - A new siege is begun by the strongest faction, and gets its full 30 seconds, even when one faction takes another's place. It loses one for each second played, and none to a deed. Catching up with the clock never plays more seconds than have passed on it.
+   - The strongest faction begins a siege, and its countdown starts at 30 seconds, even when it takes another's place. Only time shortens the countdown, and the game never runs ahead of the clock.
    - You fall only to the besiegers, when their countdown runs out or you open the gates. Opening them changes nothing else, and does nothing in peace.
 3. **The new ruler holds exactly the domains that the winning faction held,** and the new world has only those, Earth and Night. A gift is kept only if its holder is in that faction when you fall. (game.stet, succession.stet, factions.stet)
-   - A faction's members are just the children of its house who have gone 90 seconds with no gift and no feast. A gift that was taken back doesn't count.
+   - A faction's members are exactly the children of its house who have gone 90 seconds with no gift and no feast. A gift that was taken back doesn't count.
    - The new ruler was one of them, and none of them held more domains. The reign begins in peace, and the old one is recorded once.
-4. **If you make a gift, and then you and your decrees do nothing more, its warning comes true exactly:** that faction wins, in that second, and the gift loses just the domains that it names. If it had no warning, you keep that gift and all that you'd have kept without it. Putting the warning into words, beside the right offer, is only tested. (forecast.stet, forecast_proof.stet)
-5. **If you do nothing more in a siege, and the steward holds no feast, you fall when its countdown runs out, and keep exactly the domains that the banner counts.** Opening the gates keeps exactly those, less the ones that its caution names, and it names none that waiting would lose too. Putting the count and the caution on the banner is only tested. (forecast.stet, forecast_proof.stet)
-6. **Whatever decrees are on, if you do nothing more in a siege, the banner comes true.** The steward feasts those besiegers after exactly the seconds that it names. If it names none, you fall when the countdown runs out, and keep what it counts. That's for seconds that are played, since force that gathers while the gods sleep may change the steward's plan. (decrees_proof.stet)
-7. **If the steward is on and you can pay for a feast as a second begins, that second doesn't end in a fall to another house,** or in one that loses a domain which your house's children hold. (decrees.stet)
-8. **A decree does only what you could have done, at the same price.** With all of them off, a second is played just as it is with no decrees. (decrees.stet, game.stet)
-   - The matchmaker makes at most one marriage a second, by the omen that's described above, for exactly its price.
-   - The almoner changes nothing but gifts, each to the youngest child of your house who was born to the domain. Unless there's a siege, it leaves none ungiven.
-   - The steward holds one feast, for exactly its price, just when it's described as doing so.
-   - No decree takes a gift back, takes any time, opens the gates, begins an age or acts while the gods sleep, and a new age keeps your choices.
-   - That the clock plays each second with your decrees, which of them takes its turn when, the almoner's order and its stopping at a siege are only tested.
+4. **A gift's warning comes true, if you and your decrees do nothing more.** That faction wins, in that second, and the gift loses exactly the domains that the warning names. If there was no warning, you keep that gift and all that you'd have kept without it. (forecast.stet, forecast_proof.stet)
+5. **If you wait out a siege, and the steward holds no feast, you fall when the countdown ends and keep exactly the domains that the banner counts.** Opening the gates instead keeps the same domains, less those that the banner's caution names. The caution never names one that waiting would lose too. (forecast.stet, forecast_proof.stet)
+6. **Whatever decrees are on, if you do nothing more in a siege, the banner comes true.** If it says that the steward will feast, that happens in exactly the second that it names. Otherwise you fall as in rule 5. Force that gathers while the gods sleep may change the steward's plan. (decrees_proof.stet)
+7. **If the steward is on and you can pay for a feast as a second begins, that second doesn't end in a fall to another house.** Nor does it end in a fall that loses a domain which your house's children hold. (decrees.stet)
+8. **Each decree does only what you could have done, at the same price.** With all of them off, the game plays as if there were none. (decrees.stet, game.stet)
+   - The matchmaker makes at most one marriage a second, by the omen that's described under "Decrees".
+   - The almoner only makes gifts, each to the youngest child of one house who was born to the domain. Unless there's a siege, it gives all that this house's children can take.
+   - The steward feasts the besiegers exactly when "Decrees" says that it does.
+   - No decree takes a gift back, takes any time, opens the gates, begins an age or acts while the gods sleep. A new age keeps your choices.
+   - How they're put to work is only tested: that they take their turns each second, that the matchmaker and the almoner serve the house that you chose, and that the almoner gives in order and stops at a siege.
 9. **Taking a gift back costs no force and no time, and leaves every other domain with its holder. No domain is taken back twice in a reign.** (world.stet, reign.stet, game.stet)
-   - It's done just when a child holds the domain, it hasn't been taken back in this reign, and you aren't deposed. One that's refused changes nothing, not even the almoner.
-   - The domain is yours again, and the gifts are what they'd be if that one had never been made. The family and the feasts stay as they were. The tribute, strength and loyalty that follow from that are only tested.
+   - It works exactly when a child holds the domain, it hasn't been taken back in this reign, and you aren't deposed. Otherwise nothing changes, not even the almoner.
+   - The domain is yours again, and the other gifts, the family and the feasts stay as they were. The tribute, strength and loyalty that follow are only tested.
    - It switches the almoner off, and changes neither your house nor the other decrees.
-   - Nothing else in a reign takes a gift from its holder, or forgets that one was taken back, and a new age begins with none taken back. That a reload and a second window remember is only tested.
+   - Nothing else in a reign takes a gift from its holder, or lets a domain be taken back again. A new age begins with none taken back. That a reload and a second window remember this is only tested.
 
 It's also proved that:
 
-- A marriage, a gift or a feast is done whenever it's allowed, and one that's refused changes nothing. A marriage takes exactly its price, and its child has the couple and the calling that were chosen. A gift is free, and goes to the chosen child. A feast takes exactly its price, and leaves that house with no rebels.
-- No child is born with the name of the ruler, or of another deity in the tree. Names in old saves stay as they are.
-- A domain has at most one holder among the children, who was born to it.
+- A marriage, a gift or a feast is done whenever it's allowed, and one that's refused changes nothing.
+- A marriage costs exactly its price, and its child has the parents and the calling that were chosen. A gift is free, and goes to the chosen child. A feast costs exactly its price, and leaves that house with no rebels.
+- No child is born with the name of the ruler, or of another deity in the tree. An old save may already have such a name, and keeps it.
+- At most one child holds a domain, and that child was born to it.
 - No birth, gift or feast is dated in the future, so no child is ever more than 90 seconds from rebelling.
 - There's an omen for as long as any domain is unborn, and each names a marriage that's allowed.
-- Catching up after an absence, or after any gap of over three seconds, changes no grudge and no siege. Noticing that you were away is only tested.
-- "Start over" erases nothing until you've confirmed it. (app.stet)
+- Time away, or any gap of over three seconds, changes no grudge and no siege. Noticing that you were away is only tested.
+- "Start over" erases nothing until you've confirmed it. This one is proved of the page itself. (app.stet)
 
 ### Checked as it runs
 
