@@ -35,3 +35,48 @@ All of it was on the released build, in Chromium. No real phone or screen reader
 ### What's called proved
 
 With the matchmaker and the almoner changed to serve the House of Night whatever was chosen, in a copy, all 200 claims were still proved. So that they serve your house is only tested.
+
+## 2027-01-08, a second review, at 5d87156
+
+Three bugs were found, all in how the page handles a siege, and each can cost a reign. None was found in the rules. The bug above wasn't tried again, and no code has changed since.
+
+The inputs use the family of TICKET.md's cases, with no gifts and no decrees. The Drowned Court lays siege at second 300, and a feast costs 310.
+
+### Bug 1: "Feast them" ignores a player who keeps clicking it, and they fall
+
+- **Input.** With 8 seconds of the siege left and 200 force, click the banner's "Feast them for 310" about three times a second, without moving the mouse, while waiting for the price. It's enabled with 4 seconds left.
+- **The right answer.** The first click on the enabled button holds the feast. README.md says that a feast "is done whenever it's allowed". The court's own "Feast" button did that, given the same clicks.
+- **What it did.** It ignored all 12 clicks that came while it was enabled, and I was deposed with 448 force, in 3 tries of 3. Separate clicks, 0.7 seconds apart, worked. By touch, two quick taps were ignored and the third worked.
+- **To repeat it by script,** number the clicks as a run (`clickCount` 1, 2, 3, 3, …), as I did for the mouse. Chromium numbered the taps itself.
+
+### Bug 2: leaving the page and pressing Back can depose you while you're away
+
+- **Input.** With 2 seconds of the siege left and 5,000 force, go to another page in the same tab, and press Back two seconds later.
+- **The right answer.** There are still 2 seconds left. README.md says that nobody's grudge grows while the page is closed or hidden, and that time away changes no siege.
+- **What it did.** I came back deposed, in 3 tries of 3. Earlier in a siege, 2.6 seconds away took the countdown from 20 to 17. It happens only for short absences: 4.7 seconds away cost nothing, and nor did 2 seconds in another tab, or loading the page afresh.
+
+### Bug 3: on a wide, low screen, a siege's banner is out of sight
+
+- **Input.** Play at 915 × 412, which is a large phone held sideways, and don't scroll. Let the siege begin.
+- **The right answer.** The banner is in sight, as it is at 844 × 390 and on an upright phone. SPEC.md has a revolt follow from *displayed* strengths, and the banner is the only place that offers to open the gates or says what will be kept.
+- **What it did.** The banner's words and buttons, and every faction's strength, were below the screen's edge for all 30 seconds, and I fell with enough force for many feasts. The only signs were a red glow and the flames in the tree. Scrolling down reaches the banner. The buttons were also out of sight at 932 × 430, 960 × 470 and 911 × 433, which is a small laptop zoomed to 150%.
+
+### For the owner to decide
+
+I saw each of these.
+
+- **On a phone, "Open the gates" can appear on top of "Marry them".** At 412 × 780, unscrolled, the banner puts it over the right part of that button. A tap there, a tenth of a second after the siege began, ended the reign at once. Should the banner ignore taps for a moment?
+- **Enter or Space twice on "Feast them" pays for two feasts,** if another faction takes the besiegers' place. The second cost 620, and went to a house that I hadn't seen named. A double click or tap pays for one.
+- **A couple stays chosen while the matchmaker works, but its promise doesn't.** I chose Night and Aurel for "Night + Sky = ?". The matchmaker bore Stars first, and my marriage became one for a second Stars, at 712 in place of 351. The altar shows this, but doesn't point it out.
+- **The greeting after an absence covers Earth and Night** for five seconds, at 390 × 664 in a new game, and takes the taps meant for them.
+- **Keyboard and contrast.** In a zoomed tree, Tab goes to deities that are out of sight, and the tree doesn't follow. Holding Enter on a deity chooses and releases it over and over. In a light high-contrast theme, the chosen calling and the chosen house are white on near white.
+- **"It took 3 ages" becomes "It took 5 ages"** when the world is made whole again, so the first finish isn't remembered.
+
+### What else was tried
+
+All of it was on the released build, in headless Chromium. No real mouse, phone or screen reader was used.
+
+- Three long games from a new start with all the decrees on, for three houses, on a quickened clock: 45 falls and 102 reloads, and each game made the world whole. At 1,035 points I checked parents, inherited domains, names, the landscape's layers, the Domains tab against the save and the income, and the story's counts. Each new reign had just what its fall listed. All agreed.
+- Storage that's denied, which gets a notice and plays on, and storage cleared during play, which begins a new game.
+- A page that hangs for 6 seconds in a siege, which lost none of the countdown. A whole world of 31 deities with the gifts open and the processor slowed six times, which kept up with the clock.
+- The banner at 17 sizes of screen. The order of Tab, a feast and a gift by keyboard, and Escape through "Start over" and "How to play".
