@@ -1,0 +1,54 @@
+#!/usr/bin/env node
+// What a page test's browser can't show. With a word, it runs just the checks that have it.
+//
+//     stet build && slow/real_browser.mjs site/tmp/site [WORD]
+import assert from "node:assert/strict"
+import { setTimeout as sleep } from "node:timers/promises"
+import { launch } from "./chromium.mjs"
+
+const [site, word = ""] = process.argv.slice(2)
+const browser = await launch(site)
+
+async function check(title, steps) {
+  if (!title.includes(word)) return
+  try {
+    await steps()
+    console.log(`passed: ${title}`)
+  } catch (error) {
+    console.log(`FAILED: ${title}\n${error.message}`)
+    process.exitCode = 1
+  }
+  await browser.closeWindows()
+}
+
+// Chaos rules Aurel, Thalis and Nerea, and earns 31 a second. The siege begins at second 300.
+function rainyGame(now, force) {
+  const child = (name, domains, first, second) => ({ name, domains, parents: { first, second } })
+  const members = [
+    { name: "Earth", domains: ["earth"] },
+    { name: "Night", domains: ["night"] },
+    child("Aurel", ["sky", "earth", "night"], 0, 1),
+    child("Thalis", ["sea", "earth", "sky"], 0, 2),
+    child("Nerea", ["rain", "sky", "sea"], 2, 3),
+  ]
+  const standing = now < 300 ? "secure" : { besieged: ["sea", 330 - now] }
+  return { reign: { ruler: "Chaos", world: { family: { members, founder_count: 2 }, now }, force, standing } }
+}
+
+for (const means of ["clicks", "taps"]) {
+  await check(`in a run of ${means}, the first that can pay holds the feast`, async () => {
+    const window = await browser.open(rainyGame(322, 200))
+    const point = await window.middleOf(".answers button")
+    for (let count = 1, canPay = false; !canPay; count++) {
+      await sleep(200)
+      canPay = (await window.saved()).reign.force >= 310 || !await window.text(".siege")
+      await (means === "taps" ? window.tapAt(point) : window.clickAt(point, Math.min(count, 3)))
+    }
+    await sleep(100)
+    const { world, force } = (await window.saved()).reign
+    assert.deepEqual(world.feasts, [{ house: "sea", at: 326 }])
+    assert.equal(force, 14 + 31 * (world.now - 326))
+  })
+}
+
+await browser.quit()
