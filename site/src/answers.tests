@@ -107,3 +107,97 @@ test "a siege isn't new after a reload, and can be answered at once" {
   tab.click("Feast them for 310")
   expect tab.count(css(".siege, .fall")) == 0
 }
+
+type Onset = a_second_passes | a_gift | a_feast | the_stewards_feast | a_reload
+
+// Returns just as a siege has begun or changed hands. A move is made late in its second, so the
+// countdown turns long before the siege is a second old.
+fn open_new_siege(onset: Onset) -> BrowserTab {
+  var game = if onset == :a_gift { rainy_game(290) } else { game_of_two_threats() }
+  if onset == :the_stewards_feast {
+    game.choose_house(:earth)
+    game.switch_decree(:steward, true)
+  }
+
+  tab = open_game(game)
+  match onset {
+    :a_second_passes => wait(1s)
+    :a_gift => {
+      wait(900ms)
+      for label in ["Gifts for the House of the Sky", "Give Sky to Aurel", "Done"] {
+        tab.click(label)
+      }
+    }
+    :a_feast => {
+      wait(1900ms)
+      tab.click("Feast the House of the Sea")
+    }
+    :the_stewards_feast => wait(26s)
+    :a_reload => {
+      wait(1s)
+      tab.reload()
+    }
+  }
+
+  expect tab.has_text(css(".siege"), "You fall in 30s") or tab.has_text(css(".siege"), "in 25s")
+  tab
+}
+
+// What either button would change.
+fn outcome(tab: BrowserTab) -> List<Text> { tab.texts(css(".siege strong, .answers, .fall h2")) }
+
+test "however a siege begins, each button waits for one second, and then takes any press" {
+  set_time_limit(120s)
+  tab = open_new_siege(Onset.all[each(0..5)])
+  button = each(feast, gates)
+  means = Means.all[each(0..4)]
+  before = outcome(tab)
+  for pause in [0ms, 450ms, 500ms] {
+    wait(pause)
+    expect tab.is_disabled(css(feast)) and tab.is_disabled(css(gates))
+    press(tab, button, means)
+    expect outcome(tab) == before and tab.is_focused(css(button))
+  }
+
+  wait(50ms)
+  expect tab.is_enabled(css(feast)) and tab.is_enabled(css(gates))
+  press(tab, button, means)
+  expect outcome(tab) != before and tab.is_visible(css(".fall")) == (button == gates)
+}
+
+test "a press that began in a siege's first second does nothing, however long it's held" {
+  tab = open_new_siege(:a_second_passes)
+  button = each(feast, gates)
+  before = outcome(tab)
+  push(tab, button, :mouse)
+  wait(1200ms)
+  release(tab, :mouse)
+  expect outcome(tab) == before
+  press(tab, button, each(Means.mouse, Means.enter))
+  expect outcome(tab) != before
+}
+
+test "neither button moves or loses the focus as a siege changes hands, even to a price too high" {
+  (width, height) = each((412, 780), (1280, 800))
+  tab = open_game(with_force(game_of_two_threats(), each(5000, 310)))
+  tab.resize(width, height)
+  wait(2s)
+  places = tab.bounding_boxes(css(".answers button"))
+  press(tab, feast, :enter)
+  for _ in 0..2 {
+    expect is_at_the_gates(tab, "Bright Host") and tab.is_focused(css(feast))
+    expect tab.bounding_boxes(css(".answers button")) == places
+    wait(1s)
+  }
+}
+
+test "a double click that closes the gifts can hold the feast behind them, but costs no reign" {
+  button = each(feast, gates)
+  tab = open_game(rainy_game(310))
+  place = tab.bounding_box(css(button))
+  tab.click("Gifts for the House of the Sky")
+  gifts = tab.bounding_box(css(".gifts"))
+  tab.point_at(css(".gifts"), place.x - gifts.x + 20.0, place.y - gifts.y + 20.0)
+  tab.double_click(css(".gifts"))
+  expect tab.count(css(".gifts, .fall")) == 0 and tab.is_visible(css(".siege")) == (button == gates)
+}
