@@ -18,30 +18,12 @@ fn is_at_the_gates(tab: BrowserTab, faction: Str) -> Bool {
 
 type Means = mouse | finger | enter | space
 
-// Unlike `click` and `tap`, this doesn't wait for the button to be enabled.
 fn press(tab: BrowserTab, button: Str, means: Means) {
   match means {
-    :mouse | :finger => {
-      push(tab, button, means)
-      release(tab, means)
-    }
+    :mouse => tab.click(css(button))
+    :finger => tab.tap(css(button))
     :enter | :space => tab.press_in(css(button), means.name)
   }
-}
-
-fn push(tab: BrowserTab, button: Str, means: Means) {
-  (place, banner) = (tab.bounding_box(css(button)), tab.bounding_box(css(".siege")))
-  (x, y) = (place.x - banner.x + 20.0, place.y - banner.y + 10.0)
-  if means == :finger {
-    tab.finger_down(css(".siege"), x, y)
-  } else {
-    tab.point_at(css(".siege"), x, y)
-    tab.pointer_down()
-  }
-}
-
-fn release(tab: BrowserTab, means: Means) {
-  if means == :finger { tab.finger_up() } else { tab.pointer_up() }
 }
 
 test "a tap that's meant for the altar as a siege begins doesn't open the gates" {
@@ -61,6 +43,7 @@ test "a tap that's meant for the altar as a siege begins doesn't open the gates"
 }
 
 test "in a run of presses, the first that can pay holds the feast" {
+  set_time_limit(120s)
   means = each(Means.mouse, Means.finger)
   tab = open_game(with_force(rainy_game(322), 200))
   loop {
@@ -166,18 +149,21 @@ test "however a siege begins, each button waits for one second, and then takes a
 }
 
 test "a press that began in a siege's first second does nothing, however long it's held" {
+  set_time_limit(120s)
   tab = open_new_siege(:a_second_passes)
   button = each(feast, gates)
   before = outcome(tab)
-  push(tab, button, :mouse)
+  tab.hover(css(button))
+  tab.pointer_down()
   wait(1200ms)
-  release(tab, :mouse)
+  tab.pointer_up()
   expect outcome(tab) == before
   press(tab, button, each(Means.mouse, Means.enter))
   expect outcome(tab) != before
 }
 
 test "neither button moves or loses the focus as a siege changes hands, even to a price too high" {
+  set_time_limit(120s)
   (width, height) = each((412, 780), (1280, 800))
   tab = open_game(with_force(game_of_two_threats(), each(5000, 310)))
   tab.resize(width, height)

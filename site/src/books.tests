@@ -40,6 +40,7 @@ test "a siege opens the court, and the story remembers the fall" {
   tab.click("Story")
   wait(1s)
   expect tab.is_enabled("Feast the House of the Sea")
+  wait(1s)
   for label in ["Open the gates", "Reign as Nerea", "Story"] { tab.click(label) }
   expect tab.texts(css(".story > *")) == [
     "The Second Age",

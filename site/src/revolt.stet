@@ -6,13 +6,36 @@ import ./play
 import ./rules/domains { Domain, House }
 import ./rules/economy { feast_price, heirloom_factor }
 import ./rules/factions { faction_domains, faction_strength, leader, throne_strength }
+import ./rules/reign { siege_seconds }
 import ./rules/words { age_name, amount, listed }
 import ./sigils { NamedSigil }
 
 pub view Revolt() {
+  live challenger = play.reign.standing.challenger()
+
+  // Whose siege is over a second old. The countdown alone can't say, since a move may begin a siege
+  // just before it turns, but it's all there is to go by as the page opens.
+  var familiar: House? = match play.reign.standing {
+    :besieged(house, seconds_left) if seconds_left < siege_seconds => house
+    else => none
+  }
+
+  task wait_out_the_first_second {
+    restart on @challenger
+
+    if @familiar == @challenger { return }
+    @familiar = none
+    await sleep(1s)
+    @familiar = @challenger
+  }
+
   match play.reign.standing {
     :secure => {}
-    :besieged(house, seconds_left) => <Siege house={house} seconds_left={seconds_left}/>
+    :besieged(house, seconds_left) => <Siege
+      house={house}
+      seconds_left={seconds_left}
+      is_new={@familiar != house}
+    />
     :deposed(house) => <Fall house={house}/>
   }
 }
@@ -23,7 +46,7 @@ view Odds(house: House) {
   </span>
 }
 
-view Siege(house: House, seconds_left: Int) {
+view Siege(house: House, seconds_left: Int, is_new: Bool) {
   live kept = play.outlook.kept_by_waiting().size
   live held = faction_domains(play.world, house).size
   live at_risk: List<Domain> = if play.stewardship is :feasts_in(_) {
@@ -56,22 +79,44 @@ view Siege(house: House, seconds_left: Int) {
         "Opening the gates now would lose {listed(@at_risk)}, which waiting would keep."
       </p>
     }
+    // The second half of a double click that closes a dialog may land here. It's let through to the
+    // feast, which must never be missed, and not to the gates.
     <div class="answers">
-      // Another faction may take their place at once, and a double click mustn't feast it too.
-      <button
-        disabled={not play.reign.can_pay(@price)}
-        on.click={if event.click_count < 2 { play.feast(house) }}
+      <Answer
+        is_too_soon={is_new}
+        can_pay={play.reign.can_pay(@price)}
+        data-allow-double-press=""
+        on.choose={play.feast(house)}
       >
         "Feast them for {amount(@price)}"
-      </button>
-      <button
+      </Answer>
+      <Answer
+        is_too_soon={is_new}
         aria-describedby={if @at_risk.is_empty() { none } else { "gates-caution" }}
-        on.click={play.open_gates()}
+        on.choose={play.open_gates()}
       >
         "Open the gates"
-      </button>
+      </Answer>
     </div>
   </div>
+}
+
+// It's never `disabled`, which would take the keyboard's focus from it.
+view Answer(is_too_soon: Bool, can_pay: Bool = true, on.choose, children: view(), ...button) {
+  live is_available = can_pay and not is_too_soon
+  var was_pushed_too_soon = false
+
+  <button
+    ...
+    aria-disabled={not @is_available}
+    on.pointerdown={@was_pushed_too_soon = is_too_soon}
+    on.click={
+      is_by_pointer = event.click_count > 0
+      if @is_available and not (is_by_pointer and @was_pushed_too_soon) { on.choose() }
+    }
+  >
+    children()
+  </button>
 }
 
 // There's no way back to the fallen reign, so Escape does nothing. The focus starts on the heading,

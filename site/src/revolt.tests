@@ -65,6 +65,7 @@ test "the winning faction's leader reigns next, with just the domains that it he
 
 test "the fall waits for an answer, through Escape, a reload and any length of time" {
   tab = open_game(rainy_game(300))
+  wait(1s)
   tab.click("Open the gates")
   tab.press("escape")
   tab.press("escape")
@@ -90,9 +91,10 @@ test "a double click on the warning feasts only the faction that it named" {
   reign.gather(5000)
   reign.pass_second()
   tab = open_game(Game { reign })
+  wait(1s)
   tab.double_click("Feast them for 310")
   expect tab.is_visible("The Bright Host is at your gates")
-  expect tab.texts(css("#force")) == ["4,731"]
+  expect tab.texts(css("#force")) == ["4,762"]
 }
 
 test "a ruler who's busy with gifts is warned, and the gifts close when they fall" {
@@ -149,7 +151,7 @@ test "the fall accounts for every gift, whoever got it and whenever" {
   if rain == :late { lost.push(:rain) }
 
   tab = open_game(Game { reign: Reign("Chaos", world) })
-  wait(1s)
+  wait(2s)
   tab.click("Open the gates")
   expect tab.texts(css("#kept li")) == kept
   expect tab.has_text(css(".fall"), "you gave them nothing") == world.gifts.is_empty()

@@ -61,7 +61,7 @@ test "the caution lasts until that child rejoins, and then the court lists her g
 test "one click opens the gates, and keeps just what the besiegers hold by then" {
   is_patient = each(false, true)
   tab = open_siege(335)
-  if is_patient { wait(15s) }
+  wait(if is_patient { 15s } else { 1s })
   tab.click("Open the gates")
   expect kept(tab).join(" ") == if is_patient { "Sea Rain" } else { "" }
 }
@@ -95,6 +95,7 @@ test "the caution leaves out what the besiegers already hold" {
   expect countdown(tab) == "You fall in 30s, keeping 3 domains."
   expect caution(tab) == would_lose("Sky and Rain")
   if each(true, false) {
+    wait(1s)
     tab.click("Open the gates")
     expect kept(tab) == ["Sea"]
   } else {
@@ -268,6 +269,7 @@ test "no button moves as a caution comes with another faction" {
   tab.resize(width, height)
   expect caution(tab) is none
   places = tab.bounding_boxes(css(".siege button"))
+  wait(1s)
   tab.click(css(".siege button:first-child"))
   expect caution(tab) == would_lose("Sky") and tab.bounding_boxes(css(".siege button")) == places
 }

@@ -52,6 +52,7 @@ test "just the besiegers stand out, for as long as their siege lasts" {
   wait(1s)
   expect tab.texts(css(".deity:has(.blaze)")) == ["Thalis", "Nerea"]
   expect tab.texts(css("[aria-description='At your gates']")) == ["Thalis", "Nerea"]
+  wait(1s)
   tab.click("Feast them for 310")
   expect tab.count(css(".blaze")) == 0
 }
