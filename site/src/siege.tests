@@ -2,7 +2,7 @@
 import json
 import random
 import test_tabs { BrowserTab, css, role, wait }
-import ./rules/domains { Domain, House }
+import ./rules/domains { Domain }
 import ./rules/economy { Force, most_force }
 import ./rules/family { Couple }
 import ./rules/game { Game }
@@ -13,7 +13,7 @@ import ./rules/samples {
   stewarded_game, thalis, with_force,
 }
 import ./rules/words { listed }
-import ./staging { crowded_game, generous_game, open_game }
+import ./staging { game_with_all_at_risk, generous_game, open_game, with_steward }
 
 with test_tabs
 
@@ -213,23 +213,6 @@ test "the banner says what waiting and yielding would keep, as seconds pass and 
   }
 }
 
-// The Drowned Court is at the gates. The children who hold its gifts all rejoin it in two seconds.
-fn game_with_all_at_risk() -> Game {
-  var world = crowded_game().reign.world
-  let_pass(edit world, 500)
-  for id in world.family.children_of(:sea) {
-    for domain in copy world.family.members[id].domains {
-      if world.can_give(domain, id) { world.give(domain, id) }
-    }
-  }
-
-  for house in [House.sky, :earth, :night] { world.hold_feast(house) }
-  let_pass(edit world, 87)
-  var reign = Reign("Chaos", world)
-  reign.pass_second()
-  Game { reign }
-}
-
 const screens = [(320, 568), (390, 844), (900, 600), (1280, 800)]
 
 test "a caution of all 34 domains fits the screen, covers no button, and moves none as it goes" {
@@ -303,12 +286,6 @@ test "the banner counts down to the steward's feast, and to the fall as soon as 
   wait(235s)
   expect tab.is_visible("The Bright Host is at your gates")
   expect countdown(tab) == "You fall in 30s, keeping 0 domains." and not is_short(tab)
-}
-
-fn with_steward(take game: Game, house: House) -> Game {
-  game.choose_house(house)
-  game.switch_decree(:steward, true)
-  game
 }
 
 test "the steward's banner has no caution, and counts just what opening the gates would keep" {

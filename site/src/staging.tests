@@ -1,13 +1,13 @@
 // Opens the page partway through a game.
 import json
 import test_tabs { BrowserTab, open_blank_tab }
-import ./rules/domains { Domain }
+import ./rules/domains { Domain, House }
 import ./rules/economy { most_force }
 import ./rules/family { Couple, DeityId }
 import ./rules/game { Game }
 import ./rules/names { invent_name }
 import ./rules/reign { Reign }
-import ./rules/samples { rainy_world, reign_for }
+import ./rules/samples { let_pass, rainy_world, reign_for }
 
 pub fn open_game(game: Game) -> BrowserTab { open_save(json.encode(game)) }
 
@@ -53,4 +53,27 @@ pub fn crowded_game() -> Game {
   }
 
   Game { reign }
+}
+
+// The Drowned Court is at the gates. The children who hold its gifts all rejoin it in two seconds.
+pub fn game_with_all_at_risk() -> Game {
+  var world = crowded_game().reign.world
+  let_pass(edit world, 500)
+  for id in world.family.children_of(:sea) {
+    for domain in copy world.family.members[id].domains {
+      if world.can_give(domain, id) { world.give(domain, id) }
+    }
+  }
+
+  for house in [House.sky, :earth, :night] { world.hold_feast(house) }
+  let_pass(edit world, 87)
+  var reign = Reign("Chaos", world)
+  reign.pass_second()
+  Game { reign }
+}
+
+pub fn with_steward(take game: Game, house: House) -> Game {
+  game.choose_house(house)
+  game.switch_decree(:steward, true)
+  game
 }
