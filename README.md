@@ -20,6 +20,7 @@ Bring all 36 domains into the world at once. That usually takes several reigns.
 - **Take back** a gift, yours or the almoner's, by the button beside its holder in the gifts. It's free, and works at any time before you're deposed, but only once for each domain in a reign. The domain is yours again at once, to keep or to give, though the tribute that you missed isn't made up. The child is as loyal, or as aggrieved, as if it had never had that gift, which can lift a siege or begin one. The story keeps the gift, and adds its taking back.
 - **A warning** on an offer says what that gift would lose if you then did nothing more, and left the gates shut. That's its own domain if the fall doesn't keep it, and any other that you'd have kept without the gift. It names the faction that would win and the seconds of play until then, and forbids nothing.
 - **The siege's banner** counts the domains that you'll keep when its countdown runs out, if you do nothing more. That includes gifts to a child who will have joined the besiegers by then. If opening the gates now would keep less, a caution names each domain that it would lose, and forbids nothing. The court lists only what each faction holds now.
+- **The banner stays in sight** for the whole siege, wherever you've scrolled, on any screen of at least 360 by 360. Whatever it covers can be scrolled clear of it.
 - **The banner's buttons** do nothing, and look unavailable, for one second after a siege begins or changes hands. They keep their places and the keyboard's focus. After that they take any press, by mouse, touch or keyboard, however quick. The court's "Feast" buttons and the steward don't wait.
 
 ### Decrees
@@ -101,6 +102,7 @@ It's also proved that:
 - **That the page shows the numbers that rule 2 compares.** They're read off it for each second of a siege, for each house in each of three ages, and as factions replace each other at the gates. (odds.tests)
 - **That each offer shows its own warning, and keeps it up to date.** They're read off the page and compared with the plain model, which plays out both falls. It's also tested that looking at the gifts changes nothing, that the longest warning fits on a phone, and that no button moves as warnings come and go. Their speed was measured by hand, in a family of 75. (gifts.tests)
 - **That the banner shows its count and its caution, and keeps them up to date.** They're read off the page in sixteen drawn sieges, each with a marriage, a gift and a feast, and compared with copies of the game that wait and that open the gates. It's also tested that the caution describes the gates' button to a screen reader, that one of all 34 domains fits on a phone, and that the banner's buttons don't move as it comes and goes. (siege.tests)
+- **That the whole banner is in sight,** at its shortest and its longest, on 23 sizes of screen, and that the page scrolls clear of it. (banner.tests)
 - **Which presses the banner's buttons take,** by each means and however the siege began. (answers.tests)
 - **That decrees take their turns as described.** Generated games, in which the house and the decrees keep changing, are compared after each second with a player who does it all by hand. (rules/decreed_games.tests)
 - **That the banner shows the steward's plan,** with what opening the gates would keep, and that its buttons don't move. (siege.tests)

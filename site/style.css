@@ -43,6 +43,21 @@ dialog h2 { font-size: 1.5rem; font-weight: 400 }
 @keyframes turn { to { rotate: 360deg } }
 @keyframes appear { from { opacity: 0 } }
 
+/* The siege's banner lies over the narrator, and the page grows by as much, to scroll clear of it. */
+@media (width > 56rem) {
+  .game:has(.siege) { height: calc(100dvh + 5rem); min-height: 39rem }
+}
+
+/* Here the page scrolls only in a siege, which mustn't bring a scroll bar or cut off the panel. */
+@media (width > 56rem) and (height >= 34rem) {
+  html { scrollbar-width: none }
+  .game:has(.siege) .panel { margin-bottom: 5rem }
+}
+
+@media (height < 34rem) {
+  .game:has(#gates-caution) .toasts { --toasts-inset: 0.25rem auto auto 1rem }
+}
+
 @media (max-width: 56rem) {
   .game { display: block; height: auto; min-height: 100dvh }
 

@@ -1,15 +1,15 @@
 .tremor { position: absolute; inset: 0; pointer-events: none; box-shadow: inset 0 0 7rem 1rem #c2182baa; animation: appear 1.2s infinite alternate }
 
-/* It lies over the narrator. It grows upward to fit its words, and the scene makes way. */
+/* It keeps to the foot of the screen, and grows upward to fit its words. */
 .siege {
-  position: relative;
+  position: sticky;
+  bottom: 0;
   z-index: 2;
   flex: none;
   display: flex;
   flex-wrap: wrap;
   align-items: center;
   gap: 0 0.9rem;
-  margin-top: -5rem;
   min-height: 5rem;
   padding: 0.5rem 1.25rem;
   font-size: 1.6rem;
