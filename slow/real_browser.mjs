@@ -51,4 +51,29 @@ for (const means of ["clicks", "taps"]) {
   })
 }
 
+// The browser freezes the page that was left, and thaws it, unless that's `isLoadedAfresh`.
+async function goAwayAndBack(window, milliseconds, isLoadedAfresh) {
+  await window.run(`window.isThawed = true; ${isLoadedAfresh ? `addEventListener("unload", () => {})` : ""}`)
+  await window.visit(browser.anotherSite, "body > p")
+  await sleep(milliseconds)
+  await window.run("history.back()")
+  await window.until("#force")
+  assert.equal(await window.run("window.isThawed ?? false"), !isLoadedAfresh)
+}
+
+for (const isLoadedAfresh of [false, true]) {
+  for (const [second, away] of [[328, 2], [310, 1], [310, 2], [310, 3]]) {
+    const page = isLoadedAfresh ? "a fresh page" : "a thawed page"
+    await check(`Back to ${page} after ${away}s away, at second ${second}, finds the siege as it was`, async () => {
+      const window = await browser.open(rainyGame(second - 1, 0))
+      await window.until(".siege", `You fall in ${330 - second}s`)
+      await goAwayAndBack(window, away * 1000, isLoadedAfresh)
+      await sleep(400)
+      assert.match(await window.text(".siege"), new RegExp(`You fall in ${330 - second}s`))
+      assert.equal(await window.text("#force"), `${31 + Math.floor(31 * away / 4)}`)
+      await window.until(".siege", `You fall in ${329 - second}s`)
+    })
+  }
+}
+
 await browser.quit()
