@@ -47,7 +47,7 @@ Choosing a deity brings out the lines to its parents and its children, and fades
 
 ### Saving and resting
 
-The game is saved in the browser. While the page is closed or hidden, or "How to play" is open, nobody's grudge grows, and you earn a quarter of your income for up to eight hours. "How to play" pauses only its own window, so a second one that's in sight plays on.
+The game is saved in the browser. While the page is closed or hidden, you're on another page, or "How to play" is open, no grudge grows and no siege goes on, and you earn a quarter of your income for up to eight hours. That holds however short the absence is, and the second that it cut short begins again when you return. "How to play" pauses only its own window, so a second one that's in sight plays on.
 
 ## The rules that it keeps
 
@@ -88,7 +88,7 @@ It's also proved that:
 - At most one child holds a domain, and that child was born to it.
 - No birth, gift or feast is dated in the future, so no child is ever more than 90 seconds from rebelling.
 - There's an omen for as long as any domain is unborn, and each names a marriage that's allowed.
-- Time away, or any gap of over three seconds, changes no grudge and no siege. Noticing that you were away is only tested.
+- Time away, or any gap of over three seconds, changes no grudge and no siege. Once you're back from time away, a second falls due only for each whole one that goes by. Noticing that you were away is only tested.
 - "Start over" erases nothing until you've confirmed it. This one is proved of the page itself. (app.stet)
 
 ### Checked as it runs
@@ -103,6 +103,7 @@ It's also proved that:
 - **That each offer shows its own warning, and keeps it up to date.** They're read off the page and compared with the plain model, which plays out both falls. It's also tested that looking at the gifts changes nothing, that the longest warning fits on a phone, and that no button moves as warnings come and go. Their speed was measured by hand, in a family of 75. (gifts.tests)
 - **That the banner shows its count and its caution, and keeps them up to date.** They're read off the page in sixteen drawn sieges, each with a marriage, a gift and a feast, and compared with copies of the game that wait and that open the gates. It's also tested that the caution describes the gates' button to a screen reader, that one of all 34 domains fits on a phone, and that the banner's buttons don't move as it comes and goes. (siege.tests)
 - **That the whole banner is in sight,** at its shortest and its longest, on 23 sizes of screen, and that the page scrolls clear of it. (banner.tests)
+- **That only watched seconds are played,** through drawn absences of any length. (absence.tests) Back to a page that the browser had frozen is tried only by slow/real_browser.mjs, which is run by hand.
 - **Which presses the banner's buttons take,** by each means and however the siege began. (answers.tests)
 - **That decrees take their turns as described.** Generated games, in which the house and the decrees keep changing, are compared after each second with a player who does it all by hand. (rules/decreed_games.tests)
 - **That the banner shows the steward's plan,** with what opening the gates would keep, and that its buttons don't move. (siege.tests)
@@ -130,6 +131,7 @@ It's also proved that:
 - The foot of the gifts counts down to the besiegers' strike even when the steward will feast them, since it too supposes that nothing more is done. A matchmaker's child can lengthen the room that's kept for warnings there, which moves the offers.
 - A press on the banner counts from when it began, so one that's held from a siege's first second does nothing. A page that opens with all 30 seconds left treats the siege as new.
 - When the first half of a double click or tap closes a dialog, the second half can hold the banner's feast, but doesn't open the gates. That's the only press which an enabled button there ignores.
+- Sleep pays for whole seconds, counted from the last one that was played, so a fraction of a second may go unpaid.
 - Setting the device's clock back plays those seconds again.
 - A save that can't be read, or that fails the checks above, is set aside in the browser's storage, and a new game begins. The window that sets it aside says so, until you dismiss the notice or leave the page. If storage is full, the old save stays where it was until there's room.
 

@@ -1,4 +1,5 @@
 // Time away is time asleep.
+import random
 import test_tabs { BrowserTab, css, open_tab, role, wait }
 import ./rules/samples { with_force }
 import ./staging { open_game, rainy_game }
@@ -26,33 +27,34 @@ test "a ruler who's away for most of the last second isn't deposed as they retur
 }
 
 type Absence = hidden | closed | reading
-type Milliseconds = Int where 0 <= it <= 3500
-data Visit { stay: Milliseconds, absence: Absence, away: Milliseconds }
 
 fn seconds_played(tab: BrowserTab) -> Int {
   (_, words) = countdown(tab).cut_text("You fall in ")
   30 - (words?.cut('s').0.to_int() else panic("the banner counts down"))
 }
 
-test "just the seconds that were watched are played, whenever and however briefly you're away" (
-  visits: [Visit; 4],
-) {
+// Each siege takes seconds to watch, so just twelve are drawn. Half of the absences are very short.
+test "just the seconds that were watched are played, whenever and however briefly you're away" {
   set_time_limit(120s)
+  var draws = random.new(each(0..12))
   var tab = open_game(rainy_game(300))
-  for visit in visits {
+  for _ in 0..8 {
+    stay = draws.below(3500)
+    absence = Absence.all[draws.below(3)]
+    away = draws.below([250, 3500][draws.below(2)])
     before = seconds_played(tab)
-    wait(1ms * visit.stay)
+    wait(1ms * stay)
     played = seconds_played(tab)
-    expect played - before == visit.stay / 1000
+    expect played - before == stay / 1000
 
-    match visit.absence {
+    match absence {
       :hidden => tab.hide()
       :closed => tab.close()
       :reading => tab.click("How to play")
     }
 
-    wait(1ms * visit.away)
-    match visit.absence {
+    wait(1ms * away)
+    match absence {
       :hidden => tab.show()
       :closed => tab = open_tab("/")
       :reading => tab.click("Wake the gods")

@@ -1,5 +1,6 @@
 // The game in progress. It's saved in the browser at each change, and is the same in every tab.
 import storage
+import tab
 import widgets/toasts
 import ./rules/decrees { Decree, Stewardship }
 import ./rules/domains { Domain, House }
@@ -52,25 +53,25 @@ pub var is_paused = false
 
 pub fn set_paused(paused: Bool) { @is_paused = paused }
 
-fn clock_second() -> Size { max(Clock.now().ms() / 1000, 0) }
+fn milliseconds() -> Size { max(Clock.now().ms(), 0) }
 
-// A tab that's hidden or paused leaves the clock alone, and so the gods sleep.
+fn greet(gathered: Int) {
+  if gathered > 0 {
+    toasts.show("While the gods slept, you gathered {amount(gathered)} force.")
+  }
+}
+
+// A tab that's hidden or paused leaves the clock alone, and so the gods sleep. It has to hear that
+// it's hidden, and can't just look, since a page that's been left is frozen until it's back.
 task follow_the_clock {
-  run while not @is_paused
+  run while tab.visible and not @is_paused
 
-  var was_away = true
+  returned_at = milliseconds()
+  greet(change(it => it.wake(returned_at)))
   loop {
-    now = clock_second()
-    is_visible = Window.is_visible()
-    if is_visible and @game.clock != now {
-      gathered = change(it => it.catch_up(now, was_away))
-      if gathered > 0 {
-        toasts.show("While the gods slept, you gathered {amount(gathered)} force.")
-      }
-    }
-
-    was_away = not is_visible
     await sleep(250ms)
+    now = @game.second_at(milliseconds())
+    if @game.clock != now { greet(change(it => it.catch_up(now, was_away: false))) }
   }
 }
 

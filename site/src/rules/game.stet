@@ -32,11 +32,15 @@ pub data Age {
 
 pub Age is Json
 
+pub type Lag = Int where 0 <= it < 1000
+
 pub data Game {
   reign: Reign,
   past: List<Age> = [],
   // The second, counted from 1970, that the game has been played up to.
   clock: Size? = none,
+  // The game's seconds turn this many milliseconds after the device's.
+  lag: Lag = 0,
   decrees: Decrees? = none,
 }
 
@@ -138,6 +142,25 @@ pub fn Game.catch_up(edit self, now: Size, was_away: Bool) -> Int {
   before = @reign.force
   @reign.gather(income(@reign.world) * min(gap, longest_paid_sleep) / sleeping_share)
   @reign.force - before
+}
+
+// The second that's due at this many milliseconds from 1970.
+pub fn Game.second_at(self, milliseconds: Size) -> Size { max(milliseconds - @lag, 0) / 1000 }
+
+// Ends an absence, and returns the force that gathered in it. The second that it cut short begins
+// again, or the rest of that would have passed unwatched.
+pub fn Game.wake(edit self, milliseconds: Size) -> Int {
+  claim @reign.world == old @reign.world and @reign.standing == old @reign.standing
+
+  // From now on, a second falls due only for each whole one that goes by.
+  claim every later: Size {
+    later < milliseconds or @clock == @second_at(later) - (later - milliseconds) / 1000
+  }
+
+  gathered = @catch_up(@second_at(milliseconds), was_away: true)
+  @clock = milliseconds / 1000
+  @lag = milliseconds % 1000
+  gathered
 }
 
 // Does nothing unless the ruler has been deposed.

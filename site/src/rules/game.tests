@@ -30,6 +30,13 @@ test "a clock that's set back costs nothing, and the game goes on from there" {
   expect game.reign.force == 10 + 31
 }
 
+test "the second that an absence cut short begins again, and only whole seconds are paid for" {
+  var game = rainy_game()
+  expect game.wake(1_002_900) == 15
+  expect game.second_at(1_003_899) == 1002 and game.second_at(1_003_900) == 1003
+  expect game.wake(1_005_100) == 15 and game.clock == 1005 and game.reign.world.now == 0
+}
+
 test "an age is recorded once, and its lost domains are still known" {
   var game = rainy_game()
   game.begin_next_age()
