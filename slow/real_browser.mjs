@@ -76,4 +76,43 @@ for (const isLoadedAfresh of [false, true]) {
   }
 }
 
+const press = (window, selector) => window.run(`document.querySelector("${selector}").click()`)
+
+// Code that keeps a window from hearing anything, as drawing a large family does.
+const busyFor = milliseconds => `for (const end = Date.now() + ${milliseconds}; Date.now() < end;);`
+
+// A save takes a moment to reach another window. This makes the moment long enough to aim at.
+const delaySaves = (window, milliseconds) => window.run(`{
+  const save = Storage.prototype.setItem
+  Storage.prototype.setItem = function (key, text) {
+    if (key === "children-of-chaos") { ${busyFor(milliseconds)} }
+    save.call(this, key, text)
+  }
+}`)
+
+async function reload(window) {
+  await window.run("document.body.remove()")
+  await window.send("Page.reload")
+  await window.until("#force")
+}
+
+await check("two windows keep a gift, and its taking back, made just as a second turns", async () => {
+  const windows = [await browser.open(rainyGame(10, 0)), await browser.open()]
+  const [playing, other] = windows
+  const openGifts = window => press(window, "[aria-label='Gifts for the House of the Sea']")
+  for (const window of windows) await openGifts(window)
+
+  for (const [move, gifts] of [["Give Rain to Nerea", "Rainholds it"], ["Take back Rain from Nerea", ""]]) {
+    await delaySaves(other, 600)
+    await playing.run(`new Promise(turned => new MutationObserver(turned).observe(
+      document.querySelector("#force"), { subtree: true, childList: true, characterData: true }))`)
+    await playing.run(`${busyFor(1300)} document.querySelector("[aria-label='${move}']").click()`)
+    await sleep(5000)
+    for (const window of windows) assert.equal(await window.text(".offer.held"), gifts)
+    for (const window of windows) await reload(window)
+    for (const window of windows) await openGifts(window)
+    for (const window of windows) assert.equal(await window.text(".offer.held"), gifts)
+  }
+})
+
 await browser.quit()
