@@ -115,4 +115,34 @@ await check("two windows keep a gift, and its taking back, made just as a second
   }
 })
 
+// Whatever happens to the windows, the force has to be 31 for each second and 7 for each stir.
+for (const count of [2, 3]) {
+  await check(`${count} windows that act at random lose no stir, and play each second once`, async () => {
+    const windows = [await browser.open(rainyGame(0, 0))]
+    while (windows.length < count) windows.push(await browser.open())
+    const began = Date.now() - 1000 * (await windows[0].saved()).reign.world.now
+
+    let seed = count, stirs = 0
+    const below = limit => (seed = seed * 48271 % 2147483647) % limit
+    const stir = window => (stirs++, press(window, "[aria-label='Stir the void']"))
+    while (Date.now() < began + 40_000) {
+      const window = windows[below(count)], draw = below(100)
+      if (draw < 60) await stir(window)
+      else if (draw < 85) await Promise.all(windows.map(stir))
+      else if (draw < 92) await Promise.all([window.run(busyFor(below(400))), ...windows.map(stir)])
+      else if (draw < 96) await delaySaves(window, below(30))
+      else if (draw < 98) await sleep(500).then(() => reload(window))
+      else for (const button of [".spines > button", ".guide .primary"]) await press(window, button)
+      await sleep(below(3) * below(40))
+    }
+
+    await sleep(500)
+    for (const window of windows) {
+      const { world, force } = (await window.saved()).reign
+      assert.equal(force, 31 * world.now + 7 * stirs, `${force} force after ${world.now}s and ${stirs} stirs`)
+      assert.ok(Math.abs(Date.now() - began - 1000 * world.now) < 2000, `${world.now}s were played`)
+    }
+  })
+}
+
 await browser.quit()
