@@ -49,11 +49,19 @@ Choosing a deity brings out the lines to its parents and its children, and fades
 
 The game is saved in the browser. While the page is closed or hidden, you're on another page, or "How to play" is open, no grudge grows and no siege goes on, and you earn a quarter of your income for up to eight hours. That holds however short the absence is, and the second that it cut short begins again when you return. "How to play" pauses only its own window, so a second one that's in sight plays on.
 
+### Several windows
+
+You can play in any window that's in sight, without asking. They take turns behind the scenes: just one plays the seconds and saves, and a move in another takes the turn over first, which usually needs a few hundredths of a second. A move isn't shown until it's been saved, so one that's been shown stays made, in every window and after a reload, and each second is played once.
+
+- While the window whose turn it is hangs, a move in another waits, and is dropped if you close that one first. After a crash, the next turn begins a second late.
+- Turns need the browser's locks, which it gives only to a site on https or localhost, and a few bytes of its storage. Without those, each window saves by itself, and two that are in sight can still undo a move. So can a window that's still running an earlier release.
+- They rely on a save reaching the other windows within a second. A browser that's killed may lose its last minute of saves.
+
 ## The rules that it keeps
 
 ### Proved
 
-The proofs are about the game's rules, in site/src/rules, and say nothing about a step that crashes or never ends. The page around the rules is only tested: its buttons, the words and numbers that it shows, and saving. With two windows in sight, saving now and then loses a move (see REVIEWS.md). The sums behind each strength and price are only tested too.
+The proofs are about the game's rules, in site/src/rules, and say nothing about a step that crashes or never ends. The page around the rules is only tested: its buttons, the words and numbers that it shows, and saving. So is the way that windows take turns. The sums behind each strength and price are only tested too.
 
 1. **Every child has two different, older parents.** Each of its domains is a parent's, or combines one from each parent. (family.stet, domains.stet)
    - "Older" means born first, though it may be in the same second. Earth and Night are the eldest in every age.
@@ -104,6 +112,7 @@ It's also proved that:
 - **That the banner shows its count and its caution, and keeps them up to date.** They're read off the page in sixteen drawn sieges, each with a marriage, a gift and a feast, and compared with copies of the game that wait and that open the gates. It's also tested that the caution describes the gates' button to a screen reader, that one of all 34 domains fits on a phone, and that the banner's buttons don't move as it comes and goes. (siege.tests)
 - **That the whole banner is in sight,** at its shortest and its longest, on 23 sizes of screen, and that the page scrolls clear of it. (banner.tests)
 - **That only watched seconds are played,** through drawn absences of any length. (absence.tests) Back to a page that the browser had frozen is tried only by slow/real_browser.mjs, which is run by hand.
+- **That several windows lose no move, and play each second once,** as they pause, hide, close and reload. (turns.tests) Saves that cross each other, hangs and crashes are tried only by slow/real_browser.mjs.
 - **Which presses the banner's buttons take,** by each means and however the siege began. (answers.tests)
 - **That decrees take their turns as described.** Generated games, in which the house and the decrees keep changing, are compared after each second with a player who does it all by hand. (rules/decreed_games.tests)
 - **That the banner shows the steward's plan,** with what opening the gates would keep, and that its buttons don't move. (siege.tests)
@@ -115,7 +124,7 @@ It's also proved that:
 - That a save which is set aside gets its notice. (play.tests)
 - **That each button calls the right rule,** with what you chose, and the other figures and words on the page.
 - That following the omens makes the world whole, whoever founded the age.
-- Which of its parents' domains a child inherits, tribute and prices, the pace of a whole game, saving and loading, two tabs at once, and the tree's layout.
+- Which of its parents' domains a child inherits, tribute and prices, the pace of a whole game, saving and loading, and the tree's layout.
 - Which layers the landscape has. Its looks were judged by eye.
 
 ## Other rules and limits
@@ -140,7 +149,7 @@ It's also proved that:
 | In site/src | What it has |
 |-|-|
 | rules/ | The game, as plain values and functions. Read domains, family, world, factions, reign, succession, forecast and decrees, in that order |
-| play.stet, betrothal.stet | The state: the saved game, and the marriage that's being arranged |
+| play.stet, turns.stet, betrothal.stet | The state: the saved game, which window may change it, and the marriage that's being arranged |
 | scenery/ | A drawing for each domain |
 | The rest | The views, starting from app.stet, with their styles and tests beside them |
 

@@ -125,23 +125,76 @@ for (const count of [2, 3]) {
     let seed = count, stirs = 0
     const below = limit => (seed = seed * 48271 % 2147483647) % limit
     const stir = window => (stirs++, press(window, "[aria-label='Stir the void']"))
+
+    // A stir that's waiting for its window's turn hasn't been shown, and a reload would drop it.
+    async function settle() {
+      const isBalanced = ({ reign }) => reign.force === 31 * reign.world.now + 7 * stirs
+      for (let tries = 0; tries < 50 && !isBalanced(await windows[0].saved()); tries++) await sleep(100)
+      await sleep(200)
+    }
+
     while (Date.now() < began + 40_000) {
       const window = windows[below(count)], draw = below(100)
       if (draw < 60) await stir(window)
       else if (draw < 85) await Promise.all(windows.map(stir))
       else if (draw < 92) await Promise.all([window.run(busyFor(below(400))), ...windows.map(stir)])
       else if (draw < 96) await delaySaves(window, below(30))
-      else if (draw < 98) await sleep(500).then(() => reload(window))
+      else if (draw < 98) await settle().then(() => reload(window))
       else for (const button of [".spines > button", ".guide .primary"]) await press(window, button)
       await sleep(below(3) * below(40))
     }
 
-    await sleep(500)
+    await settle()
     for (const window of windows) {
       const { world, force } = (await window.saved()).reign
       assert.equal(force, 31 * world.now + 7 * stirs, `${force} force after ${world.now}s and ${stirs} stirs`)
       assert.ok(Math.abs(Date.now() - began - 1000 * world.now) < 2000, `${world.now}s were played`)
     }
+  })
+}
+
+const mishaps = {
+  closes: window => window.send("Page.close"),
+  crashes: window => void window.send("Page.crash").catch(() => {}),
+  "is paused": window => press(window, ".spines > button"),
+  "goes to another site": window => window.visit(browser.anotherSite, "body > p"),
+}
+
+for (const [mishap, befall] of Object.entries(mishaps)) {
+  for (const whose of ["it's its turn", "it's waiting"]) {
+    await check(`if one window ${mishap} while ${whose}, the other plays on`, async () => {
+      const [first, second] = [await browser.open(rainyGame(0, 0)), await browser.open()]
+      await press(whose === "it's its turn" ? first : second, "[aria-label='Stir the void']")
+      await sleep(200)
+      await befall(first)
+      await sleep(200)
+      const third = await browser.open()
+      for (const window of [third, second]) await press(window, "[aria-label='Stir the void']")
+      await sleep(3000)
+      const { world, force } = (await second.saved()).reign
+      assert.ok(world.now >= 3)
+      assert.equal(force, 31 * world.now + 7 * 3)
+      const { held, pending } = await second.run("navigator.locks.query()")
+      assert.deepEqual([held.length, pending.length], [1, 1])
+    })
+  }
+}
+
+const hindrances = {
+  "has no lock": "delete Navigator.prototype.locks",
+  "refuses its lock": "LockManager.prototype.query = () => Promise.reject(new DOMException('No', 'SecurityError'))",
+}
+
+for (const [hindrance, code] of Object.entries(hindrances)) {
+  await check(`a window still plays in a browser that ${hindrance}`, async () => {
+    const window = await browser.open(rainyGame(0, 0))
+    await window.send("Page.enable")
+    await window.send("Page.addScriptToEvaluateOnNewDocument", { source: code })
+    await reload(window)
+    await press(window, "[aria-label='Stir the void']")
+    await sleep(2500)
+    const { world, force } = (await window.saved()).reign
+    assert.ok(world.now >= 2 && force >= 31 * world.now + 7)
   })
 }
 

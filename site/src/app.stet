@@ -6,12 +6,14 @@ import ./books { Books }
 import ./edicts { Edicts }
 import ./play
 import ./stage { Stage }
+import ./turns
 
 // Starting over erases everything, so it's never done without asking.
 claim before play.start_over() { dialog.confirm returned true }
 
-// Nothing is saved except by the function that tells the player when a save is set aside.
-claim never uses Storage.set except [play.change]
+// The game is saved only by the function that waits for this window's turn, and tells the player
+// when a save is set aside. The other two save whose turn it is.
+claim never uses Storage.set except [play.change, turns.take_a_turn, turns.ask]
 
 view Page() {
   <main class="game dark">

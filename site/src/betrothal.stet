@@ -64,8 +64,10 @@ pub fn is_promising(id: DeityId) -> Bool {
   play.family.callings(Couple { first, second: id }).any(domain => not play.family.has(domain))
 }
 
-pub fn wed() {
-  if @couple is some(couple) and @calling is some(calling) and play.marry(couple, calling) {
+pub action wed() {
+  skip if running
+
+  if @couple is some(couple) and @calling is some(calling) and await play.marry(couple, calling) {
     clear()
   }
 }

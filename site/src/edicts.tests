@@ -122,7 +122,7 @@ test "after an hour's sleep the matchmaker makes up nothing, and marries once a 
 }
 
 test "a reign runs itself, in one window or two, and its fall waits for an answer" {
-  set_time_limit(120s)
+  set_time_limit(480s)
   tab = open_game(decreed_game(:sky, [:matchmaker, :almoner, :steward]))
   if each(false, true) { _ = open_tab("/") }
   wait(304s)

@@ -16,7 +16,7 @@ action ask_to_start_over() {
     accept: "Erase it all",
     is_destructive: true,
   ) {
-    play.start_over()
+    await play.start_over()
     play.set_paused(false)
   }
 }

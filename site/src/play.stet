@@ -10,6 +10,7 @@ import ./rules/forecast { Outlook }
 import ./rules/game { Game }
 import ./rules/names { invent_name }
 import ./rules/words { amount }
+import ./turns
 
 live saved = storage.slot("children-of-chaos", Game())
 
@@ -40,8 +41,10 @@ pub fn dismiss_save_notice() { @has_save_notice = false }
 // An unreadable save stays where it is while storage is full, and is news only once.
 var was_left_unreadable = false
 
-// Saving sets aside whatever couldn't be read, so every change to the game goes through here.
+// Saving sets aside whatever couldn't be read, and has to wait for this window's turn, so every
+// change to the game goes through here.
 fn change<R: Owned>(make_change: pure fn(edit Game) -> R) -> R {
+  await turns.take_for_a_move()
   @saved.read_again()
   if @saved.is_unreadable and not @was_left_unreadable { @has_save_notice = true }
   outcome = @saved.change(make_change)
@@ -63,42 +66,89 @@ fn greet(gathered: Int) {
 
 // A tab that's hidden or paused leaves the clock alone, and so the gods sleep. It has to hear that
 // it's hidden, and can't just look, since a page that's been left is frozen until it's back.
-task follow_the_clock {
-  run while tab.visible and not @is_paused
+live is_awake = tab.visible and not @is_paused
 
-  returned_at = milliseconds()
-  greet(change(it => it.wake(returned_at)))
+task take_turns {
+  run while @is_awake or turns.waiting_moves > 0
+
+  await turns.stand_in_line()
+}
+
+// Moves that were waiting for the turn come first, since they were made before any second that's
+// now due.
+live may_play_seconds = turns.is_mine and turns.waiting_moves == 0
+
+task follow_the_clock {
+  run while @is_awake
+
+  await until @may_play_seconds
+  if not turns.follows_another {
+    returned_at = milliseconds()
+    greet(await change(it => it.wake(returned_at)))
+  }
+
   loop {
-    await sleep(250ms)
     now = @game.second_at(milliseconds())
-    if @game.clock != now { greet(change(it => it.catch_up(now, was_away: false))) }
+    if @game.clock != now { greet(await change(it => it.catch_up(now, was_away: false))) }
+    await sleep(250ms)
+    await until @may_play_seconds
   }
 }
 
-pub fn stir() {
-  change(it => it.reign.gather(economy.stir_yield(it.reign.world)))
+pub action stir() {
+  queue if running
+
+  await change(it => it.reign.gather(economy.stir_yield(it.reign.world)))
 }
 
 pub fn marry(couple: Couple, calling: Domain) -> Bool {
   roll = u16(Random.below(65_536))
-  change(it => {
+  await change(it => {
     name = invent_name(it.reign, calling.house, roll)
     it.reign.marry(couple, calling, name)
   })
 }
 
-pub fn feast(house: House) { _ = change(it => it.reign.feast(house)) }
+pub action feast(house: House) {
+  queue if running
 
-pub fn give(domain: Domain, id: DeityId) { _ = change(it => it.reign.give(domain, id)) }
+  _ = await change(it => it.reign.feast(house))
+}
 
-pub fn take_back(domain: Domain) { _ = change(it => it.take_back(domain)) }
+pub action give(domain: Domain, id: DeityId) {
+  queue if running
 
-pub fn choose_house(house: House) { change(it => it.choose_house(house)) }
+  _ = await change(it => it.reign.give(domain, id))
+}
 
-pub fn switch_decree(decree: Decree, is_on: Bool) { change(it => it.switch_decree(decree, is_on)) }
+pub action take_back(domain: Domain) {
+  queue if running
 
-pub fn open_gates() { change(it => it.reign.open_gates()) }
+  _ = await change(it => it.take_back(domain))
+}
 
-pub fn begin_next_age() { change(it => it.begin_next_age()) }
+pub action choose_house(house: House) {
+  queue if running
 
-pub fn start_over() { change(it => it = Game()) }
+  await change(it => it.choose_house(house))
+}
+
+pub action switch_decree(decree: Decree, is_on: Bool) {
+  queue if running
+
+  await change(it => it.switch_decree(decree, is_on))
+}
+
+pub action open_gates() {
+  queue if running
+
+  await change(it => it.reign.open_gates())
+}
+
+pub action begin_next_age() {
+  queue if running
+
+  await change(it => it.begin_next_age())
+}
+
+pub fn start_over() { await change(it => it = Game()) }

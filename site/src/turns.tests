@@ -1,0 +1,72 @@
+// Several windows on one game. A page test's windows hear of each other's saves at once, so their
+// races are in slow/real_browser.mjs.
+import test_tabs { BrowserTab, css, open_tab, wait }
+import ./rules/samples { with_force }
+import ./staging { open_game, rainy_game }
+
+with test_tabs
+
+fn force(window: BrowserTab) -> Text { window.texts(css("#force")).join(" ") }
+
+test "a gift and its taking back stay made in both windows, and each stir and second counts once" {
+  set_time_limit(120s)
+  first = open_game(with_force(rainy_game(10), 0))
+  windows = [first, open_tab("/")]
+  playing = windows[each(0, 1)]
+  for (move, held) in [("Give Rain to Nerea", 1), ("Take back Rain from Nerea", 0)] {
+    for window in windows { window.click("Gifts for the House of the Sea") }
+    wait(1s)
+    playing.click(move)
+    wait(5s)
+    for window in windows {
+      expect window.count(css(".offer.held")) == held
+      window.reload()
+      window.click("Gifts for the House of the Sea")
+      expect window.count(css(".offer.held")) == held
+      window.click("Done")
+    }
+  }
+
+  var total = force(first).to_int() else panic("it's under a thousand")
+  for window in [windows[0], windows[1], windows[1], windows[0]] {
+    window.click("Stir the void")
+    wait(1s)
+    total += 7 + 31
+    expect windows.all(it => force(it) == "{total}")
+  }
+}
+
+type Departure = closes | hides | reads
+
+test "when one of three windows stops, the others play on, take moves and miss no second" {
+  set_time_limit(120s)
+  first = open_game(with_force(rainy_game(10), 0))
+  wait(500ms)
+  others = [open_tab("/"), open_tab("/")]
+  if each(false, true) { others[1].click("Stir the void") } else { first.click("Stir the void") }
+  wait(1s)
+  match Departure.all[each(0..3)] {
+    :closes => first.close()
+    :hides => first.hide()
+    :reads => first.click("How to play")
+  }
+
+  for window in others.reversed() { window.click("Stir the void") }
+  wait(2s)
+  expect others.all(it => force(it) == "{3 * 7 + 3 * 31}" and it.count(css(".toast")) == 0)
+}
+
+test "a feast at the last moment is held from whichever window it's pressed in" {
+  windows = [open_game(rainy_game(329)), open_tab("/")]
+  wait(900ms)
+  windows[each(0, 1)].click("Feast them for 310")
+  wait(1s)
+  expect windows.all(it => it.count(css(".siege, .fall")) == 0)
+}
+
+test "both windows still take moves after the browser's storage is cleared" {
+  windows = [open_game(rainy_game(10)), open_tab("/")]
+  for key in windows[0].stored_keys(:local) { windows[0].store(:local, key, none) }
+  for window in windows.reversed() { window.click("Stir the void") }
+  expect windows.all(it => force(it) == "12")
+}
