@@ -37,7 +37,7 @@ The steward may get its first chance with one second left, if you switch it on, 
 
 Taking a gift back switches the almoner off, until you switch it on again.
 
-When the steward is going to feast, the banner says when, and how many domains opening the gates now would keep, in place of its countdown, its count and its caution. It also says if the steward can't pay in time. A gift's warning supposes that your decrees do nothing more either, and says so while any is on.
+When the steward is going to feast, the banner says when, and how many domains opening the gates now would keep, in place of its countdown, its count and its caution. The foot of the gifts then says when too, in place of its countdown to the strike. The banner also says if the steward can't pay in time. A gift's warning supposes that your decrees do nothing more either, and says so while any is on.
 
 Decrees sleep when the gods do, and make up nothing afterwards. They never take a gift back, open the gates or begin the next age.
 
@@ -115,7 +115,7 @@ It's also proved that:
 - **That several windows lose no move, and play each second once,** as they pause, hide, close and reload. (turns.tests) Saves that cross each other, hangs and crashes are tried only by slow/real_browser.mjs.
 - **Which presses the banner's buttons take,** by each means and however the siege began. (answers.tests)
 - **That decrees take their turns as described.** Generated games, in which the house and the decrees keep changing, are compared after each second with a player who does it all by hand. (rules/decreed_games.tests)
-- **That the banner shows the steward's plan,** with what opening the gates would keep, and that its buttons don't move. (siege.tests)
+- **That the banner shows the steward's plan,** with what opening the gates would keep, and that its buttons don't move. (siege.tests) So does the foot of the gifts. (peril.tests)
 - **That a child whose gift is taken back is as if it had never had it.** The generated games take gifts back too, and rules/taking_back.tests has cases that were worked out by hand.
 - That the story has each gift and each taking back in order, even within a second. (rules/chronicle.tests)
 - The "Take back" button: where it is, why it's disabled, double clicks and taps, the keyboard, what it tells a screen reader, that it fits a phone and moves no other button, and that it works on an old save. (taking_back.tests)
@@ -137,7 +137,7 @@ It's also proved that:
 - The almoner's gifts stay where they are if you change your house, until you take them back.
 - A domain that you've taken back has no "Take back" button while you hold it. The disabled one appears when you give it again.
 - An offer keeps room for a warning for as long as its domain could be taken back, so that nothing moves when it is.
-- The foot of the gifts counts down to the besiegers' strike even when the steward will feast them, since it too supposes that nothing more is done. A matchmaker's child can lengthen the room that's kept for warnings there, which moves the offers.
+- A matchmaker's child can lengthen the room that's kept for warnings in the gifts, which moves the offers.
 - A press on the banner counts from when it began, so one that's held from a siege's first second does nothing. A page that opens with all 30 seconds left treats the siege as new.
 - When the first half of a double click or tap closes a dialog, the second half can hold the banner's feast, but doesn't open the gates. That's the only press which an enabled button there ignores.
 - Sleep pays for whole seconds, counted from the last one that was played, so a fraction of a second may go unpaid.

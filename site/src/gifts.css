@@ -29,7 +29,9 @@ small { display: block; font-size: 0.72rem; font-weight: 400; color: var(--faded
 .caution { height: 0; margin: 0; font: inherit; color: var(--wrath) }
 
 .peril { color: var(--wrath) }
-footer { display: flex; justify-content: space-between; align-items: center }
+
+/* The words about a siege have their place kept too, even if they take two lines. */
+footer { display: flex; flex-wrap: nowrap; justify-content: space-between; align-items: center; min-height: 2lh }
 
 @media (max-width: 44rem) {
   .gifts { padding: 1rem; --portrait-size: 2rem }
@@ -37,7 +39,7 @@ footer { display: flex; justify-content: space-between; align-items: center }
   .who { flex: 1; display: flex; justify-content: space-between; align-items: baseline }
   .offers { flex: none; width: 100% }
 
-  /* The line about a siege has its place kept too. */
-  footer { display: grid; grid-template: 1lh 1lh / 1fr auto; gap: 0 0.5rem; font-size: 0.78rem }
+  footer { display: grid; grid-template: 1lh 2lh / 1fr auto; gap: 1px 0.5rem; font-size: 0.78rem }
+  .peril { align-self: start }
   footer button { grid-area: 1 / 2 / 3 }
 }

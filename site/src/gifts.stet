@@ -39,7 +39,13 @@ pub view GiftDialog(house: House, on.close) {
         "You {throne_strength(play.world)} · The {house.faction} {faction_strength(play.world, house)}"
       </span>
       if play.reign.standing is :besieged(besiegers, seconds_left) {
-        <span class="peril">"The {besiegers.faction} strikes in {seconds_left}s"</span>
+        <span class="peril">
+          if play.stewardship is :feasts_in(seconds) {
+            "The steward will feast the {besiegers.faction} in {seconds}s"
+          } else {
+            "The {besiegers.faction} strikes in {seconds_left}s"
+          }
+        </span>
       }
       <button on.click={on.close()}>"Done"</button>
     </footer>

@@ -61,7 +61,7 @@ test "either sentence fits the foot, and no button moves as one replaces the oth
     places.push(tab.bounding_boxes(css(".gifts button")))
     (words, footer) = (tab.bounding_box(css(".peril")), tab.bounding_box(css(".gifts footer")))
     expect words.y + words.height <= footer.y + footer.height + 0.5
-    expect not words.overlaps(tab.bounding_box("Done"))
+    expect not tab.bounding_boxes(css("#balance, .gifts button")).any(it => it.overlaps(words))
   }
 
   expect places[0] == places[1]
