@@ -20,8 +20,8 @@ Bring all 36 domains into the world at once. That usually takes several reigns.
 - **Take back** a gift, yours or the almoner's, by the button beside its holder in the gifts. It's free, and works at any time before you're deposed, but only once for each domain in a reign. The domain is yours again at once, to keep or to give, though the tribute that you missed isn't made up. The child is as loyal, or as aggrieved, as if it had never had that gift, which can lift a siege or begin one. The story keeps the gift, and adds its taking back.
 - **A warning** on an offer says what that gift would lose if you then did nothing more, and left the gates shut. That's its own domain if the fall doesn't keep it, and any other that you'd have kept without the gift. It names the faction that would win and the seconds of play until then, and forbids nothing.
 - **The siege's banner** counts the domains that you'll keep when its countdown runs out, if you do nothing more. That includes gifts to a child who will have joined the besiegers by then. If opening the gates now would keep less, a caution names each domain that it would lose, and forbids nothing. The court lists only what each faction holds now.
-- **The banner stays in sight** for the whole siege, wherever you've scrolled, on any screen of at least 360 by 360. Whatever it covers can be scrolled clear of it.
-- **The banner's buttons** do nothing, and look unavailable, for one second after a siege begins or changes hands. They keep their places and the keyboard's focus. After that they take any press, by mouse, touch or keyboard, however quick. The court's "Feast" buttons and the steward don't wait.
+- **The banner stays in sight** for the whole siege, wherever you've scrolled, on any screen of at least 360 by 360. Whatever it covers can be scrolled clear of it. An open dialog still lies over it.
+- **The banner's buttons** do nothing, and look unavailable, for one second after a siege begins or changes hands. They keep their places and the keyboard's focus. After that they take any press, by mouse, touch or keyboard, however quick, with the two exceptions under "Other rules and limits". The court's "Feast" buttons and the steward don't wait.
 
 ### Decrees
 
@@ -53,15 +53,15 @@ The game is saved in the browser. While the page is closed or hidden, you're on 
 
 You can play in any window that's in sight, without asking. They take turns behind the scenes: just one plays the seconds and saves, and a move in another takes the turn over first, which usually needs a few hundredths of a second. A move isn't shown until it's been saved, so one that's been shown stays made, in every window and after a reload, and each second is played once.
 
-- While the window whose turn it is hangs, a move in another waits, and is dropped if you close that one first. After a crash, the next turn begins a second late.
-- Turns need the browser's locks, which it gives only to a site on https or localhost, and a few bytes of its storage. Without those, each window saves by itself, and two that are in sight can still undo a move. So can a window that's still running an earlier release.
-- They rely on a save reaching the other windows within a second. A browser that's killed may lose its last minute of saves.
+- While the window whose turn it is hangs, a move in another waits, and is dropped if you close that one first. After a crash, or if three windows are pressed at once, a turn may begin a second late.
+- Turns need the browser's locks, which it gives only to a site on https or localhost, and a few bytes of its storage. Without those, each window saves by itself, and two that are in sight can still undo a move.
+- They rely on a save reaching the other windows within a second. A save that fails gets a notice, and its move may not last. A browser that's killed may lose its last minute of saves.
 
 ## The rules that it keeps
 
 ### Proved
 
-The proofs are about the game's rules, in site/src/rules, and say nothing about a step that crashes or never ends. The page around the rules is only tested: its buttons, the words and numbers that it shows, and saving. So is the way that windows take turns. The sums behind each strength and price are only tested too.
+The proofs are about the game's rules, in site/src/rules, and say nothing about a step that crashes or never ends. The page around the rules is only tested: its buttons, the words and numbers that it shows, saving, and how windows take turns. The sums behind each strength and price are only tested too.
 
 1. **Every child has two different, older parents.** Each of its domains is a parent's, or combines one from each parent. (family.stet, domains.stet)
    - "Older" means born first, though it may be in the same second. Earth and Night are the eldest in every age.
@@ -115,7 +115,7 @@ It's also proved that:
 - **That several windows lose no move, and play each second once,** as they pause, hide, close and reload. (turns.tests) Saves that cross each other, hangs and crashes are tried only by slow/real_browser.mjs.
 - **Which presses the banner's buttons take,** by each means and however the siege began. (answers.tests)
 - **That decrees take their turns as described.** Generated games, in which the house and the decrees keep changing, are compared after each second with a player who does it all by hand. (rules/decreed_games.tests)
-- **That the banner shows the steward's plan,** with what opening the gates would keep, and that its buttons don't move. (siege.tests) So does the foot of the gifts. (peril.tests)
+- **That the banner and the foot of the gifts show the steward's plan,** the banner with what opening the gates would keep, and that their buttons don't move. (siege.tests, peril.tests)
 - **That a child whose gift is taken back is as if it had never had it.** The generated games take gifts back too, and rules/taking_back.tests has cases that were worked out by hand.
 - That the story has each gift and each taking back in order, even within a second. (rules/chronicle.tests)
 - The "Take back" button: where it is, why it's disabled, double clicks and taps, the keyboard, what it tells a screen reader, that it fits a phone and moves no other button, and that it works on an old save. (taking_back.tests)
@@ -138,8 +138,8 @@ It's also proved that:
 - A domain that you've taken back has no "Take back" button while you hold it. The disabled one appears when you give it again.
 - An offer keeps room for a warning for as long as its domain could be taken back, so that nothing moves when it is.
 - A matchmaker's child can lengthen the room that's kept for warnings in the gifts, which moves the offers.
-- A press on the banner counts from when it began, so one that's held from a siege's first second does nothing. A page that opens with all 30 seconds left treats the siege as new.
-- When the first half of a double click or tap closes a dialog, the second half can hold the banner's feast, but doesn't open the gates. That's the only press which an enabled button there ignores.
+- A click or tap on the banner counts from when it began, so one that's held from a siege's first second does nothing. A page that opens with all 30 seconds left treats the siege as new.
+- When the first half of a double click or tap closes a dialog, the second half can hold the banner's feast, but doesn't open the gates, since it was meant for something else.
 - Sleep pays for whole seconds, counted from the last one that was played, so a fraction of a second may go unpaid.
 - Setting the device's clock back plays those seconds again.
 - A save that can't be read, or that fails the checks above, is set aside in the browser's storage, and a new game begins. The window that sets it aside says so, until you dismiss the notice or leave the page. If storage is full, the old save stays where it was until there's room.
