@@ -3,6 +3,7 @@ import ./rules/economy { most_force }
 import ./rules/family { Family }
 import ./rules/game { Game }
 import ./rules/reign { Reign }
+import ./rules/samples { earth, night, with_force }
 import ./rules/world { World }
 import ./staging { open_game, rainy_game }
 
@@ -30,6 +31,19 @@ test "a marriage can be paid for just when the button said that it could" {
   expect tab.is_disabled(css("#marry"))
   wait(1s)
   expect tab.is_enabled("Marry them for 351")
+}
+
+test "a wait of a minute or more is told in minutes and seconds" {
+  var world = World(Family())
+  for name in ["Gorax", "Tegeth", "Urdis", "Dagoth"] {
+    world.add_child(Couple { first: earth, second: night }, :earth, name)
+  }
+
+  tab = open_game(with_force(Game { reign: Reign("Chaos", world) }, 0))
+  expect tab.texts(css("#income")) == ["force · +11 a second"]
+  expect tab.texts(css("#marry")) == ["Marry them for 712 in 1m 5s"]
+  wait(6s)
+  expect tab.texts(css("#marry")) == ["Marry them for 712 in 59s"]
 }
 
 test "an omen picks a couple, and the child is the one that was promised" {

@@ -2,8 +2,8 @@
 import test_tabs { BrowserTab, css, wait }
 import ./rules/game { Game }
 import ./rules/reign { Reign }
-import ./rules/samples { let_pass, rainy_world, with_force }
-import ./staging { open_game, rainy_game }
+import ./rules/samples { let_pass, nerea, rainy_world, with_force }
+import ./staging { generous_game, open_game, rainy_game }
 
 with test_tabs
 
@@ -81,6 +81,20 @@ test "a second press doesn't feast the faction that has only just taken the besi
   wait(2s)
   tab.press("enter")
   expect force(tab) == "4,225" and tab.count(css(".siege")) == 0
+}
+
+test "a siege that begins as a gift is taken back can be answered a second later" {
+  tab = open_game(with_force(generous_game([(:sky, nerea, 290)], 350), 5000))
+  expect tab.count(css(".siege")) == 0
+  for label in ["Gifts for the House of the Sea", "Take back Sky from Nerea", "Done"] {
+    tab.click(label)
+  }
+
+  expect tab.has_text(css(".siege"), "Their 59 against your 48. You fall in 30s")
+  expect tab.is_disabled(css(feast)) and tab.is_disabled(css(gates))
+  wait(1s)
+  tab.click("Feast them for 310")
+  expect tab.count(css(".siege, .fall")) == 0 and force(tab) == "4,721"
 }
 
 test "a siege isn't new after a reload, and can be answered at once" {

@@ -1,5 +1,6 @@
 import test_tabs { css, wait }
-import ./staging { open_game, rainy_game }
+import ./rules/samples { nerea }
+import ./staging { generous_game, open_game, rainy_game }
 
 with test_tabs
 
@@ -15,6 +16,14 @@ test "the domains' tributes and the void's trickle add up to the income" {
   expect tab.texts(css("td:nth-child(3)")) == ["2", "3", "3", "1", "2"]
   expect tab.texts(css("td:nth-child(4)")) == ["8", "6", "6", "4", "2"]
   expect tab.texts(css("#income")) == ["force · +27 a second"]
+}
+
+test "pressing the heading of the tributes puts the least first" {
+  tab = open_game(generous_game([(:rain, nerea, 0)], 0))
+  tab.click("Domains 5/36")
+  expect tab.texts(css("td:nth-child(4)")) == ["8", "6", "6", "4", "2"]
+  tab.click("Tribute")
+  expect tab.texts(css("td:nth-child(4)")) == ["2", "4", "6", "6", "8"]
 }
 
 test "the story tells each deed, the latest first" {

@@ -1,5 +1,5 @@
 import test_tabs { css, wait }
-import ./staging { open_game, rainy_game }
+import ./staging { crowded_game, open_game, rainy_game }
 
 with test_tabs
 
@@ -44,4 +44,10 @@ test "a gift costs strength and tribute, buys 90 seconds, and then arms the fact
   wait(90s)
   expect tab.texts(css("#faction-sea .holdings > *")) == ["Holds now", "Sea"]
   expect tab.texts(css("#faction-sea .strength")) == ["24"]
+}
+
+test "once the world is whole, the counsel is just to reign on" {
+  tab = open_game(crowded_game())
+  expect tab.texts(css("#counsel"))
+    == ["There's nothing left to make. Reign for as long as they let you."]
 }

@@ -157,3 +157,35 @@ test "the fall accounts for every gift, whoever got it and whenever" {
   expect tab.has_text(css(".fall"), "you gave them nothing") == world.gifts.is_empty()
   expect tab.has_text(css(".fall"), "You gave {listed(lost)} to") == not lost.is_empty()
 }
+
+test "the fall says who won, by how much, and what lives on" {
+  tab = open_game(generous_game([(:rain, nerea, 0)], 249))
+  expect tab.count(css(".fall")) == 0
+  wait(1s)
+  expect tab.texts(css(".fall > p, .fall h2, .fall h3, .fall li")) == [
+    "The First Age ends",
+    "Nerea casts down Chaos",
+    "The Drowned Court has taken the throne. Their 47 against your 40.",
+    "What they held lives on",
+    "Rain",
+    "Each will pay 3 times its tribute.",
+    "The void takes back the rest",
+    "Sky",
+    "Sea",
+  ]
+}
+
+test "the next age tells what was kept, where its ruler came from, and what that pays" {
+  tab = open_game(generous_game([(:rain, nerea, 0)], 250))
+  tab.click("Reign as Nerea")
+  expect tab.texts(css("#income")) == ["force · +28 a second"]
+  expect tab.texts(css(".narrator p > *")) == [
+    "The void closed, and opened again.",
+    "You have kept 1 domain. To keep one again, you must breed an heir to it.",
+  ]
+  tab.click(css(".deity", text: "Nerea (you)"))
+  expect tab.texts(css("#parentage")) == ["Nerea was born in the age before this one."]
+  tab.click("Domains 3/36")
+  expect tab.texts(css("tr:has(.heirloom) :is(.named-sigil, .heirloom, td:last-child)"))
+    == ["Rain", "Kept from the last age ×3", "24"]
+}

@@ -65,3 +65,16 @@ test "starting over, in any tab, leaves the stage and the altar as a newcomer fi
   expect tab.texts(parts) == newcomer.texts(parts)
   expect tab.bounding_boxes(css(".figure")) == newcomer.bounding_boxes(css(".figure"))
 }
+
+test "the opening words last until the first marriage, which makes a stir worth more" {
+  opening = [
+    "Out of the void came Earth, Night, and a trickle of creative force.",
+    "Choose Earth, then Night, and pay for their marriage.",
+  ]
+  tab = open_tab("/")
+  expect opening.all(sentence => tab.is_visible(sentence))
+  expect tab.attribute("Stir the void", "data-tip") == "Stir the void for 1 force"
+  for label in ["Earth + Night", "Marry them for 10"] { tab.click(label) }
+  expect not opening.any(sentence => tab.is_visible(sentence))
+  expect tab.attribute("Stir the void", "data-tip") == "Stir the void for 2 force"
+}
