@@ -1,8 +1,8 @@
 // Time away is time asleep.
 import random
 import test_tabs { BrowserTab, css, open_tab, role, wait }
-import ./rules/samples { with_force }
-import ./staging { open_game, rainy_game }
+import ./rules/samples { rainy_game, with_force }
+import ./staging { open_game }
 
 with test_tabs
 

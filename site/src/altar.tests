@@ -3,9 +3,9 @@ import ./rules/economy { most_force }
 import ./rules/family { Family }
 import ./rules/game { Game }
 import ./rules/reign { Reign }
-import ./rules/samples { earth, night, with_force }
+import ./rules/samples { earth, night, rainy_game, with_force }
 import ./rules/world { World }
-import ./staging { open_game, rainy_game }
+import ./staging { open_game }
 
 with test_tabs
 

@@ -2,8 +2,10 @@
 import test_tabs { BrowserTab, css, wait }
 import ./rules/game { Game }
 import ./rules/reign { Reign }
-import ./rules/samples { let_pass, nerea, rainy_world, with_force }
-import ./staging { generous_game, open_game, rainy_game }
+import ./rules/samples {
+  generous_game, let_pass, nerea, rainy_game, rainy_world, with_decrees, with_force,
+}
+import ./staging { open_game }
 
 with test_tabs
 
@@ -111,11 +113,7 @@ type Onset = a_second_passes | a_gift | a_feast | the_stewards_feast | a_reload
 // countdown turns long before the siege is a second old.
 fn open_new_siege(onset: Onset) -> BrowserTab {
   var game = if onset == :a_gift { rainy_game(290) } else { game_of_two_threats() }
-  if onset == :the_stewards_feast {
-    game.choose_house(:earth)
-    game.switch_decree(:steward, true)
-  }
-
+  if onset == :the_stewards_feast { game = with_decrees(game, :earth, [:steward]) }
   tab = open_game(game)
   match onset {
     :a_second_passes => wait(1s)

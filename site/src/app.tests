@@ -1,5 +1,6 @@
 import test_tabs { css, open_blank_tab, open_tab, wait }
-import ./staging { open_game, rainy_game }
+import ./rules/samples { rainy_game }
+import ./staging { open_game }
 
 with test_tabs
 

@@ -1,7 +1,7 @@
 // Where the siege's banner is on the screen.
 import test_tabs { BrowserTab, css, wait }
-import ./rules/samples { with_force }
-import ./staging { game_with_all_at_risk, open_game, rainy_game, with_steward }
+import ./rules/samples { game_with_all_at_risk, rainy_game, with_decrees, with_force }
+import ./staging { open_game }
 
 with test_tabs
 
@@ -36,7 +36,7 @@ test "on any screen, the whole of any banner stays in sight, and all else can be
   width = each(360, 896, 897, 1600)
   tab = open_game(
     if is_longest {
-      with_steward(with_force(game_with_all_at_risk(), 0), :sky)
+      with_decrees(with_force(game_with_all_at_risk(), 0), :sky, [:steward])
     } else {
       rainy_game(302)
     }
@@ -58,7 +58,7 @@ test "on any screen, the whole of any banner stays in sight, and all else can be
 
 test "the greeting after an absence doesn't cover the longest banner on the lowest screen" {
   set_time_limit(120s)
-  tab = open_game(with_steward(with_force(game_with_all_at_risk(), 0), :sky))
+  tab = open_game(with_decrees(with_force(game_with_all_at_risk(), 0), :sky, [:steward]))
   tab.click("How to play")
   wait(1s)
   tab.click("Wake the gods")

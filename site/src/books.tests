@@ -1,6 +1,6 @@
 import test_tabs { css, wait }
-import ./rules/samples { nerea }
-import ./staging { generous_game, open_game, rainy_game }
+import ./rules/samples { generous_game, nerea, rainy_game }
+import ./staging { open_game }
 
 with test_tabs
 

@@ -1,5 +1,6 @@
 import test_tabs { css, wait }
-import ./staging { crowded_game, open_game, rainy_game }
+import ./rules/samples { crowded_game, rainy_game }
+import ./staging { open_game }
 
 with test_tabs
 

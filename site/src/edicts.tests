@@ -1,6 +1,6 @@
 import test_tabs { BrowserTab, css, open_tab, role, wait }
-import ./rules/samples { decreed_game }
-import ./staging { open_game, open_save, rainy_game }
+import ./rules/samples { penniless_game, rainy_game, with_decrees }
+import ./staging { open_game, open_save }
 
 with test_tabs
 
@@ -89,7 +89,7 @@ test "a finger can work them on a phone, where no control moves as they're switc
 }
 
 test "a couple and its calling stay chosen while the matchmaker marries others" {
-  tab = open_game(decreed_game(:sea, [:matchmaker]))
+  tab = open_game(with_decrees(penniless_game(), :sea, [:matchmaker]))
   tab.click("Night + Sea")
   wait(12s)
   expect tab.has_text(css(".narrator"), "god of Islands.") and tab.texts(css("#force")) == ["21"]
@@ -106,7 +106,7 @@ test "without the matchmaker, a marriage in another window still lets the couple
 }
 
 test "after an hour's sleep the matchmaker makes up nothing, and marries once a second" {
-  tab = open_game(decreed_game(:sea, [:matchmaker]))
+  tab = open_game(with_decrees(penniless_game(), :sea, [:matchmaker]))
   tab.hide()
   wait(1h)
   tab.show()
@@ -123,7 +123,7 @@ test "after an hour's sleep the matchmaker makes up nothing, and marries once a 
 
 test "a reign runs itself, in one window or two, and its fall waits for an answer" {
   set_time_limit(480s)
-  tab = open_game(decreed_game(:sky, [:matchmaker, :almoner, :steward]))
+  tab = open_game(with_decrees(penniless_game(), :sky, [:matchmaker, :almoner, :steward]))
   if each(false, true) { _ = open_tab("/") }
   wait(304s)
   tab.click("Story")
@@ -155,7 +155,7 @@ test "the court's advice names a decree that would help, once there are any" {
 }
 
 test "how to play explains the decrees, which sleep while it's read" {
-  tab = open_game(decreed_game(:sea, [:matchmaker, :almoner]))
+  tab = open_game(with_decrees(penniless_game(), :sea, [:matchmaker, :almoner]))
   tab.click("How to play")
   expect tab.has_text(css(".guide"), "choose an heir house")
   wait(100s)

@@ -7,10 +7,11 @@ import ./rules/game { Game }
 import ./rules/model { Twins }
 import ./rules/reign { Reign }
 import ./rules/samples {
-  aurel, decreed_game, earth, let_pass, nerea, night, rainy_world, reign_for,
+  aurel, crowded_game, earth, generous_game, let_pass, nerea, night, penniless_game, rainy_game,
+  rainy_world, reign_for, with_decrees,
 }
 import ./rules/words { listed }
-import ./staging { crowded_game, generous_game, open_game, rainy_game }
+import ./staging { open_game }
 
 with test_tabs
 
@@ -231,7 +232,7 @@ test "a warning of 33 domains fits its offer in a family of 75, and moves no but
 
 test "while any decree is on, a warning is the same, and supposes that they do nothing either" {
   decrees = [Decree.matchmaker, :almoner, :steward].filter(_ => each(false, true))
-  tab = open_game(decreed_game(:sky, decrees))
+  tab = open_game(with_decrees(penniless_game(), :sky, decrees))
   tab.click("Gifts for the House of the Sky")
   expect warning_on(tab, "Give Sky to Aurel")
     == if decrees.is_empty() {
@@ -244,7 +245,7 @@ test "while any decree is on, a warning is the same, and supposes that they do n
 test "the longer warning fits its offer, and the matchmaker's child moves no button" {
   set_time_limit(120s)
   (width, height) = screens[each(0..4)]
-  tab = open_game(decreed_game(:sky, [:matchmaker]))
+  tab = open_game(with_decrees(penniless_game(), :sky, [:matchmaker]))
   tab.resize(width, height)
   wait(12s)
   tab.click("Gifts for the House of the Sky")

@@ -2,8 +2,8 @@
 import json
 import test_tabs { BoundingBox, BrowserTab, css, wait }
 import ./rules/domains { House }
-import ./rules/samples { with_force }
-import ./staging { open_game, rainy_game, with_steward }
+import ./rules/samples { rainy_game, with_decrees, with_force }
+import ./staging { open_game }
 
 with test_tabs
 
@@ -17,7 +17,7 @@ test "the foot foretells the steward's feast, or else the strike" {
     (315, 5000, false, "The Drowned Court strikes in 15s"),
     (322, 0, true, "The Drowned Court strikes in 8s"),
   )
-  var game = with_steward(with_force(rainy_game(second), force), :sky)
+  var game = with_decrees(with_force(rainy_game(second), force), :sky, [:steward])
   game.switch_decree(:steward, is_on)
   tab = open_game(game)
   tab.click(sky_gifts)
@@ -29,7 +29,8 @@ test "the foot foretells the steward's feast, or else the strike" {
 test "whatever the foot foretells happens, in the second that it names" {
   set_time_limit(120s)
   (second, force) = each((318, 5000), (319, 0), (320, 0), (329, 310))
-  tab = open_game(with_steward(with_force(rainy_game(second), force), each(House.sky, House.sea)))
+  house = each(House.sky, House.sea)
+  tab = open_game(with_decrees(with_force(rainy_game(second), force), house, [:steward]))
   tab.click(sky_gifts)
   var forecasts = List<Text>()
   while tab.count(css(".siege")) == 1 {
@@ -56,7 +57,8 @@ test "either sentence fits the foot, and no button moves as one replaces the oth
   tab.click(sky_gifts)
   var places = List<List<BoundingBox>>()
   for (house, word) in [(House.sea, "strikes"), (House.sky, "steward")] {
-    tab.store(:local, "children-of-chaos", json.encode(with_steward(rainy_game(315), house)))
+    game = with_decrees(rainy_game(315), house, [:steward])
+    tab.store(:local, "children-of-chaos", json.encode(game))
     expect foot(tab).contains(word)
     places.push(tab.bounding_boxes(css(".gifts button")))
     (words, footer) = (tab.bounding_box(css(".peril")), tab.bounding_box(css(".gifts footer")))

@@ -2,7 +2,8 @@
 import json
 import test_tabs { BrowserTab, css, open_blank_tab, open_tab, wait }
 import ./rules/game { Game }
-import ./staging { open_save, rainy_game }
+import ./rules/samples { rainy_game }
+import ./staging { open_save }
 
 with test_tabs
 

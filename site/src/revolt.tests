@@ -2,9 +2,11 @@ import test_tabs { BrowserTab, css, role, wait }
 import ./rules/domains { Domain }
 import ./rules/game { Game }
 import ./rules/reign { Reign }
-import ./rules/samples { aurel, let_pass, nerea, play_until, rainy_world, thalis }
+import ./rules/samples {
+  aurel, generous_game, let_pass, nerea, play_until, rainy_game, rainy_world, thalis,
+}
 import ./rules/words { listed }
-import ./staging { generous_game, open_game, rainy_game }
+import ./staging { open_game }
 
 with test_tabs
 

@@ -9,11 +9,11 @@ import ./rules/game { Game }
 import ./rules/model { Twins }
 import ./rules/reign { Reign }
 import ./rules/samples {
-  aurel, decreed_game, earth, let_pass, nerea, night, play_until, rainy_world, reign_for,
-  stewarded_game, thalis, with_force,
+  aurel, earth, game_of_late_rain, game_with_all_at_risk, generous_game, let_pass, nerea, night,
+  penniless_game, play_until, rainy_world, reign_for, thalis, with_decrees, with_force,
 }
 import ./rules/words { listed }
-import ./staging { game_with_all_at_risk, generous_game, open_game, with_steward }
+import ./staging { open_game }
 
 with test_tabs
 
@@ -270,7 +270,7 @@ fn switch_steward(tab: BrowserTab) {
 }
 
 test "the banner counts down to the steward's feast, and to the fall as soon as it's switched off" {
-  var game = decreed_game(:sky, [:steward])
+  var game = with_decrees(penniless_game(), :sky, [:steward])
   play_until(edit game, 300)
   tab = open_game(game)
   expect countdown(tab) == will_feast(25, "0 domains")
@@ -290,7 +290,7 @@ test "the banner counts down to the steward's feast, and to the fall as soon as 
 
 test "the steward's banner has no caution, and counts just what opening the gates would keep" {
   game = generous_game([(:sea, thalis, 0), (:rain, nerea, 100), (:sky, nerea, 230)], 310)
-  tab = open_game(with_steward(game, :sky))
+  tab = open_game(with_decrees(game, :sky, [:steward]))
   expect countdown(tab) == will_feast(25, "1 domain") and caution(tab) is none
   wait(10s)
   expect countdown(tab) == will_feast(15, "3 domains")
@@ -299,7 +299,7 @@ test "the steward's banner has no caution, and counts just what opening the gate
 }
 
 fn open_poor_siege(force: Force) -> BrowserTab {
-  var game = stewarded_game(351)
+  var game = game_of_late_rain(351)
   play_until(edit game, 433)
   open_game(with_force(game, force))
 }
@@ -340,7 +340,7 @@ test "the steward's words fit the screen, cover no button, and move none" {
   places = tab.bounding_boxes(css(".siege button"))
   for force in [most_force, 0] {
     // The fourth feast costs 40 seconds of income, which can't be saved up in a siege.
-    stewarded = with_steward(with_force(game, force), :sky)
+    stewarded = with_decrees(with_force(game, force), :sky, [:steward])
     tab.store(:local, "children-of-chaos", json.encode(stewarded))
     expect is_short(tab) == (force == 0) and (caution(tab) is none) == (force > 0)
     expect tab.bounding_boxes(css(".siege button")) == places

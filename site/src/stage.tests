@@ -1,7 +1,8 @@
 import test_tabs { css, open_tab, wait }
 import ./rules/economy { most_force }
 import ./rules/game { Game }
-import ./staging { open_game, rainy_game }
+import ./rules/samples { rainy_game }
+import ./staging { open_game }
 
 with test_tabs
 

@@ -1,10 +1,10 @@
 // The button that takes a gift back. What that does to the reign is in rules/taking_back.tests.
 import json
 import test_tabs { BrowserTab, css, open_tab, wait }
-import ./rules/game { Game }
-import ./rules/samples { aurel, decreed_game, nerea, play_until }
-import ./staging { generous_game, open_game, open_save }
 import ./rules/decrees { Decree }
+import ./rules/game { Game }
+import ./rules/samples { aurel, generous_game, nerea, penniless_game, play_until, with_decrees }
+import ./staging { open_game, open_save }
 
 with test_tabs
 
@@ -104,7 +104,7 @@ test "a second window can't take it back again, even before it has heard of the 
 
 // The almoner gave Nerea Sky, Sea and Rain at second 1.
 fn alms_game(decrees: [Decree]) -> Game {
-  var game = decreed_game(:sea, decrees)
+  var game = with_decrees(penniless_game(), :sea, decrees)
   play_until(edit game, 5)
   game
 }
@@ -165,7 +165,7 @@ test "it works by keyboard, tells a screen reader, and gives nothing at a second
 test "it fits a phone, and moves no button as the last decree goes off and warnings come back" {
   set_time_limit(120s)
   (width, height) = screens[each(0..3)]
-  var game = decreed_game(:sky, [:almoner])
+  var game = with_decrees(penniless_game(), :sky, [:almoner])
   expect game.reign.give(:rain, nerea) and game.take_back(:rain) and game.reign.give(:rain, nerea)
   expect game.reign.give(:sky, nerea) and game.reign.give(:sea, nerea)
   game.switch_decree(:almoner, true)

@@ -5,8 +5,8 @@ import ./rules/family { Couple }
 import ./rules/game { Game }
 import ./rules/layout { lay_out }
 import ./rules/names { invent_name }
-import ./rules/samples { nerea, reign_for }
-import ./staging { crowded_game, generous_game, open_game, rainy_game }
+import ./rules/samples { crowded_game, generous_game, nerea, rainy_game, reign_for }
+import ./staging { open_game }
 
 with test_tabs
 

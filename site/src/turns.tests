@@ -1,8 +1,8 @@
 // Several windows on one game. A page test's windows hear of each other's saves at once, so their
 // races are in slow/real_browser.mjs.
 import test_tabs { BrowserTab, css, open_tab, wait }
-import ./rules/samples { with_force }
-import ./staging { open_game, rainy_game }
+import ./rules/samples { rainy_game, with_force }
+import ./staging { open_game }
 
 with test_tabs
 

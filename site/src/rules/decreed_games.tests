@@ -6,7 +6,7 @@ import ./economy { feast_price }
 import ./factions { faction_holds }
 import ./game { Game }
 import ./reign { Reign }
-import ./samples { decreed_game, play_until, with_force }
+import ./samples { penniless_game, play_until, with_decrees, with_force }
 
 fn loses_nothing(fallen: Reign, house: House) -> Bool {
   world = fallen.world
@@ -120,7 +120,7 @@ test "decrees do just what a player would by hand, and the steward does what the
   moves: [(Move, u8); 10],
 ) {
   set_time_limit(120s)
-  var game = decreed_game(house, Decree.all.filter(decree => are_on[Int(decree)]))
+  var game = with_decrees(penniless_game(), house, Decree.all.filter(decree => are_on[Int(decree)]))
   for (move, length) in moves {
     make_move(edit game, move)
     expect_true_stewardship(game)

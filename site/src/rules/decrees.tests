@@ -5,7 +5,8 @@ import ./factions { faction_domains, faction_strength, throne_strength }
 import ./family { Couple }
 import ./game { Game }
 import ./samples {
-  aurel, decreed_game, earth, nerea, night, play_until, stewarded_game, thalis, with_force,
+  aurel, earth, expect_fall, game_of_late_rain, nerea, night, penniless_game, play_until, thalis,
+  with_decrees, with_force,
 }
 import ./world { Gift, World }
 
@@ -29,7 +30,7 @@ test "decrees are offered from the third birth, and none can be on before a hous
 }
 
 test "the choices last through a change of house, a save and a succession" {
-  var game = decreed_game(:sea, [:matchmaker, :almoner, :steward])
+  var game = with_decrees(penniless_game(), :sea, [:matchmaker, :almoner, :steward])
   game.switch_decree(:steward, false)
   game.choose_house(:night)
   play_until(edit game, 1000)
@@ -45,14 +46,14 @@ test "the matchmaker follows its house's first omen, or else the first, once it 
     (House.earth, earth, nerea, Domain.forest),
     (House.sky, night, aurel, Domain.stars),
   )
-  var game = decreed_game(house, [:matchmaker])
+  var game = with_decrees(penniless_game(), house, [:matchmaker])
   play_until(edit game, 12)
   expect births(game) == [(calling, 12)] and game.reign.force == 21
   expect game.reign.world.family.members[nerea + 1].parents == Couple { first, second }
 }
 
 test "the matchmaker sleeps with the gods, and then makes one marriage a second" {
-  var game = decreed_game(:sea, [:matchmaker])
+  var game = with_decrees(penniless_game(), :sea, [:matchmaker])
   game.clock = 0
   expect game.catch_up(3600, was_away: each(true, false)) == 27_900 and births(game).is_empty()
 
@@ -74,7 +75,7 @@ test "the matchmaker makes the world whole, even from a lone founder, and then r
 }
 
 test "no match is made in a siege, even in the second that it begins" {
-  var game = decreed_game(:sea, [])
+  var game = with_decrees(penniless_game(), :sea, [])
   play_until(edit game, 299)
   game.switch_decree(:matchmaker, true)
   play_until(edit game, 400)
@@ -82,7 +83,7 @@ test "no match is made in a siege, even in the second that it begins" {
 }
 
 test "the almoner gives each domain to the youngest heir of its house, in the court's order" {
-  var game = decreed_game(:sea, [:almoner])
+  var game = with_decrees(penniless_game(), :sea, [:almoner])
   play_until(edit game, 120)
   expect game.reign.world.gifts
     == [Domain.sky, :sea, :rain].map(domain => Gift { domain, holder: nerea, at: 1 })
@@ -96,7 +97,7 @@ test "the almoner gives each domain to the youngest heir of its house, in the co
 }
 
 test "the almoner gives the matchmaker's child its domains in the second of its birth" {
-  var game = decreed_game(:night, [:matchmaker, :almoner])
+  var game = with_decrees(penniless_game(), :night, [:matchmaker, :almoner])
   play_until(edit game, 12)
   expect game.reign.world.gifts
     == [Domain.sky, :stars].map(domain => Gift { domain, holder: nerea + 1, at: 12 })
@@ -104,7 +105,7 @@ test "the almoner gives the matchmaker's child its domains in the second of its 
 
 // Aurel has 41. Sky leaves the throne with 44 and Sea with 38, so Rain is never given.
 test "the almoner stops at the gift that begins a siege, and gives nothing during it" {
-  var game = decreed_game(:sea, [])
+  var game = with_decrees(penniless_game(), :sea, [])
   play_until(edit game, 290)
   expect game.reign.feast(:sea)
   play_until(edit game, 479)
@@ -131,14 +132,8 @@ fn spent_at(edit game: Game, second: Size) -> Int {
   unspent - game.reign.force
 }
 
-fn expect_fall(edit game: Game, victors: House, second: Int, kept: [Domain]) {
-  play_until(edit game, second + 100)
-  expect game.reign.standing == :deposed(victors) and game.reign.world.now == second
-  expect faction_domains(game.reign.world, victors) == kept
-}
-
 test "the steward feasts another house with five seconds left, and leaves its own be" {
-  var game = decreed_game(:sky, [:steward])
+  var game = with_decrees(penniless_game(), :sky, [:steward])
   play_until(edit game, 300)
   expect game.reign.standing == :besieged(:sea, 30) and stewardship(game) == :feasts_in(25)
   expect spent_at(edit game, 325) == 310
@@ -149,7 +144,7 @@ test "the steward feasts another house with five seconds left, and leaves its ow
 }
 
 test "the steward feasts its own house if the fall would lose a domain of its children's" {
-  var game = stewarded_game(351)
+  var game = game_of_late_rain(351)
   expect spent_at(edit game, 435) == 230 and game.reign.standing == :besieged(:sky, 30)
   expect spent_at(edit game, 460) == 460
   play_until(edit game, 595)
@@ -159,20 +154,20 @@ test "the steward feasts its own house if the fall would lose a domain of its ch
 }
 
 test "the steward counts on a child who rejoins in the very second of the fall" {
-  var game = stewarded_game(350)
+  var game = game_of_late_rain(350)
   expect_fall(edit game, :sea, 440, [:sea, :rain])
   expect feasts(game).is_empty()
 }
 
 test "the steward doesn't mind losing what another house's child holds" {
-  var game = decreed_game(:sea, [:steward])
+  var game = with_decrees(penniless_game(), :sea, [:steward])
   expect game.reign.give(:sky, aurel)
   expect_fall(edit game, :sea, 310, [])
   expect feasts(game).is_empty()
 }
 
 test "the steward feasts as soon as it can pay, but the last second's income is too late" {
-  var game = stewarded_game(351)
+  var game = game_of_late_rain(351)
   play_until(edit game, 433)
   var enough = with_force(game, 92), too_little = with_force(game, 91)
   expect stewardship(enough) == :feasts_in(6) and stewardship(too_little) == :cannot_pay_in_time
@@ -182,7 +177,7 @@ test "the steward feasts as soon as it can pay, but the last second's income is 
 }
 
 test "a steward that's switched on with one second left feasts before that second is played" {
-  var game = decreed_game(:sky, [])
+  var game = with_decrees(penniless_game(), :sky, [])
   play_until(edit game, 329)
   game.switch_decree(:steward, true)
   expect game.reign.standing == :besieged(:sea, 1) and stewardship(game) == :feasts_in(1)
@@ -194,7 +189,7 @@ test "a steward that's switched on with one second left feasts before that secon
 }
 
 test "the matchmaker waits for the second after the steward's feast" {
-  var game = decreed_game(:sky, [:steward])
+  var game = with_decrees(penniless_game(), :sky, [:steward])
   play_until(edit game, 300)
   game.switch_decree(:matchmaker, true)
   play_until(edit game, 326)
@@ -202,7 +197,7 @@ test "the matchmaker waits for the second after the steward's feast" {
 }
 
 test "all three decrees run a reign to its end" {
-  var game = decreed_game(:sky, Decree.all)
+  var game = with_decrees(penniless_game(), :sky, Decree.all)
   expect_fall(edit game, :sky, 305, [:sky, :sea, :stars, :rain, :sun, :clouds, :dawn, :rainbow])
   expect births(game)
     == [(:stars, 13), (:sun, 30), (:clouds, 58), (:dawn, 90), (:rainbow, 131), (:mountains, 198)]

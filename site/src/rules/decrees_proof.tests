@@ -1,7 +1,7 @@
-import ./samples { play_until, stewarded_game, with_force }
+import ./samples { game_of_late_rain, play_until, with_force }
 
 test "a trial waits for the steward's feast, or for the fall" {
-  var game = stewarded_game(351)
+  var game = game_of_late_rain(351)
   play_until(edit game, 433)
   decrees = game.decrees else panic("a house has been chosen")
   feast = try_the_decrees(with_force(game, 92).reign, decrees, 0)

@@ -1,9 +1,9 @@
 import ./factions { faction_domains }
 import ./family { Couple }
-import ./samples { nerea, rainy_world }
+import ./samples { nerea, rainy_game }
 
-// Its income is 31 a second.
-fn rainy_game() -> Game { Game { reign: Reign("Chaos", rainy_world()), clock: 1000 } }
+// Its income is 31 a second, and it last saw the clock at 1,000 seconds from 1970.
+fn clocked_game() -> Game { Game { ..rainy_game(0), clock: 1000 } }
 
 test "a new game starts from whenever it's opened" {
   var game = Game()
@@ -11,36 +11,36 @@ test "a new game starts from whenever it's opened" {
 }
 
 test "a second is played once, however many tabs look at the clock" {
-  var game = rainy_game()
+  var game = clocked_game()
   for _ in 0..3 { expect game.catch_up(1002, was_away: false) == 0 }
   expect game.reign.force == 10 + 62 and game.reign.world.now == 2
 }
 
 test "sleeping gods pay a quarter, for eight hours at most" {
-  var game = rainy_game()
+  var game = clocked_game()
   expect game.catch_up(1400, was_away: false) == 3100
   expect game.catch_up(9_000_000_000, was_away: false) == 31 * 7200
   expect game.reign.world.now == 0
 }
 
 test "a clock that's set back costs nothing, and the game goes on from there" {
-  var game = rainy_game()
+  var game = clocked_game()
   expect game.catch_up(50, was_away: each(false, true)) == 0
     and game.catch_up(51, was_away: false) == 0
   expect game.reign.force == 10 + 31
 }
 
 test "the second that an absence cut short begins again, and only whole seconds are paid for" {
-  var game = rainy_game()
+  var game = clocked_game()
   expect game.wake(1_002_900) == 15
   expect game.second_at(1_003_899) == 1002 and game.second_at(1_003_900) == 1003
   expect game.wake(1_005_100) == 15 and game.clock == 1005 and game.reign.world.now == 0
 }
 
 test "an age is recorded once, and its lost domains are still known" {
-  var game = rainy_game()
+  var game = clocked_game()
   game.begin_next_age()
-  expect game == rainy_game()
+  expect game == clocked_game()
   expect game.reign.give(:rain, nerea)
   while not game.reign.is_over() { game.reign.pass_second() }
   game.begin_next_age()
@@ -94,7 +94,7 @@ test "any game reads back as it was saved, and keeps what the court said it woul
   moves: [Move; 12],
 ) {
   set_time_limit(120s)
-  var game = rainy_game()
+  var game = clocked_game()
   for move in moves {
     make_move(edit game, move)
     expect json.try_decode<Game>(json.encode(game)) == game

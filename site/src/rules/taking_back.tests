@@ -1,12 +1,14 @@
 // Taking a gift back, in the reign of Chaos over Aurel, Thalis and Nerea.
 import json
 import ./decrees { Decree }
-import ./domains { Domain, House }
+import ./domains { Domain }
 import ./economy { income }
-import ./factions { faction_domains, faction_strength, is_rebel, throne_strength }
+import ./factions { faction_strength, is_rebel, throne_strength }
 import ./family { Couple, DeityId }
 import ./game { Game }
-import ./samples { aurel, decreed_game, earth, nerea, night, play_until, thalis }
+import ./samples {
+  aurel, earth, expect_fall, nerea, night, penniless_game, play_until, thalis, with_decrees,
+}
 import ./words { temper }
 
 fn give_at(edit game: Game, second: Size, domain: Domain, id: DeityId) {
@@ -24,19 +26,13 @@ fn fortunes(game: Game) -> (Int, Int, Int) {
   (game.reign.force, income(game.reign.world), throne_strength(game.reign.world))
 }
 
-fn expect_fall(edit game: Game, victors: House, second: Int, kept: [Domain]) {
-  play_until(edit game, second + 100)
-  expect game.reign.standing == :deposed(victors) and game.reign.world.now == second
-  expect faction_domains(game.reign.world, victors) == kept
-}
-
 fn expect_refusal(game: Game, domain: Domain) {
   var tried = copy game
   expect not tried.take_back(domain) and tried == game
 }
 
 test "a domain comes back with its tribute and strength, and the child's patience is as it was" {
-  var game = decreed_game(:sea, [])
+  var game = with_decrees(penniless_game(), :sea, [])
   give_at(edit game, 10, :rain, nerea)
   play_until(edit game, 20)
   expect fortunes(game) == (580, 27, 40)
@@ -50,7 +46,7 @@ test "a domain comes back with its tribute and strength, and the child's patienc
 
 test "a child's other gift still counts, whether it came earlier or later" {
   (taken, seconds, kept) = each((Domain.rain, 40, Domain.sea), (Domain.sea, 80, Domain.rain))
-  var game = decreed_game(:sea, [])
+  var game = with_decrees(penniless_game(), :sea, [])
   give_at(edit game, 10, :sea, nerea)
   give_at(edit game, 50, :rain, nerea)
   take_back_at(edit game, 60, taken)
@@ -59,7 +55,7 @@ test "a child's other gift still counts, whether it came earlier or later" {
 }
 
 test "a child whom only that gift kept loyal rebels at once, with its whole grudge" {
-  var game = decreed_game(:sea, [])
+  var game = with_decrees(penniless_game(), :sea, [])
   give_at(edit game, 100, :rain, nerea)
   play_until(edit game, 150)
   expect faction_strength(game.reign.world, :sea) == 9 and throne_strength(game.reign.world) == 40
@@ -68,7 +64,7 @@ test "a child whom only that gift kept loyal rebels at once, with its whole grud
 }
 
 test "its house's feast still counts" {
-  var game = decreed_game(:sea, [])
+  var game = with_decrees(penniless_game(), :sea, [])
   give_at(edit game, 10, :rain, nerea)
   play_until(edit game, 120)
   purse = copy game.reign.force
@@ -78,7 +74,7 @@ test "its house's feast still counts" {
 }
 
 test "a domain can be given again, but not taken back again until the next age" {
-  var game = decreed_game(:sea, [])
+  var game = with_decrees(penniless_game(), :sea, [])
   give_at(edit game, 10, :sky, aurel)
   take_back_at(edit game, 20, :sky)
   give_at(edit game, 30, :sky, nerea)
@@ -91,7 +87,7 @@ test "a domain can be given again, but not taken back again until the next age" 
 }
 
 test "taking a gift back switches off just the almoner, which can be switched on again" {
-  var game = decreed_game(:sea, [:almoner, :steward])
+  var game = with_decrees(penniless_game(), :sea, [:almoner, :steward])
   take_back_at(edit game, 5, :sky)
   expect Decree.all.filter(decree => game.has_decreed(decree)) == [:steward]
   play_until(edit game, 10)
@@ -106,7 +102,7 @@ test "taking a gift back switches off just the almoner, which can be switched on
 }
 
 test "nothing is taken back that no child holds, or after the fall" {
-  var game = decreed_game(:sky, [:almoner])
+  var game = with_decrees(penniless_game(), :sky, [:almoner])
   play_until(edit game, 1)
   for domain in [Domain.earth, :rain, :myth] { expect_refusal(game, domain) }
   expect_fall(edit game, :sea, 310, [])
@@ -114,7 +110,7 @@ test "nothing is taken back that no child holds, or after the fall" {
 }
 
 test "a siege is lifted if the throne is the stronger again, and otherwise keeps its countdown" {
-  var game = decreed_game(:sea, [])
+  var game = with_decrees(penniless_game(), :sea, [])
   give_at(edit game, 10, :sky, aurel)
   play_until(edit game, 299)
   expect game.reign.standing == :besieged(:sea, 11)
@@ -125,7 +121,7 @@ test "a siege is lifted if the throne is the stronger again, and otherwise keeps
 }
 
 test "a grudge that comes back can begin a siege, with its full 30 seconds" {
-  var game = decreed_game(:sea, [])
+  var game = with_decrees(penniless_game(), :sea, [])
   give_at(edit game, 290, :sky, nerea)
   play_until(edit game, 350)
   expect game.reign.standing == :secure
