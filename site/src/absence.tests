@@ -1,21 +1,21 @@
 // Time away is time asleep.
 import random
-import test_tabs { BrowserTab, css, open_tab, role, wait }
+import test_tabs { BrowserTab, open_tab, wait }
+import ./helpers/absences { Absence, come_back, go_away }
+import ./helpers/readings { countdown, force }
+import ./helpers/staging { open_game }
 import ./rules/samples { rainy_game, with_force }
-import ./staging { open_game }
 
 with test_tabs
 
-fn countdown(tab: BrowserTab) -> Text { tab.texts(role(:timer)).join(" ") }
-
 // Back may load the page afresh, like this, or thaw it, which only slow/real_browser.mjs can try.
 test "a visit to another page leaves the countdown as it was, and pays a quarter" {
-  (second, away, force) = each((328, 2s, "15"), (310, 1s, "7"), (310, 2s, "15"), (310, 3s, "23"))
+  (second, away, pay) = each((328, 2s, "15"), (310, 1s, "7"), (310, 2s, "15"), (310, 3s, "23"))
   open_game(with_force(rainy_game(second), 0)).close()
   wait(away)
   tab = open_tab("/")
   expect countdown(tab) == "You fall in {330 - second}s, keeping 0 domains."
-  expect tab.texts(css("#force")) == [force]
+  expect force(tab) == pay
 }
 
 test "a ruler who's away for most of the last second isn't deposed as they return" {
@@ -25,8 +25,6 @@ test "a ruler who's away for most of the last second isn't deposed as they retur
   wait(500ms)
   expect countdown(tab) == "You fall in 1s, keeping 0 domains."
 }
-
-type Absence = hidden | closed | reading
 
 fn seconds_played(tab: BrowserTab) -> Int {
   (_, words) = countdown(tab).cut_text("You fall in ")
@@ -47,19 +45,9 @@ test "just the seconds that were watched are played, whenever and however briefl
     played = seconds_played(tab)
     expect played - before == stay / 1000
 
-    match absence {
-      :hidden => tab.hide()
-      :closed => tab.close()
-      :reading => tab.click("How to play")
-    }
-
+    go_away(tab, absence)
     wait(1ms * away)
-    match absence {
-      :hidden => tab.show()
-      :closed => tab = open_tab("/")
-      :reading => tab.click("Wake the gods")
-    }
-
+    come_back(edit tab, absence)
     expect seconds_played(tab) == played
   }
 }

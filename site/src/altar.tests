@@ -1,11 +1,12 @@
 import test_tabs { css, open_tab, wait }
+import ./helpers/readings { force }
+import ./helpers/staging { open_game }
 import ./rules/economy { most_force }
 import ./rules/family { Family }
 import ./rules/game { Game }
 import ./rules/reign { Reign }
 import ./rules/samples { earth, night, rainy_game, with_force }
 import ./rules/world { World }
-import ./staging { open_game }
 
 with test_tabs
 
@@ -18,7 +19,7 @@ test "marrying Earth and Night brings Sky, which raises the income" {
   expect tab.texts(css(".callings button")) == ["Earth + Night = ?", "Earth", "Night"]
   tab.click("Marry them for 10")
   expect tab.attribute(css(".deity.house-sky"), "data-tip") == "Born to Sky, Earth and Night"
-  expect tab.texts(css("#force")) == ["0"]
+  expect force(tab) == "0"
   expect tab.texts(css("#income")) == ["force · +7 a second"]
   expect tab.texts(css(".omens button")) == ["Earth + Sky", "Night + Sky"]
 }
@@ -61,7 +62,7 @@ test "a double click pays for one marriage" {
   tab = open_game(rainy_game(50))
   tab.click("Night + Sea")
   tab.double_click(css("#marry"))
-  expect tab.count(css(".deity")) == 6 and tab.texts(css("#force")) == ["1,209"]
+  expect tab.count(css(".deity")) == 6 and force(tab) == "1,209"
 }
 
 test "choosing a deity names its parents, and lights the partners who'd bring something new" {

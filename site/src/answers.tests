@@ -1,18 +1,17 @@
 // Which presses the banner's two buttons take.
 import test_tabs { BrowserTab, css, wait }
+import ./helpers/readings { force }
+import ./helpers/staging { open_game }
 import ./rules/game { Game }
 import ./rules/reign { Reign }
 import ./rules/samples {
   generous_game, let_pass, nerea, rainy_game, rainy_world, with_decrees, with_force,
 }
-import ./staging { open_game }
 
 with test_tabs
 
 const feast = ".answers button:first-child"
 const gates = ".answers button:last-child"
-
-fn force(tab: BrowserTab) -> Text { tab.texts(css("#force")).join(" ") }
 
 fn is_at_the_gates(tab: BrowserTab, faction: Str) -> Bool {
   tab.texts(css(".siege strong")) == ["The {faction} is at your gates"]

@@ -1,6 +1,8 @@
 import test_tabs { css, open_blank_tab, open_tab, wait }
+import ./helpers/absences { Absence, come_back, go_away }
+import ./helpers/readings { force }
+import ./helpers/staging { open_game, save_key, set_aside_key }
 import ./rules/samples { rainy_game }
-import ./staging { open_game }
 
 with test_tabs
 
@@ -9,10 +11,10 @@ test "force trickles in, and stirring the void adds to it" {
   expect tab.texts(css("#age")) == ["The First Age · You are Chaos"]
   expect tab.texts(css("#income")) == ["force · +3 a second"]
   wait(10s)
-  expect tab.texts(css("#force")) == ["40"]
+  expect force(tab) == "40"
   tab.click("Stir the void")
   tab.reload()
-  expect tab.texts(css("#force")) == ["41"]
+  expect force(tab) == "41"
 }
 
 test "two tabs share one game, and don't earn twice" {
@@ -21,7 +23,7 @@ test "two tabs share one game, and don't earn twice" {
   wait(10s)
   one.click("Stir the void")
   other.click("Stir the void")
-  expect one.texts(css("#force")) == ["42"] and other.texts(css("#force")) == ["42"]
+  expect force(one) == "42" and force(other) == "42"
 }
 
 test "a siege waits while the tab is hidden, and the sleeping gods pay a quarter" {
@@ -51,27 +53,15 @@ test "a glance at how to play doesn't use up the last seconds of a siege" {
   expect tab.count(css(".fall")) == 0 and tab.has_text(css(".siege"), "You fall in 3s")
 }
 
-type Absence = reading | hidden | closed
-
 test "no absence, however short, moves a siege or a grudge, and then the game goes on" {
   absence = Absence.all[each(0..3)]
   seconds = each(1..6)
   var tab = open_game(rainy_game(308))
   wait(1s)
   court = tab.texts(css(".court, .siege"))
-  match absence {
-    :reading => tab.click("How to play")
-    :hidden => tab.hide()
-    :closed => tab.close()
-  }
-
+  go_away(tab, absence)
   wait(1s * seconds)
-  match absence {
-    :reading => tab.click("Wake the gods")
-    :hidden => tab.show()
-    :closed => tab = open_tab("/")
-  }
-
+  come_back(edit tab, absence)
   wait(250ms)
   expect tab.texts(css(".court, .siege")) == court
   expect tab.is_visible("While the gods slept, you gathered {31 * seconds / 4} force.")
@@ -89,16 +79,16 @@ test "starting over asks first, and leaves nothing behind" {
   for label in ["How to play", "Start over", "Erase it all"] { tab.click(label) }
   expect tab.count(css(".vacancy")) == 2
   tab.reload()
-  expect tab.texts(css(".deity")) == ["Earth", "Night"] and tab.texts(css("#force")) == ["10"]
+  expect tab.texts(css(".deity")) == ["Earth", "Night"] and force(tab) == "10"
 }
 
 test "a damaged save gives a new game, and is set aside" {
   tab = open_blank_tab()
-  tab.store(:local, "children-of-chaos", "rubble")
+  tab.store(:local, save_key, "rubble")
   tab.visit("/")
   wait(1s)
   expect tab.texts(css(".deity")) == ["Earth", "Night"]
-  expect tab.stored(:local, "children-of-chaos.unread") == "rubble"
+  expect tab.stored(:local, set_aside_key) == "rubble"
 }
 
 test "it fits a phone, where a finger can choose a couple" {

@@ -1,13 +1,10 @@
 // Where the siege's banner is on the screen.
 import test_tabs { BrowserTab, css, wait }
+import ./helpers/screens { low_screens }
+import ./helpers/staging { open_game }
 import ./rules/samples { game_with_all_at_risk, rainy_game, with_decrees, with_force }
-import ./staging { open_game }
 
 with test_tabs
-
-const screens = [
-  (915, 412), (932, 430), (911, 433), (1024, 500), (844, 390), (360, 360), (1280, 800),
-]
 
 fn expect_in_sight(tab: BrowserTab, selector: Str, width: Int, height: Int) {
   for box in tab.bounding_boxes(css(selector)) {
@@ -19,7 +16,7 @@ fn expect_in_sight(tab: BrowserTab, selector: Str, width: Int, height: Int) {
 test "the banner is in sight at the top and the bottom of the page, and the gifts can be reached" {
   set_time_limit(120s)
   tab = open_game(rainy_game(302))
-  for (width, height) in screens {
+  for (width, height) in low_screens {
     tab.resize(width, height)
     expect_in_sight(tab, ".siege p, .siege button", width, height)
     tab.scroll_by(css(".tidings"), 0.0, 5000.0)

@@ -1,6 +1,6 @@
 import test_tabs { css, wait }
+import ./helpers/staging { open_game }
 import ./rules/samples { generous_game, nerea, rainy_game }
-import ./staging { open_game }
 
 with test_tabs
 

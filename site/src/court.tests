@@ -1,6 +1,7 @@
 import test_tabs { css, wait }
+import ./helpers/readings { force }
+import ./helpers/staging { open_game }
 import ./rules/samples { crowded_game, rainy_game }
-import ./staging { open_game }
 
 with test_tabs
 
@@ -21,10 +22,10 @@ test "the court counts down to each faction, and then shows it growing" {
 
 test "a feast costs what it says, once, and breaks up one faction" {
   tab = open_game(rainy_game(110))
-  expect tab.texts(css("#force")) == ["3,420"]
+  expect force(tab) == "3,420"
   expect tab.texts(css(".feast")) == ["Feast 310", "Feast 310"]
   tab.double_click("Feast the House of the Sea")
-  expect tab.texts(css("#force")) == ["3,110"]
+  expect force(tab) == "3,110"
   expect tab.texts(css(".strength")) == ["48", "4", "0", "0", "0"]
 }
 

@@ -1,6 +1,7 @@
 import test_tabs { BrowserTab, css, open_tab, role, wait }
+import ./helpers/readings { force }
+import ./helpers/staging { open_game, open_save }
 import ./rules/samples { penniless_game, rainy_game, with_decrees }
-import ./staging { open_game, open_save }
 
 with test_tabs
 
@@ -41,7 +42,7 @@ test "an old save in its second age offers them all switched off, and plays on a
   wait(10s)
   open_decrees(tab)
   expect in_force(tab) == no_house and not switches.any(name => tab.is_checked(name))
-  expect tab.texts(css("#force")) == ["290"] and tab.count(css(".deity")) == 3
+  expect force(tab) == "290" and tab.count(css(".deity")) == 3
 }
 
 test "the choices are free, show while closed, and last through a reload until starting over" {
@@ -55,7 +56,7 @@ test "the choices are free, show while closed, and last through a reload until s
 
   tab.reload()
   expect in_force(tab) == "House of Night: Matchmaker, Steward on"
-  expect tab.texts(css("#force")) == ["10"]
+  expect force(tab) == "10"
   open_decrees(tab)
   expect switches.map(name => tab.is_checked(name)) == [true, false, true]
   expect tab.texts(css(".houses [aria-pressed=true]")) == ["House of Night"]
@@ -92,7 +93,7 @@ test "a couple and its calling stay chosen while the matchmaker marries others" 
   tab = open_game(with_decrees(penniless_game(), :sea, [:matchmaker]))
   tab.click("Night + Sea")
   wait(12s)
-  expect tab.has_text(css(".narrator"), "god of Islands.") and tab.texts(css("#force")) == ["21"]
+  expect tab.has_text(css(".narrator"), "god of Islands.") and force(tab) == "21"
   expect tab.texts(css(".suitor strong")) == ["Night", "Thalis"]
   expect tab.texts(css(".callings [aria-pressed=true]")) == ["Night + Sea = ?"]
 }
@@ -111,7 +112,7 @@ test "after an hour's sleep the matchmaker makes up nothing, and marries once a 
   wait(1h)
   tab.show()
   wait(250ms)
-  expect tab.texts(css("#force")) == ["27,900"] and tab.count(css(".deity")) == 5
+  expect force(tab) == "27,900" and tab.count(css(".deity")) == 5
   for i, calling in ["Islands", "Stars", "Mountains", "Rivers", "Sun", "Moon", "Tides"] {
     wait(1s)
     expect tab.has_text(css(".narrator"), "god of {calling}.") and tab.count(css(".deity")) == 6 + i
@@ -160,6 +161,6 @@ test "how to play explains the decrees, which sleep while it's read" {
   expect tab.has_text(css(".guide"), "choose an heir house")
   wait(100s)
   tab.click("Wake the gods")
-  expect tab.texts(css("#force")) == ["775"]
+  expect force(tab) == "775"
   expect tab.count(css(".deity")) == 5 and tab.count(css(".held")) == 0
 }

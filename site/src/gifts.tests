@@ -1,5 +1,6 @@
-import json
 import test_tabs { BrowserTab, becomes_true, css, open_blank_tab, wait }
+import ./helpers/screens { screens_for_gifts }
+import ./helpers/staging { open_game, open_sea_gifts, save_key, store_game }
 import ./rules/decrees { Decree }
 import ./rules/domains { House }
 import ./rules/family { Couple }
@@ -8,10 +9,9 @@ import ./rules/model { Twins }
 import ./rules/reign { Reign }
 import ./rules/samples {
   aurel, crowded_game, earth, generous_game, let_pass, nerea, night, penniless_game, rainy_game,
-  rainy_world, reign_for, with_decrees,
+  rainy_world, with_decrees,
 }
 import ./rules/words { listed }
-import ./staging { open_game }
 
 with test_tabs
 
@@ -25,17 +25,6 @@ fn loses(domains: Str, faction: Str, seconds: Int) -> Text {
   "Loses {domains} if you do nothing more: you'd fall to the {faction} in {seconds.with_noun("second", "seconds")} of play."
 }
 
-// Nerea was given Sea at one second, and the gifts for her house are opened at another.
-fn open_sea_gifts(given_at: Int, now: Int) -> BrowserTab {
-  var reign = Reign("Chaos", rainy_world())
-  reign_for(edit reign, given_at)
-  expect reign.give(:sea, nerea)
-  reign_for(edit reign, now - given_at)
-  tab = open_game(Game { reign })
-  tab.click("Gifts for the House of the Sea")
-  tab
-}
-
 // Returns the domains that are kept.
 fn await_fall(tab: BrowserTab, faction: Str, seconds: Int) -> List<Text> {
   wait(1s * (seconds - 1))
@@ -46,7 +35,7 @@ fn await_fall(tab: BrowserTab, faction: Str, seconds: Int) -> List<Text> {
 }
 
 test "a gift that would lose everything says so, and can be made all the same" {
-  tab = open_sea_gifts(200, 355)
+  tab = open_sea_gifts(generous_game([(:sea, nerea, 200)], 355))
   expect tab.is_visible("The Drowned Court strikes in 15s")
   expect warning_on(tab, "Give Rain to Nerea") == loses("Sea and Rain", "Drowned Court", 85)
   tab.click("Give Rain to Nerea")
@@ -55,20 +44,20 @@ test "a gift that would lose everything says so, and can be made all the same" {
 }
 
 test "a child who rejoins in the very second of the fall keeps her gifts" {
-  tab = open_sea_gifts(200, 350)
+  tab = open_sea_gifts(generous_game([(:sea, nerea, 200)], 350))
   expect warning_on(tab, "Give Rain to Nerea") is none
   tab.click("Give Rain to Nerea")
   expect await_fall(tab, "Drowned Court", 90) == ["Sea", "Rain"]
 }
 
 test "a warning comes while the gifts are open, in the second that it turns true" {
-  tab = open_sea_gifts(200, 350)
+  tab = open_sea_gifts(generous_game([(:sea, nerea, 200)], 350))
   wait(1s)
   expect warning_on(tab, "Give Rain to Nerea") == loses("Sea and Rain", "Drowned Court", 89)
 }
 
 test "a gift that lets another faction win names it" {
-  tab = open_sea_gifts(200, 355)
+  tab = open_sea_gifts(generous_game([(:sea, nerea, 200)], 355))
   expect warning_on(tab, "Give Sky to Thalis") == loses("Sky and Sea", "Bright Host", 135)
   expect warning_on(tab, "Give Sky to Nerea") is none
   tab.click("Give Sky to Thalis")
@@ -84,7 +73,7 @@ test "at the start, only a gift to the house that won't win has a warning" {
 }
 
 test "a gift that lifts a siege for long enough has no warning" {
-  tab = open_sea_gifts(0, 240)
+  tab = open_sea_gifts(generous_game([(:sea, nerea, 0)], 240))
   expect tab.is_visible("The Drowned Court strikes in 30s")
   expect warning_on(tab, "Give Rain to Nerea") is none
   tab.click("Give Rain to Nerea")
@@ -125,13 +114,12 @@ test "a long name fits the offers that it's on, and moves no button" {
 test "looking at the gifts changes nothing in the game" {
   looking = open_game(rainy_game(295))
   elsewhere = open_blank_tab(browser: "elsewhere")
-  elsewhere.store(:local, "children-of-chaos", json.encode(rainy_game(295)))
+  store_game(elsewhere, rainy_game(295))
   elsewhere.visit("/")
   looking.click("Gifts for the House of the Sky")
   wait(20s)
   expect looking.count(css(".loss")) == 1
-  expect looking.stored(:local, "children-of-chaos")
-    == elsewhere.stored(:local, "children-of-chaos")
+  expect looking.stored(:local, save_key) == elsewhere.stored(:local, save_key)
 }
 
 fn expect_true_warnings(tab: BrowserTab, twins: Twins, house: House) {
@@ -176,12 +164,10 @@ test "each offer warns of just what it would lose, as seconds pass and gifts are
   expect_true_warnings(tab, twins, house)
 }
 
-const screens = [(320, 568), (390, 844), (720, 600), (1280, 800)]
-
 test "no button moves as warnings come and go, even with the siege" {
   set_time_limit(120s)
-  (width, height) = screens[each(0..4)]
-  tab = open_sea_gifts(200, 339)
+  (width, height) = screens_for_gifts[each(0..4)]
+  tab = open_sea_gifts(generous_game([(:sea, nerea, 200)], 339))
   tab.resize(width, height)
   tab.focus("Give Rain to Nerea")
   buttons = css(".gifts button:not([aria-label='Take back Rain from Nerea'])")
@@ -213,7 +199,7 @@ fn game_on_a_knife_edge() -> Game {
 
 test "a warning of 33 domains fits its offer in a family of 75, and moves no button" {
   set_time_limit(120s)
-  (width, height) = screens[each(0..4)]
+  (width, height) = screens_for_gifts[each(0..4)]
   tab = open_game(game_on_a_knife_edge())
   tab.resize(width, height)
   tab.click("Gifts for the House of the Sea")
@@ -244,7 +230,7 @@ test "while any decree is on, a warning is the same, and supposes that they do n
 
 test "the longer warning fits its offer, and the matchmaker's child moves no button" {
   set_time_limit(120s)
-  (width, height) = screens[each(0..4)]
+  (width, height) = screens_for_gifts[each(0..4)]
   tab = open_game(with_decrees(penniless_game(), :sky, [:matchmaker]))
   tab.resize(width, height)
   wait(12s)

@@ -1,10 +1,10 @@
 // Rule 2 is about displayed strengths, which no claim can reach. So these tests read them off the
 // page, and set them against both the siege that it shows and the plain model.
 import test_tabs { BrowserTab, css, role, wait }
+import ./helpers/staging { open_game }
 import ./rules/domains { House }
 import ./rules/family { Couple }
 import ./rules/model { Model, Twins }
-import ./staging { open_game }
 
 with test_tabs
 

@@ -1,9 +1,8 @@
 // What the foot of the gifts says of a siege.
-import json
 import test_tabs { BoundingBox, BrowserTab, css, wait }
+import ./helpers/staging { open_game, store_game }
 import ./rules/domains { House }
 import ./rules/samples { rainy_game, with_decrees, with_force }
-import ./staging { open_game }
 
 with test_tabs
 
@@ -58,7 +57,7 @@ test "either sentence fits the foot, and no button moves as one replaces the oth
   var places = List<List<BoundingBox>>()
   for (house, word) in [(House.sea, "strikes"), (House.sky, "steward")] {
     game = with_decrees(rainy_game(315), house, [:steward])
-    tab.store(:local, "children-of-chaos", json.encode(game))
+    store_game(tab, game)
     expect foot(tab).contains(word)
     places.push(tab.bounding_boxes(css(".gifts button")))
     (words, footer) = (tab.bounding_box(css(".peril")), tab.bounding_box(css(".gifts footer")))

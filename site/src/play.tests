@@ -1,9 +1,10 @@
 // Which saves the page loads, and which it sets aside.
 import json
 import test_tabs { BrowserTab, css, open_blank_tab, open_tab, wait }
+import ./helpers/readings { force }
+import ./helpers/staging { open_save, save_key, set_aside_key }
 import ./rules/game { Game }
 import ./rules/samples { rainy_game }
-import ./staging { open_save }
 
 with test_tabs
 
@@ -28,7 +29,7 @@ test "a game that the first release saved goes on from where it was" {
   expect tab.texts(css(".deity")) == ["Earth", "Night", "Nerea (you)", "Gorax", "Helion"]
   expect tab.texts(css("#faction-sky .news")) == ["Forms in 49s"]
   expect tab.has_text(css(".siege"), "You fall in 19s, keeping 2 domains.")
-  expect tab.stored(:local, "children-of-chaos.unread") is none
+  expect tab.stored(:local, set_aside_key) is none
 }
 
 fn has_notice(tab: BrowserTab) -> Bool {
@@ -40,7 +41,7 @@ fn has_notice(tab: BrowserTab) -> Bool {
 test "a damaged save gets a notice, which stays through play until it's dismissed" {
   tab = open_save(`{broken`)
   expect has_notice(tab) and tab.texts(css(".deity")) == ["Earth", "Night"]
-  expect tab.stored(:local, "children-of-chaos.unread") == `{broken`
+  expect tab.stored(:local, set_aside_key) == `{broken`
   wait(60s)
   for label in ["Earth", "Night", "Marry them for 10"] { tab.click(label) }
   deities = tab.texts(css(".deity"))
@@ -51,7 +52,7 @@ test "a damaged save gets a notice, which stays through play until it's dismisse
   tab.reload()
   wait(2s)
   expect not has_notice(tab) and tab.texts(css(".deity")) == deities
-  expect tab.stored(:local, "children-of-chaos.unread") == `{broken`
+  expect tab.stored(:local, set_aside_key) == `{broken`
 }
 
 type Sequel = plays_on | stirs | hides | reads | starts_over | reloads
@@ -65,7 +66,7 @@ test "the notice shows just when a save is set aside, however the page comes upo
   expect not has_notice(tab)
   if sequel is :reads | :starts_over { tab.click("How to play") }
   if sequel == :hides { tab.hide() }
-  tab.store(:local, "children-of-chaos", save, is_heard: each(true, false))
+  tab.store(:local, save_key, save, is_heard: each(true, false))
   match sequel {
     :plays_on => {}
     :stirs => tab.click("Stir the void")
@@ -76,7 +77,7 @@ test "the notice shows just when a save is set aside, however the page comes upo
   }
 
   wait(2s)
-  is_set_aside = tab.stored(:local, "children-of-chaos.unread") == save
+  is_set_aside = tab.stored(:local, set_aside_key) == save
   expect is_set_aside == (save != played) and has_notice(tab) == is_set_aside
 
   // Even one that was never dismissed doesn't come back.
@@ -88,31 +89,31 @@ test "the notice shows just when a save is set aside, however the page comes upo
 test "a second damaged save gets its own notice, and doesn't erase the first" {
   tab = open_save("rubble")
   tab.click("Dismiss the notice")
-  tab.store(:local, "children-of-chaos", "dust")
+  tab.store(:local, save_key, "dust")
   wait(1s)
   expect has_notice(tab)
-  expect tab.stored(:local, "children-of-chaos.unread") == "rubble"
-  expect tab.stored(:local, "children-of-chaos.unread.2") == "dust"
+  expect tab.stored(:local, set_aside_key) == "rubble"
+  expect tab.stored(:local, "{set_aside_key}.2") == "dust"
 }
 
 test "the notice stays dismissed while there's no room to move the save" {
   tab = open_blank_tab()
-  tab.store(:local, "children-of-chaos", "rubble")
+  tab.store(:local, save_key, "rubble")
   tab.set_storage_full(true)
   tab.visit("/")
   tab.click("Dismiss the notice")
   wait(3s)
-  expect not has_notice(tab) and tab.stored(:local, "children-of-chaos") == "rubble"
-  expect tab.texts(css("#force")) == ["19"]
+  expect not has_notice(tab) and tab.stored(:local, save_key) == "rubble"
+  expect force(tab) == "19"
   tab.set_storage_full(false)
   wait(2s)
-  expect not has_notice(tab) and tab.stored(:local, "children-of-chaos.unread") == "rubble"
+  expect not has_notice(tab) and tab.stored(:local, set_aside_key) == "rubble"
 }
 
 test "of two windows, the one that sets a save aside says so" {
   one = open_tab("/")
   other = open_tab("/")
-  one.store(:local, "children-of-chaos", "rubble")
+  one.store(:local, save_key, "rubble")
   wait(2s)
   expect has_notice(one) != has_notice(other)
 }
@@ -134,11 +135,11 @@ fn expect_set_aside(save: Str) {
   wait(1s)
   expect tab.texts(css("#age")) == ["The First Age · You are Chaos"]
   expect tab.texts(css(".deity")) == ["Earth", "Night"]
-  expect tab.stored(:local, "children-of-chaos.unread") == save and has_notice(tab)
+  expect tab.stored(:local, set_aside_key) == save and has_notice(tab)
 }
 
-const earth = `{"name":"Earth","domains":["earth"]}`
-const night = `{"name":"Night","domains":["night"]}`
+const saved_earth = `{"name":"Earth","domains":["earth"]}`
+const saved_night = `{"name":"Night","domains":["night"]}`
 
 // A save whose family has only these founders.
 fn founded_by(founders: [Str]) -> Text {
@@ -150,7 +151,7 @@ fn founded_by(founders: [Str]) -> Text {
 }
 
 test "a save needs nobody but Earth and Night" {
-  tab = open_save(founded_by([earth, night]))
+  tab = open_save(founded_by([saved_earth, saved_night]))
   expect tab.texts(css("#age")) == ["The First Age · You are Nerea"]
 }
 
@@ -158,11 +159,11 @@ test "a save that doesn't begin with Earth and Night is set aside" {
   expect_set_aside(
     each(
       founded_by([]),
-      founded_by([earth]),
-      founded_by([night, earth]),
-      founded_by([earth, `{"name":"Night","domains":["sky"]}`]),
-      founded_by([`{"name":"Earth","domains":["earth","myth"]}`, night]),
-      founded_by([`{"name":"Gorax","domains":["earth"]}`, night]),
+      founded_by([saved_earth]),
+      founded_by([saved_night, saved_earth]),
+      founded_by([saved_earth, `{"name":"Night","domains":["sky"]}`]),
+      founded_by([`{"name":"Earth","domains":["earth","myth"]}`, saved_night]),
+      founded_by([`{"name":"Gorax","domains":["earth"]}`, saved_night]),
     )
   )
 }

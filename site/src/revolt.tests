@@ -1,4 +1,6 @@
 import test_tabs { BrowserTab, css, role, wait }
+import ./helpers/readings { force }
+import ./helpers/staging { open_game }
 import ./rules/domains { Domain }
 import ./rules/game { Game }
 import ./rules/reign { Reign }
@@ -6,7 +8,6 @@ import ./rules/samples {
   aurel, generous_game, let_pass, nerea, play_until, rainy_game, rainy_world, thalis,
 }
 import ./rules/words { listed }
-import ./staging { open_game }
 
 with test_tabs
 
@@ -96,7 +97,7 @@ test "a double click on the warning feasts only the faction that it named" {
   wait(1s)
   tab.double_click("Feast them for 310")
   expect tab.is_visible("The Bright Host is at your gates")
-  expect tab.texts(css("#force")) == ["4,762"]
+  expect force(tab) == "4,762"
 }
 
 test "a ruler who's busy with gifts is warned, and the gifts close when they fall" {

@@ -1,7 +1,9 @@
 // What the siege's banner promises, set against the fall that follows.
-import json
 import random
-import test_tabs { BrowserTab, css, role, wait }
+import test_tabs { BrowserTab, css, wait }
+import ./helpers/readings { countdown, force }
+import ./helpers/screens { screens_for_the_banner }
+import ./helpers/staging { open_game, store_game, stored_game }
 import ./rules/domains { Domain }
 import ./rules/economy { Force, most_force }
 import ./rules/family { Couple }
@@ -13,11 +15,8 @@ import ./rules/samples {
   penniless_game, play_until, rainy_world, reign_for, thalis, with_decrees, with_force,
 }
 import ./rules/words { listed }
-import ./staging { open_game }
 
 with test_tabs
-
-fn countdown(tab: BrowserTab) -> Text { tab.texts(role(:timer)).join(" ") }
 
 // The caution has to be both in sight and told to a screen reader.
 fn caution(tab: BrowserTab) -> Text? {
@@ -141,10 +140,6 @@ fn game_of_late_gifts(timings: [Int]) -> Game {
   Game { reign }
 }
 
-fn saved_game(tab: BrowserTab) -> Game {
-  json.decode<Game>(tab.stored(:local, "children-of-chaos") else panic("the game is saved"))
-}
-
 fn inheritance(take game: Game) -> List<Domain> {
   expect game.reign.is_over()
   game.begin_next_age()
@@ -153,7 +148,7 @@ fn inheritance(take game: Game) -> List<Domain> {
 
 // Gives both answers to copies of the saved game, to see what the banner should say.
 fn expect_true_banner(tab: BrowserTab) {
-  var patient = saved_game(tab), hasty = copy patient
+  var patient = stored_game(tab), hasty = copy patient
   :besieged(_, seconds) = patient.reign.standing else panic("a faction is at the gates")
   reign_for(edit patient.reign, seconds)
   by_waiting = inheritance(patient)
@@ -170,7 +165,7 @@ fn expect_true_banner(tab: BrowserTab) {
 type Deed = marry | give(offer: Int) | feast
 
 fn do_deed(tab: BrowserTab, deed: Deed) {
-  reign = saved_game(tab).reign
+  reign = stored_game(tab).reign
   house = reign.standing.challenger() else panic("a faction is at the gates")
   match deed {
     :marry => {
@@ -213,11 +208,9 @@ test "the banner says what waiting and yielding would keep, as seconds pass and 
   }
 }
 
-const screens = [(320, 568), (390, 844), (900, 600), (1280, 800)]
-
 test "a caution of all 34 domains fits the screen, covers no button, and moves none as it goes" {
   set_time_limit(120s)
-  (width, height) = screens[each(0..4)]
+  (width, height) = screens_for_the_banner[each(0..4)]
   tab = open_game(game_with_all_at_risk())
   tab.resize(width, height)
   expect caution(tab) == would_lose(listed(Domain.all.filter(domain => not domain.is_primordial())))
@@ -239,7 +232,7 @@ test "a caution of all 34 domains fits the screen, covers no button, and moves n
 // time.
 test "no button moves as a caution comes with another faction" {
   set_time_limit(120s)
-  (width, height) = screens[each(0..4)]
+  (width, height) = screens_for_the_banner[each(0..4)]
   var world = rainy_world()
   world.add_child(Couple { first: earth, second: night }, :sky, "Helion")
   let_pass(edit world, 1000)
@@ -282,7 +275,7 @@ test "the banner counts down to the steward's feast, and to the fall as soon as 
     wait(1s)
   }
 
-  expect tab.count(css(".siege")) == 0 and tab.texts(css("#force")) == ["9,765"]
+  expect tab.count(css(".siege")) == 0 and force(tab) == "9,765"
   wait(235s)
   expect tab.is_visible("The Bright Host is at your gates")
   expect countdown(tab) == "You fall in 30s, keeping 0 domains." and not is_short(tab)
@@ -298,10 +291,10 @@ test "the steward's banner has no caution, and counts just what opening the gate
   expect kept(tab) == ["Sky", "Sea", "Rain"]
 }
 
-fn open_poor_siege(force: Force) -> BrowserTab {
+fn open_poor_siege(purse: Force) -> BrowserTab {
   var game = game_of_late_rain(351)
   play_until(edit game, 433)
-  open_game(with_force(game, force))
+  open_game(with_force(game, purse))
 }
 
 test "a steward that has to save up feasts in the second that the banner names" {
@@ -311,7 +304,7 @@ test "a steward that has to save up feasts in the second that the banner names" 
     wait(1s)
   }
 
-  expect tab.is_visible("The Bright Host is at your gates") and tab.texts(css("#force")) == ["0"]
+  expect tab.is_visible("The Bright Host is at your gates") and force(tab) == "0"
 }
 
 test "the banner says when the steward can't pay in time, until a last stir of the void pays" {
@@ -333,16 +326,16 @@ test "the banner says when the steward can't pay in time, until a last stir of t
 
 test "the steward's words fit the screen, cover no button, and move none" {
   set_time_limit(120s)
-  (width, height) = screens[each(0..4)]
+  (width, height) = screens_for_the_banner[each(0..4)]
   game = game_with_all_at_risk()
   tab = open_game(game)
   tab.resize(width, height)
   places = tab.bounding_boxes(css(".siege button"))
-  for force in [most_force, 0] {
+  for purse in [most_force, 0] {
     // The fourth feast costs 40 seconds of income, which can't be saved up in a siege.
-    stewarded = with_decrees(with_force(game, force), :sky, [:steward])
-    tab.store(:local, "children-of-chaos", json.encode(stewarded))
-    expect is_short(tab) == (force == 0) and (caution(tab) is none) == (force > 0)
+    stewarded = with_decrees(with_force(game, purse), :sky, [:steward])
+    store_game(tab, stewarded)
+    expect is_short(tab) == (purse == 0) and (caution(tab) is none) == (purse > 0)
     expect tab.bounding_boxes(css(".siege button")) == places
     tab.scroll_by(css(".tidings"), 0.0, 5000.0)
     banner = tab.bounding_box(css(".siege"))

@@ -1,8 +1,8 @@
 import test_tabs { css, open_tab, wait }
+import ./helpers/staging { open_game }
 import ./rules/economy { most_force }
 import ./rules/game { Game }
 import ./rules/samples { rainy_game }
-import ./staging { open_game }
 
 with test_tabs
 

@@ -1,10 +1,11 @@
 // The button that takes a gift back. What that does to the reign is in rules/taking_back.tests.
 import json
 import test_tabs { BrowserTab, css, open_tab, wait }
+import ./helpers/screens { screens_for_gifts }
+import ./helpers/staging { open_game, open_save, open_sea_gifts, save_key }
 import ./rules/decrees { Decree }
 import ./rules/game { Game }
 import ./rules/samples { aurel, generous_game, nerea, penniless_game, play_until, with_decrees }
-import ./staging { open_game, open_save }
 
 with test_tabs
 
@@ -13,14 +14,10 @@ const give_rain = "Give Rain to Nerea"
 const take_rain = "Take back Rain from Nerea"
 const take_sky = "Take back Sky from Nerea"
 
-fn open_sea_gifts(game: Game) -> BrowserTab {
-  tab = open_game(game)
-  tab.click(sea_gifts)
-  tab
-}
-
 // The ruler's force, income and strength.
-fn fortunes(tab: BrowserTab) -> List<Text> { tab.texts(css("#force, #income, #throne .strength")) }
+fn shown_fortunes(tab: BrowserTab) -> List<Text> {
+  tab.texts(css("#force, #income, #throne .strength"))
+}
 
 fn announcement(tab: BrowserTab) -> Text { tab.texts(css(".gifts [role=status]")).join(" ") }
 
@@ -39,11 +36,11 @@ const old_save = `{"reign":{"ruler":"Chaos","world":{"family":{"members":[`
 
 test "a gift in an old save can be taken back, and the story has both deeds" {
   tab = open_save(old_save)
-  expect fortunes(tab) == ["580", "force · +27 a second", "40"]
+  expect shown_fortunes(tab) == ["580", "force · +27 a second", "40"]
   tab.click(sea_gifts)
   expect tab.texts(css(".who small")) == ["Loyal for 70s more", "Loyal for 80s more"]
   tab.click(take_rain)
-  expect fortunes(tab) == ["580", "force · +31 a second", "48"]
+  expect shown_fortunes(tab) == ["580", "force · +31 a second", "48"]
   expect tab.texts(css(".who small")) == ["Loyal for 70s more", "Loyal for 70s more"]
   expect tab.is_enabled(give_rain) and tab.count(css(".take-back")) == 0
   for label in ["Done", "Story"] { tab.click(label) }
@@ -92,7 +89,7 @@ test "a second window can't take it back again, even before it has heard of the 
     for label in [take_sky, "Give Sky to Nerea"] { other.click(label) }
   } else {
     expect game.take_back(:sky) and game.reign.give(:sky, nerea)
-    tab.store(:local, "children-of-chaos", json.encode(game), is_heard: false)
+    tab.store(:local, save_key, json.encode(game), is_heard: false)
     tab.click(take_sky)
   }
 
@@ -120,11 +117,9 @@ test "the almoner is switched off, and gives nothing until it's switched on agai
   expect tab.is_disabled(take_sky) and tab.is_enabled(take_rain)
 }
 
-const screens = [(320, 568), (390, 844), (1280, 800)]
-
 test "a double click on an offer only gives, and one on its button only takes back" {
   set_time_limit(120s)
-  (width, height) = screens[each(1, 2)]
+  (width, height) = each((390, 844), (1280, 800))
   tab = open_sea_gifts(generous_game([], 10))
   tab.resize(width, height)
   tab.double_click(give_rain)
@@ -164,7 +159,7 @@ test "it works by keyboard, tells a screen reader, and gives nothing at a second
 
 test "it fits a phone, and moves no button as the last decree goes off and warnings come back" {
   set_time_limit(120s)
-  (width, height) = screens[each(0..3)]
+  (width, height) = screens_for_gifts[each(0..4)]
   var game = with_decrees(penniless_game(), :sky, [:almoner])
   expect game.reign.give(:rain, nerea) and game.take_back(:rain) and game.reign.give(:rain, nerea)
   expect game.reign.give(:sky, nerea) and game.reign.give(:sea, nerea)

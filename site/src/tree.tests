@@ -1,12 +1,11 @@
-import json
 import test_tabs { BrowserTab, css, open_blank_tab, wait }
+import ./helpers/staging { open_game, store_game }
 import ./rules/economy { most_force }
 import ./rules/family { Couple }
 import ./rules/game { Game }
 import ./rules/layout { lay_out }
 import ./rules/names { invent_name }
 import ./rules/samples { crowded_game, generous_game, nerea, rainy_game, reign_for }
-import ./staging { open_game }
 
 with test_tabs
 
@@ -97,7 +96,7 @@ test "no button covers a deity, whatever the size of the family or the screen" {
   set_time_limit(120s)
   tab = open_blank_tab()
   if each(false, true) { tab.add_touch_screen() }
-  tab.store(:local, "children-of-chaos", json.encode(game_of_omens(each(8, 25, 33))))
+  store_game(tab, game_of_omens(each(8, 25, 33)))
   tab.visit("/")
   for (width, height) in [(320, 568), (390, 844), (740, 340), (1000, 600), (1280, 800)] {
     tab.resize(width, height)

@@ -1,12 +1,12 @@
 // Several windows on one game. A page test's windows hear of each other's saves at once, so their
 // races are in slow/real_browser.mjs.
-import test_tabs { BrowserTab, css, open_tab, wait }
+import test_tabs { css, open_tab, wait }
+import ./helpers/absences { Absence, go_away }
+import ./helpers/readings { force }
+import ./helpers/staging { open_game }
 import ./rules/samples { rainy_game, with_force }
-import ./staging { open_game }
 
 with test_tabs
-
-fn force(window: BrowserTab) -> Text { window.texts(css("#force")).join(" ") }
 
 test "a gift and its taking back stay made in both windows, and each stir and second counts once" {
   set_time_limit(120s)
@@ -36,8 +36,6 @@ test "a gift and its taking back stay made in both windows, and each stir and se
   }
 }
 
-type Departure = closes | hides | reads
-
 test "when one of three windows stops, the others play on, take moves and miss no second" {
   set_time_limit(120s)
   first = open_game(with_force(rainy_game(10), 0))
@@ -45,12 +43,7 @@ test "when one of three windows stops, the others play on, take moves and miss n
   others = [open_tab("/"), open_tab("/")]
   if each(false, true) { others[1].click("Stir the void") } else { first.click("Stir the void") }
   wait(1s)
-  match Departure.all[each(0..3)] {
-    :closes => first.close()
-    :hides => first.hide()
-    :reads => first.click("How to play")
-  }
-
+  go_away(first, Absence.all[each(0..3)])
   for window in others.reversed() { window.click("Stir the void") }
   wait(2s)
   expect others.all(it => force(it) == "{3 * 7 + 3 * 31}" and it.count(css(".toast")) == 0)

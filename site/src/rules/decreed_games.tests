@@ -90,14 +90,14 @@ fn expect_true_stewardship(game: Game) {
   expect not (is_harmed and game.reign.can_pay(feast_price(game.reign.world)))
 }
 
-type Move =
+type Meddling =
   | choose(House)
   | switch(Decree, Bool)
   | endow(heir: u8)
   | take_back(gift: u8)
   | spend_down(tenths: u8)
 
-fn make_move(edit game: Game, move: Move) {
+fn meddle(edit game: Game, move: Meddling) {
   match move {
     :choose(house) => game.choose_house(house)
     :switch(decree, is_on) => game.switch_decree(decree, is_on)
@@ -117,12 +117,12 @@ fn make_move(edit game: Game, move: Move) {
 test "decrees do just what a player would by hand, and the steward does what the banner says" (
   house: House,
   are_on: [Bool; 3],
-  moves: [(Move, u8); 10],
+  moves: [(Meddling, u8); 10],
 ) {
   set_time_limit(120s)
   var game = with_decrees(penniless_game(), house, Decree.all.filter(decree => are_on[Int(decree)]))
   for (move, length) in moves {
-    make_move(edit game, move)
+    meddle(edit game, move)
     expect_true_stewardship(game)
     for _ in 0..length {
       play_both_ways(edit game)

@@ -8,7 +8,7 @@ import ./game { Game }
 import ./model { Twins }
 import ./reign { Standing }
 
-type Move =
+type TwinMove =
   | marry(first: u8, second: u8, calling: u8)
   | endow(heir: u8)
   | take_back(gift: u8)
@@ -16,7 +16,7 @@ type Move =
 
 // An age opens with some omens. Each move is followed by a pause, which a siege cuts short, so that
 // many moves are made with a faction at the gates.
-data Script { omens: [u8; 8], moves: [(Move, u8); 8] }
+data Script { omens: [u8; 8], moves: [(TwinMove, u8); 8] }
 
 fn expect_agreement(twins: Twins) {
   reign = twins.game.reign
@@ -34,7 +34,7 @@ fn expect_agreement(twins: Twins) {
   }
 }
 
-fn make_move(edit twins: Twins, move: Move) {
+fn move_both(edit twins: Twins, move: TwinMove) {
   size = twins.game.reign.world.family.members.size
   match move {
     :marry(first, second, choice) => {
@@ -67,7 +67,7 @@ test "strengths, sieges and successions agree with a plain model" (scripts: [Scr
   for script in scripts {
     for choice in script.omens { twins.follow_omen(choice) }
     for (move, seconds) in script.moves {
-      make_move(edit twins, move)
+      move_both(edit twins, move)
       pause(edit twins, seconds)
     }
 
@@ -84,7 +84,7 @@ test "strengths, sieges and successions agree with a plain model" (scripts: [Scr
   expect twins.game.past.size == 3
 }
 
-fn expect_true_warnings(twins: Twins) {
+fn expect_true_forecasts(twins: Twins) {
   reign = twins.game.reign
   if reign.is_over() { return }
   outlook = Outlook(reign)
@@ -110,13 +110,13 @@ test "every warning, of a gift or at the gates, is what the model gets by playin
   for script in scripts {
     for choice in script.omens { twins.follow_omen(choice) }
     for (move, seconds) in script.moves {
-      make_move(edit twins, move)
+      move_both(edit twins, move)
       pause(edit twins, seconds)
-      expect_true_warnings(twins)
+      expect_true_forecasts(twins)
     }
 
     while twins.model.besiegers is none { pause(edit twins, 1) }
-    expect_true_warnings(twins)
+    expect_true_forecasts(twins)
     twins.yield_the_throne()
   }
 }
