@@ -1,5 +1,4 @@
 import test_tabs { BrowserTab, css, role, wait }
-import ./helpers/readings { force }
 import ./helpers/staging { open_game }
 import ./rules/domains { Domain }
 import ./rules/game { Game }
@@ -85,19 +84,6 @@ test "a feast at the last moment saves the throne" {
   tab.click("Feast the House of the Sea")
   wait(5s)
   expect tab.count(css(".siege, .fall")) == 0
-}
-
-test "a double click on the warning feasts only the faction that it named" {
-  var world = rainy_world()
-  let_pass(edit world, 1000)
-  var reign = Reign("Chaos", world)
-  reign.gather(5000)
-  reign.pass_second()
-  tab = open_game(Game { reign })
-  wait(1s)
-  tab.double_click("Feast them for 310")
-  expect tab.is_visible("The Bright Host is at your gates")
-  expect force(tab) == "4,762"
 }
 
 test "a ruler who's busy with gifts is warned, and the gifts close when they fall" {

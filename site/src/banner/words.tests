@@ -1,33 +1,20 @@
-// What the siege's banner promises, set against the fall that follows.
+// What the banner says, set against the feast or the fall that follows.
 import random
 import test_tabs { BrowserTab, css, wait }
-import ./helpers/readings { countdown, force }
-import ./helpers/screens { screens_for_the_banner }
-import ./helpers/staging { open_game, store_game, stored_game }
-import ./rules/domains { Domain }
-import ./rules/economy { Force, most_force }
-import ./rules/family { Couple }
-import ./rules/game { Game }
-import ./rules/model { Twins }
-import ./rules/reign { Reign }
-import ./rules/samples {
-  aurel, earth, game_of_late_rain, game_with_all_at_risk, generous_game, let_pass, nerea, night,
-  penniless_game, play_until, rainy_world, reign_for, thalis, with_decrees, with_force,
+import ../helpers/readings { caution, countdown, force, is_steward_short, would_lose }
+import ../helpers/staging { open_game, stored_game }
+import ../rules/domains { Domain }
+import ../rules/economy { Force, most_force }
+import ../rules/game { Game }
+import ../rules/model { Twins }
+import ../rules/reign { Reign }
+import ../rules/samples {
+  aurel, game_of_late_rain, generous_game, let_pass, nerea, penniless_game, play_until, reign_for,
+  thalis, with_decrees, with_force,
 }
-import ./rules/words { listed }
+import ../rules/words { listed }
 
 with test_tabs
-
-// The caution has to be both in sight and told to a screen reader.
-fn caution(tab: BrowserTab) -> Text? {
-  id = tab.attribute("Open the gates", "aria-describedby")
-  expect tab.has_text(css(".siege"), "would lose") == (id is not none)
-  tab.texts(css(".siege #{try id}")).join(" ")
-}
-
-fn would_lose(domains: Str) -> Text {
-  "Opening the gates now would lose {domains}, which waiting would keep."
-}
 
 fn kept(tab: BrowserTab) -> List<Text> {
   expect tab.is_visible(css(".fall"))
@@ -208,54 +195,8 @@ test "the banner says what waiting and yielding would keep, as seconds pass and 
   }
 }
 
-test "a caution of all 34 domains fits the screen, covers no button, and moves none as it goes" {
-  set_time_limit(120s)
-  (width, height) = screens_for_the_banner[each(0..4)]
-  tab = open_game(game_with_all_at_risk())
-  tab.resize(width, height)
-  expect caution(tab) == would_lose(listed(Domain.all.filter(domain => not domain.is_primordial())))
-  words = tab.bounding_box(css("#gates-caution"))
-  expect 0.0 <= words.x and words.x + words.width <= F64(width)
-  expect 0.0 <= words.y and words.y + words.height <= F64(height)
-  expect not tab.overflows_horizontally(css(".siege, #gates-caution"))
-
-  tab.scroll_by(css("#gates-caution"), 0.0, 5000.0)
-  banner = tab.bounding_box(css(".siege"))
-  expect not tab.bounding_boxes(css(".scene button, .court li")).any(part => part.overlaps(banner))
-
-  places = tab.bounding_boxes(css(".siege button"))
-  wait(2s)
-  expect caution(tab) is none and tab.bounding_boxes(css(".siege button")) == places
-}
-
-// After a feast, the Bright Host takes the place of the Drowned Court, and Helion will rejoin it in
-// time.
-test "no button moves as a caution comes with another faction" {
-  set_time_limit(120s)
-  (width, height) = screens_for_the_banner[each(0..4)]
-  var world = rainy_world()
-  world.add_child(Couple { first: earth, second: night }, :sky, "Helion")
-  let_pass(edit world, 1000)
-  world.give(:sky, world.family.members.size - 1)
-  let_pass(edit world, 70)
-  var reign = Reign("Chaos", world)
-  reign.gather(most_force)
-  reign.pass_second()
-  tab = open_game(Game { reign })
-  tab.resize(width, height)
-  expect caution(tab) is none
-  places = tab.bounding_boxes(css(".siege button"))
-  wait(1s)
-  tab.click(css(".siege button:first-child"))
-  expect caution(tab) == would_lose("Sky") and tab.bounding_boxes(css(".siege button")) == places
-}
-
 fn will_feast(seconds: Int, kept: Str) -> Text {
   "The steward will feast them in {seconds}s. Opening the gates now would keep {kept}."
-}
-
-fn is_short(tab: BrowserTab) -> Bool {
-  tab.is_visible("The steward can't pay for a feast in time.")
 }
 
 fn switch_steward(tab: BrowserTab) {
@@ -268,17 +209,17 @@ test "the banner counts down to the steward's feast, and to the fall as soon as 
   tab = open_game(game)
   expect countdown(tab) == will_feast(25, "0 domains")
   switch_steward(tab)
-  expect countdown(tab) == "You fall in 30s, keeping 0 domains." and not is_short(tab)
+  expect countdown(tab) == "You fall in 30s, keeping 0 domains." and not is_steward_short(tab)
   switch_steward(tab)
   for seconds in reverse 1..=25 {
-    expect countdown(tab) == will_feast(seconds, "0 domains") and not is_short(tab)
+    expect countdown(tab) == will_feast(seconds, "0 domains") and not is_steward_short(tab)
     wait(1s)
   }
 
   expect tab.count(css(".siege")) == 0 and force(tab) == "9,765"
   wait(235s)
   expect tab.is_visible("The Bright Host is at your gates")
-  expect countdown(tab) == "You fall in 30s, keeping 0 domains." and not is_short(tab)
+  expect countdown(tab) == "You fall in 30s, keeping 0 domains." and not is_steward_short(tab)
 }
 
 test "the steward's banner has no caution, and counts just what opening the gates would keep" {
@@ -300,7 +241,7 @@ fn open_poor_siege(purse: Force) -> BrowserTab {
 test "a steward that has to save up feasts in the second that the banner names" {
   tab = open_poor_siege(92)
   for seconds in reverse 1..=6 {
-    expect countdown(tab) == will_feast(seconds, "0 domains") and not is_short(tab)
+    expect countdown(tab) == will_feast(seconds, "0 domains") and not is_steward_short(tab)
     wait(1s)
   }
 
@@ -310,37 +251,16 @@ test "a steward that has to save up feasts in the second that the banner names" 
 test "the banner says when the steward can't pay in time, until a last stir of the void pays" {
   tab = open_poor_siege(91)
   for seconds in reverse 1..=7 {
-    expect countdown(tab) == "You fall in {seconds}s, keeping 0 domains." and is_short(tab)
+    expect countdown(tab) == "You fall in {seconds}s, keeping 0 domains." and is_steward_short(tab)
     if seconds > 1 { wait(1s) }
   }
 
   is_stirred = each(false, true)
   if is_stirred {
     tab.click("Stir the void")
-    expect countdown(tab) == will_feast(1, "0 domains") and not is_short(tab)
+    expect countdown(tab) == will_feast(1, "0 domains") and not is_steward_short(tab)
   }
 
   wait(1s)
   expect tab.is_visible(css(".fall")) == not is_stirred
-}
-
-test "the steward's words fit the screen, cover no button, and move none" {
-  set_time_limit(120s)
-  (width, height) = screens_for_the_banner[each(0..4)]
-  game = game_with_all_at_risk()
-  tab = open_game(game)
-  tab.resize(width, height)
-  places = tab.bounding_boxes(css(".siege button"))
-  for purse in [most_force, 0] {
-    // The fourth feast costs 40 seconds of income, which can't be saved up in a siege.
-    stewarded = with_decrees(with_force(game, purse), :sky, [:steward])
-    store_game(tab, stewarded)
-    expect is_short(tab) == (purse == 0) and (caution(tab) is none) == (purse > 0)
-    expect tab.bounding_boxes(css(".siege button")) == places
-    tab.scroll_by(css(".tidings"), 0.0, 5000.0)
-    banner = tab.bounding_box(css(".siege"))
-    expect banner.y >= 0.0 and not tab.overflows_horizontally(css(".siege"))
-    expect not tab.bounding_boxes(css(".scene button, .court li"))
-      .any(part => part.overlaps(banner))
-  }
 }

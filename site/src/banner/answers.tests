@@ -1,10 +1,10 @@
 // Which presses the banner's two buttons take.
 import test_tabs { BrowserTab, css, wait }
-import ./helpers/readings { force }
-import ./helpers/staging { open_game }
-import ./rules/game { Game }
-import ./rules/reign { Reign }
-import ./rules/samples {
+import ../helpers/readings { force }
+import ../helpers/staging { open_game }
+import ../rules/game { Game }
+import ../rules/reign { Reign }
+import ../rules/samples {
   generous_game, let_pass, nerea, rainy_game, rainy_world, with_decrees, with_force,
 }
 
@@ -82,6 +82,19 @@ test "a second press doesn't feast the faction that has only just taken the besi
   wait(2s)
   tab.press("enter")
   expect force(tab) == "4,225" and tab.count(css(".siege")) == 0
+}
+
+test "a double click on the feast feasts only the faction that it named" {
+  var world = rainy_world()
+  let_pass(edit world, 1000)
+  var reign = Reign("Chaos", world)
+  reign.gather(5000)
+  reign.pass_second()
+  tab = open_game(Game { reign })
+  wait(1s)
+  tab.double_click("Feast them for 310")
+  expect tab.is_visible("The Bright Host is at your gates")
+  expect force(tab) == "4,762"
 }
 
 test "a siege that begins as a gift is taken back can be answered a second later" {
