@@ -1,4 +1,4 @@
-import test_tabs { css, wait }
+import test_tabs { css, open_tab, wait }
 import ./helpers/readings { force }
 import ./helpers/staging { open_game }
 import ./rules/samples { crowded_game, rainy_game }
@@ -29,6 +29,14 @@ test "a feast costs what it says, once, and breaks up one faction" {
   expect tab.texts(css(".strength")) == ["48", "4", "0", "0", "0"]
 }
 
+test "a feast at the last moment saves the throne" {
+  tab = open_game(rainy_game(329))
+  expect tab.is_visible("The Drowned Court is at your gates")
+  tab.click("Feast the House of the Sea")
+  wait(5s)
+  expect tab.count(css(".siege, .fall")) == 0
+}
+
 test "a gift costs strength and tribute, buys 90 seconds, and then arms the faction" {
   tab = open_game(rainy_game(110))
   tab.click("Gifts for the House of the Sea")
@@ -46,6 +54,28 @@ test "a gift costs strength and tribute, buys 90 seconds, and then arms the fact
   wait(90s)
   expect tab.texts(css("#faction-sea .holdings > *")) == ["Holds now", "Sea"]
   expect tab.texts(css("#faction-sea .strength")) == ["24"]
+}
+
+test "the counsel turns to gifts with the first rebel, and to feasts with the first gift" {
+  tab = open_game(rainy_game(89))
+  expect tab.has_text(css("#counsel"), "Bring all 36 domains")
+  wait(1s)
+  expect tab.has_text(css("#counsel"), "give it gifts")
+  for label in ["Gifts for the House of the Sky", "Give Sky to Aurel", "Done"] { tab.click(label) }
+  expect tab.has_text(css("#counsel"), "feast its rivals")
+}
+
+test "the counsel names a decree that would help, once there are any" {
+  expect not open_tab("/", browser: "newcomer").has_text(css("#counsel"), "ecree")
+  tab = open_game(rainy_game(89))
+  expect tab.has_text(css("#counsel"), "Under Decrees, the matchmaker can help.")
+  wait(1s)
+  expect tab.has_text(css("#counsel"), "Under Decrees, the almoner can help.")
+  tab.click(css(".edicts summary"))
+  for label in ["House of the Sea", "Almoner"] { tab.click(label) }
+  expect tab.has_text(css("#counsel"), "By your decree, the almoner is helping.")
+  wait(1s)
+  expect tab.has_text(css("#counsel"), "Under Decrees, the steward can help.")
 }
 
 test "once the world is whole, the counsel is just to reign on" {

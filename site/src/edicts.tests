@@ -1,6 +1,6 @@
 import test_tabs { BrowserTab, css, open_tab, role, wait }
 import ./helpers/readings { force }
-import ./helpers/staging { open_game, open_save }
+import ./helpers/staging { open_game }
 import ./rules/samples { penniless_game, rainy_game, with_decrees }
 
 with test_tabs
@@ -26,23 +26,6 @@ test "a new game offers decrees at the third birth, and none can be on before a 
   tab.click("House of the Sea")
   expect switches.all(name => tab.is_enabled(name) and not tab.is_checked(name))
   expect in_force(tab) == "House of the Sea: all off"
-}
-
-// As it was saved before there were decrees.
-const second_age = `{"reign":{"ruler":"Nerea","world":{"family":{"members":[`
-  + `{"name":"Earth","domains":["earth"],"born_at":0},`
-  + `{"name":"Night","domains":["night"],"born_at":0},`
-  + `{"name":"Nerea","domains":["rain"],"born_at":0}],"founder_count":3},`
-  + `"gifts":[],"feasts":[],"now":0},"force":10,"standing":"secure"},`
-  + `"past":[{"ruler":"Chaos","victors":"sea","usurper":"Nerea",`
-  + `"domains":["earth","night","sky","sea","rain"],"kept":["rain"]}]}`
-
-test "an old save in its second age offers them all switched off, and plays on as it did" {
-  tab = open_save(second_age)
-  wait(10s)
-  open_decrees(tab)
-  expect in_force(tab) == no_house and not switches.any(name => tab.is_checked(name))
-  expect force(tab) == "290" and tab.count(css(".deity")) == 3
 }
 
 test "the choices are free, show while closed, and last through a reload until starting over" {
@@ -140,19 +123,6 @@ test "a reign runs itself, in one window or two, and its fall waits for an answe
   tab.click(css(".fall button"))
   expect tab.has_text(css("#age"), "The Second Age")
   expect in_force(tab) == "House of the Sky: Matchmaker, Almoner, Steward on"
-}
-
-test "the court's advice names a decree that would help, once there are any" {
-  expect not open_tab("/", browser: "newcomer").has_text(css("#counsel"), "ecree")
-  tab = open_game(rainy_game(89))
-  expect tab.has_text(css("#counsel"), "Under Decrees, the matchmaker can help.")
-  wait(1s)
-  expect tab.has_text(css("#counsel"), "Under Decrees, the almoner can help.")
-  open_decrees(tab)
-  for label in ["House of the Sea", "Almoner"] { tab.click(label) }
-  expect tab.has_text(css("#counsel"), "By your decree, the almoner is helping.")
-  wait(1s)
-  expect tab.has_text(css("#counsel"), "Under Decrees, the steward can help.")
 }
 
 test "how to play explains the decrees, which sleep while it's read" {

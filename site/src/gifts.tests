@@ -1,4 +1,5 @@
-import test_tabs { BrowserTab, becomes_true, css, open_blank_tab, wait }
+// The gifts: their offers, each offer's warning, and the foot. "Take back" is in taking_back.tests.
+import test_tabs { BoundingBox, BrowserTab, becomes_true, css, open_blank_tab, wait }
 import ./helpers/screens { screens_for_gifts }
 import ./helpers/staging { open_game, open_sea_gifts, save_key, store_game }
 import ./rules/decrees { Decree }
@@ -9,7 +10,7 @@ import ./rules/model { Twins }
 import ./rules/reign { Reign }
 import ./rules/samples {
   aurel, crowded_game, earth, generous_game, let_pass, nerea, night, penniless_game, rainy_game,
-  rainy_world, with_decrees,
+  rainy_world, with_decrees, with_force,
 }
 import ./rules/words { listed }
 
@@ -241,4 +242,76 @@ test "the longer warning fits its offer, and the matchmaker's child moves no but
   places = tab.bounding_boxes(buttons)
   expect becomes_true(30s, () => tab.count(css(".gifts li")) == 2)
   expect tab.bounding_boxes(buttons) == places
+}
+
+// What the foot of the gifts says of a siege.
+fn foot(tab: BrowserTab) -> Text { tab.texts(css(".peril")).join(" ") }
+
+test "the foot foretells the steward's feast, or else the strike" {
+  (second, force, is_on, words) = each(
+    (315, 5000, true, "The steward will feast the Drowned Court in 10s"),
+    (315, 5000, false, "The Drowned Court strikes in 15s"),
+    (322, 0, true, "The Drowned Court strikes in 8s"),
+  )
+  var game = with_decrees(with_force(rainy_game(second), force), :sky, [:steward])
+  game.switch_decree(:steward, is_on)
+  tab = open_game(game)
+  tab.click("Gifts for the House of the Sky")
+  expect foot(tab) == words
+}
+
+// With 5,000 force the steward waits for its time, with 0 it saves up until there's a second left,
+// and a second later than that it's too late. It leaves its own house be.
+test "whatever the foot foretells happens, in the second that it names" {
+  set_time_limit(120s)
+  (second, force) = each((318, 5000), (319, 0), (320, 0), (329, 310))
+  house = each(House.sky, House.sea)
+  tab = open_game(with_decrees(with_force(rainy_game(second), force), house, [:steward]))
+  tab.click("Gifts for the House of the Sky")
+  var forecasts = List<Text>()
+  while tab.count(css(".siege")) == 1 {
+    expect foot(tab).contains("steward") == tab.has_text(css(".siege"), "The steward will feast")
+    forecasts.push(foot(tab))
+    wait(1s)
+  }
+
+  event = if tab.count(css(".fall")) == 1 {
+    "The Drowned Court strikes"
+  } else {
+    "The steward will feast the Drowned Court"
+  }
+
+  expect forecasts.reversed() == List.filled_by(forecasts.size, i => "{event} in {i + 1}s")
+}
+
+// The foot's layout changes between 704 and 705 pixels of width.
+test "either sentence fits the foot, and no button moves as one replaces the other" {
+  set_time_limit(120s)
+  (width, height) = each((320, 568), (360, 360), (412, 780), (704, 400), (705, 400), (1280, 800))
+  tab = open_game(rainy_game(315))
+  tab.resize(width, height)
+  tab.click("Gifts for the House of the Sky")
+  var places = List<List<BoundingBox>>()
+  for (house, word) in [(House.sea, "strikes"), (House.sky, "steward")] {
+    game = with_decrees(rainy_game(315), house, [:steward])
+    store_game(tab, game)
+    expect foot(tab).contains(word)
+    places.push(tab.bounding_boxes(css(".gifts button")))
+    (words, footer) = (tab.bounding_box(css(".peril")), tab.bounding_box(css(".gifts footer")))
+    expect words.y + words.height <= footer.y + footer.height + 0.5
+    expect not tab.bounding_boxes(css("#balance, .gifts button")).any(it => it.overlaps(words))
+  }
+
+  expect places[0] == places[1]
+}
+
+test "a ruler who's busy with gifts is told of the siege, and the gifts close when they fall" {
+  tab = open_game(rainy_game(325))
+  tab.click("Gifts for the House of the Sky")
+  expect tab.is_visible("The Drowned Court strikes in 5s")
+  wait(5s)
+  tab.click("Reign as Nerea")
+  tab.click("Earth + Night")
+  tab.click("Marry them for 10")
+  expect tab.count(css("dialog")) == 0
 }

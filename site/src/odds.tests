@@ -1,12 +1,28 @@
-// Rule 2 is about displayed strengths, which no claim can reach. So these tests read them off the
-// page, and set them against both the siege that it shows and the plain model.
+// A revolt has to follow from displayed strengths, which no claim can reach. So these tests read
+// them off the page, and set them against both the siege that it shows and the plain model.
 import test_tabs { BrowserTab, css, role, wait }
-import ./helpers/staging { open_game }
+import ./helpers/staging { open_and_give_everything, open_game }
 import ./rules/domains { House }
 import ./rules/family { Couple }
 import ./rules/model { Model, Twins }
 
 with test_tabs
+
+test "the gates are besieged exactly while a faction's displayed strength exceeds the ruler's" {
+  tab = open_and_give_everything()
+  wait(120s)
+  for second in 121..=169 {
+    wait(1s)
+    shown = tab.texts(css(".strength")).filter_map(text => text.to_int())
+    is_outmatched = shown[1..].any(strength => strength > shown[0])
+    expect tab.is_visible(css(".siege")) == is_outmatched and is_outmatched == (second >= 140)
+  }
+
+  expect tab.texts(css("#faction-sky .named-sigil")) == ["Sky"]
+  expect tab.texts(css("#faction-sea .named-sigil")) == ["Sea", "Rain"]
+  expect tab.texts(css(".odds")) == ["Their 35 against your 30."]
+  expect tab.has_text(role(:timer), "You fall in 1s, keeping 2 domains.")
+}
 
 fn displayed(tab: BrowserTab, side: Str) -> Int {
   tab.texts(css("#{side} .strength")).join(" ").to_int() else panic("a side shows one strength")

@@ -16,15 +16,6 @@ test "a new domain gets its verse, and a second child of it doesn't" {
   expect tab.texts(css(".narrator")) == ["Night and Earth bore {youngest}, god of Sky."]
 }
 
-test "the counsel turns to gifts with the first rebel, and to feasts with the first gift" {
-  tab = open_game(rainy_game(89))
-  expect tab.has_text(css("#counsel"), "Bring all 36 domains")
-  wait(1s)
-  expect tab.has_text(css("#counsel"), "give it gifts")
-  for label in ["Gifts for the House of the Sky", "Give Sky to Aurel", "Done"] { tab.click(label) }
-  expect tab.has_text(css("#counsel"), "feast its rivals")
-}
-
 test "the last domain makes the world whole, and the family steps aside" {
   var game = Game()
   game.reign.gather(most_force)

@@ -2,7 +2,7 @@
 import json
 import test_tabs { BrowserTab, css, open_tab, wait }
 import ./helpers/screens { screens_for_gifts }
-import ./helpers/staging { open_game, open_save, open_sea_gifts, save_key }
+import ./helpers/staging { open_game, open_sea_gifts, save_key }
 import ./rules/decrees { Decree }
 import ./rules/game { Game }
 import ./rules/samples { aurel, generous_game, nerea, penniless_game, play_until, with_decrees }
@@ -14,39 +14,7 @@ const give_rain = "Give Rain to Nerea"
 const take_rain = "Take back Rain from Nerea"
 const take_sky = "Take back Sky from Nerea"
 
-// The ruler's force, income and strength.
-fn shown_fortunes(tab: BrowserTab) -> List<Text> {
-  tab.texts(css("#force, #income, #throne .strength"))
-}
-
 fn announcement(tab: BrowserTab) -> Text { tab.texts(css(".gifts [role=status]")).join(" ") }
-
-// The release before this one wrote this. Nerea was given Rain at second 10, and it's second 20.
-const old_save = `{"reign":{"ruler":"Chaos","world":{"family":{"members":[`
-  + `{"name":"Earth","domains":["earth"],"born_at":0},`
-  + `{"name":"Night","domains":["night"],"born_at":0},`
-  + `{"name":"Aurel","domains":["sky","earth","night"],`
-  + `"parents":{"first":0,"second":1},"born_at":0},`
-  + `{"name":"Thalis","domains":["sea","earth","sky"],`
-  + `"parents":{"first":0,"second":2},"born_at":0},`
-  + `{"name":"Nerea","domains":["rain","sky","sea"],`
-  + `"parents":{"first":2,"second":3},"born_at":0}],"founder_count":2},`
-  + `"gifts":[{"domain":"rain","holder":4,"at":10}],"feasts":[],"now":20},`
-  + `"force":580,"standing":"secure"},"past":[]}`
-
-test "a gift in an old save can be taken back, and the story has both deeds" {
-  tab = open_save(old_save)
-  expect shown_fortunes(tab) == ["580", "force · +27 a second", "40"]
-  tab.click(sea_gifts)
-  expect tab.texts(css(".who small")) == ["Loyal for 70s more", "Loyal for 80s more"]
-  tab.click(take_rain)
-  expect shown_fortunes(tab) == ["580", "force · +31 a second", "48"]
-  expect tab.texts(css(".who small")) == ["Loyal for 70s more", "Loyal for 70s more"]
-  expect tab.is_enabled(give_rain) and tab.count(css(".take-back")) == 0
-  for label in ["Done", "Story"] { tab.click(label) }
-  expect tab.texts(css(".story span"))[..2]
-    == ["You took Rain back from Nerea.", "You gave Rain to Nerea."]
-}
 
 test "each held domain has one button, beside its holder" {
   tab = open_sea_gifts(generous_game([(:sky, aurel, 5), (:sea, nerea, 10)], 20))

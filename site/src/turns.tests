@@ -8,6 +8,15 @@ import ./rules/samples { rainy_game, with_force }
 
 with test_tabs
 
+test "two windows share one game, and don't earn twice" {
+  one = open_tab("/")
+  other = open_tab("/")
+  wait(10s)
+  one.click("Stir the void")
+  other.click("Stir the void")
+  expect force(one) == "42" and force(other) == "42"
+}
+
 test "a gift and its taking back stay made in both windows, and each stir and second counts once" {
   set_time_limit(120s)
   first = open_game(with_force(rainy_game(10), 0))

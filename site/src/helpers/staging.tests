@@ -2,6 +2,7 @@
 import json
 import test_tabs { BrowserTab, open_blank_tab }
 import ../rules/game { Game }
+import ../rules/samples { rainy_game }
 
 // The page's own constant isn't used, so that the tests fail if it changes and strands old saves.
 pub const save_key = "children-of-chaos"
@@ -26,5 +27,24 @@ pub fn open_game(game: Game) -> BrowserTab { open_save(json.encode(game)) }
 pub fn open_sea_gifts(game: Game) -> BrowserTab {
   tab = open_game(game)
   tab.click("Gifts for the House of the Sea")
+  tab
+}
+
+// Gives Rain and Sea to the House of the Sea and Sky to its rival, which leaves the ruler with 30.
+// The Drowned Court forms at 90 seconds with 21, and reaches 31 at 140.
+pub fn open_and_give_everything() -> BrowserTab {
+  tab = open_game(rainy_game(0))
+  for label in [
+    "Gifts for the House of the Sea",
+    "Give Rain to Nerea",
+    "Give Sea to Thalis",
+    "Done",
+    "Gifts for the House of the Sky",
+    "Give Sky to Aurel",
+    "Done",
+  ] {
+    tab.click(label)
+  }
+
   tab
 }

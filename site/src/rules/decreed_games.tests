@@ -1,5 +1,5 @@
 // Generated games with decrees, compared after every second with a player who does it all by hand.
-// That player follows the ticket's words, and calls nothing in decrees.stet or forecast.stet.
+// That player follows README.md's "Decrees", and calls nothing in decrees.stet or forecast.stet.
 import ./decrees { Decree, Stewardship }
 import ./domains { Domain, House }
 import ./economy { feast_price }

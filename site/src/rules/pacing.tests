@@ -26,7 +26,7 @@ fn endow_the_best_house(edit reign: Reign) {
   for (domain, heir) in gifts_for(reign, house) { _ = reign.give(domain, heir) }
 }
 
-// Marries as soon as it can. Once a marriage costs a minute's a generous ruler gives away
+// Marries as soon as it can. Once a marriage costs a minute's income, a generous ruler gives away
 // all that one house can take. Returns the seconds that the reign lasted.
 fn play_reign(edit reign: Reign, is_generous: Bool) -> Int {
   while not reign.is_over() and not reign.world.family.is_whole() {

@@ -1,5 +1,6 @@
-import test_tabs { BrowserTab, css, role, wait }
-import ./helpers/staging { open_game }
+// The fall, and the age that follows it.
+import test_tabs { css, wait }
+import ./helpers/staging { open_and_give_everything, open_game }
 import ./rules/domains { Domain }
 import ./rules/game { Game }
 import ./rules/reign { Reign }
@@ -10,43 +11,8 @@ import ./rules/words { listed }
 
 with test_tabs
 
-// Gives Rain and Sea to the House of the Sea and Sky to its rival, which leaves the ruler with 30.
-// The Drowned Court forms at 90 seconds with 21, and reaches 31 at 140.
-fn give_everything() -> BrowserTab {
-  tab = open_game(rainy_game(0))
-  for label in [
-    "Gifts for the House of the Sea",
-    "Give Rain to Nerea",
-    "Give Sea to Thalis",
-    "Done",
-    "Gifts for the House of the Sky",
-    "Give Sky to Aurel",
-    "Done",
-  ] {
-    tab.click(label)
-  }
-
-  tab
-}
-
-test "the gates are besieged exactly while a faction's displayed strength exceeds the ruler's" {
-  tab = give_everything()
-  wait(120s)
-  for second in 121..=169 {
-    wait(1s)
-    shown = tab.texts(css(".strength")).filter_map(text => text.to_int())
-    is_outmatched = shown[1..].any(strength => strength > shown[0])
-    expect tab.is_visible(css(".siege")) == is_outmatched and is_outmatched == (second >= 140)
-  }
-
-  expect tab.texts(css("#faction-sky .named-sigil")) == ["Sky"]
-  expect tab.texts(css("#faction-sea .named-sigil")) == ["Sea", "Rain"]
-  expect tab.texts(css(".odds")) == ["Their 35 against your 30."]
-  expect tab.has_text(role(:timer), "You fall in 1s, keeping 2 domains.")
-}
-
 test "the winning faction's leader reigns next, with just the domains that it held" {
-  tab = give_everything()
+  tab = open_and_give_everything()
   tab.click("Night + Sky")
   wait(170s)
   expect tab.is_visible("Nerea casts down Chaos")
@@ -76,25 +42,6 @@ test "the fall waits for an answer, through Escape, a reload and any length of t
   wait(60s)
   expect tab.texts(css(".odds")) == ["Their 49 against your 48."]
   expect tab.is_visible("They held nothing, since you gave them nothing.")
-}
-
-test "a feast at the last moment saves the throne" {
-  tab = open_game(rainy_game(329))
-  expect tab.is_visible("The Drowned Court is at your gates")
-  tab.click("Feast the House of the Sea")
-  wait(5s)
-  expect tab.count(css(".siege, .fall")) == 0
-}
-
-test "a ruler who's busy with gifts is warned, and the gifts close when they fall" {
-  tab = open_game(rainy_game(325))
-  tab.click("Gifts for the House of the Sky")
-  expect tab.is_visible("The Drowned Court strikes in 5s")
-  wait(5s)
-  tab.click("Reign as Nerea")
-  tab.click("Earth + Night")
-  tab.click("Marry them for 10")
-  expect tab.count(css("dialog")) == 0
 }
 
 test "a ruler whose gift came too late isn't told that they gave nothing" {

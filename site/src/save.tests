@@ -32,6 +32,57 @@ test "a game that the first release saved goes on from where it was" {
   expect tab.stored(:local, set_aside_key) is none
 }
 
+// This was saved as the second age began, by a release that had no decrees.
+const before_decrees = `{"reign":{"ruler":"Nerea","world":{"family":{"members":[`
+  + `{"name":"Earth","domains":["earth"],"born_at":0},`
+  + `{"name":"Night","domains":["night"],"born_at":0},`
+  + `{"name":"Nerea","domains":["rain"],"born_at":0}],"founder_count":3},`
+  + `"gifts":[],"feasts":[],"now":0},"force":10,"standing":"secure"},`
+  + `"past":[{"ruler":"Chaos","victors":"sea","usurper":"Nerea",`
+  + `"domains":["earth","night","sky","sea","rain"],"kept":["rain"]}]}`
+
+test "an old save in its second age offers the decrees all off, and plays on as it did" {
+  tab = open_save(before_decrees)
+  wait(10s)
+  tab.click(css(".edicts summary"))
+  expect tab.texts(css("#in-force")) == ["Choose an heir house"]
+  expect not ["Matchmaker", "Almoner", "Steward"].any(name => tab.is_checked(name))
+  expect force(tab) == "290" and tab.count(css(".deity")) == 3
+}
+
+// This was saved by a release that had no "Take back". Nerea was given Rain at second 10, and it's
+// second 20.
+const before_taking_back = `{"reign":{"ruler":"Chaos","world":{"family":{"members":[`
+  + `{"name":"Earth","domains":["earth"],"born_at":0},`
+  + `{"name":"Night","domains":["night"],"born_at":0},`
+  + `{"name":"Aurel","domains":["sky","earth","night"],`
+  + `"parents":{"first":0,"second":1},"born_at":0},`
+  + `{"name":"Thalis","domains":["sea","earth","sky"],`
+  + `"parents":{"first":0,"second":2},"born_at":0},`
+  + `{"name":"Nerea","domains":["rain","sky","sea"],`
+  + `"parents":{"first":2,"second":3},"born_at":0}],"founder_count":2},`
+  + `"gifts":[{"domain":"rain","holder":4,"at":10}],"feasts":[],"now":20},`
+  + `"force":580,"standing":"secure"},"past":[]}`
+
+// The ruler's force, income and strength.
+fn shown_fortunes(tab: BrowserTab) -> List<Text> {
+  tab.texts(css("#force, #income, #throne .strength"))
+}
+
+test "a gift in an old save can be taken back, and the story has both deeds" {
+  tab = open_save(before_taking_back)
+  expect shown_fortunes(tab) == ["580", "force · +27 a second", "40"]
+  tab.click("Gifts for the House of the Sea")
+  expect tab.texts(css(".who small")) == ["Loyal for 70s more", "Loyal for 80s more"]
+  tab.click("Take back Rain from Nerea")
+  expect shown_fortunes(tab) == ["580", "force · +31 a second", "48"]
+  expect tab.texts(css(".who small")) == ["Loyal for 70s more", "Loyal for 70s more"]
+  expect tab.is_enabled("Give Rain to Nerea") and tab.count(css(".take-back")) == 0
+  for label in ["Done", "Story"] { tab.click(label) }
+  expect tab.texts(css(".story span"))[..2]
+    == ["You took Rain back from Nerea.", "You gave Rain to Nerea."]
+}
+
 fn has_notice(tab: BrowserTab) -> Bool {
   tab.is_visible(
     "Your saved game couldn't be read. It has been set aside, not erased, and a new game has begun."
@@ -39,10 +90,14 @@ fn has_notice(tab: BrowserTab) -> Bool {
 }
 
 test "a damaged save gets a notice, which stays through play until it's dismissed" {
-  tab = open_save(`{broken`)
-  expect has_notice(tab) and tab.texts(css(".deity")) == ["Earth", "Night"]
-  expect tab.stored(:local, set_aside_key) == `{broken`
-  wait(60s)
+  save = each(`{broken`, "rubble")
+  tab = open_save(save)
+  for pause in [1s, 59s] {
+    expect has_notice(tab) and tab.texts(css(".deity")) == ["Earth", "Night"]
+    expect tab.stored(:local, set_aside_key) == save
+    wait(pause)
+  }
+
   for label in ["Earth", "Night", "Marry them for 10"] { tab.click(label) }
   deities = tab.texts(css(".deity"))
   expect has_notice(tab) and deities.size == 3
@@ -52,7 +107,7 @@ test "a damaged save gets a notice, which stays through play until it's dismisse
   tab.reload()
   wait(2s)
   expect not has_notice(tab) and tab.texts(css(".deity")) == deities
-  expect tab.stored(:local, set_aside_key) == `{broken`
+  expect tab.stored(:local, set_aside_key) == save
 }
 
 type Sequel = plays_on | stirs | hides | reads | starts_over | reloads
