@@ -89,7 +89,7 @@ task follow_the_clock {
 
   loop {
     now = @game.second_at(milliseconds())
-    if @game.clock != now { greet(await change(it => it.catch_up(now, was_away: false))) }
+    if @game.clock != now { greet(await change(it => it.catch_up(now))) }
     await sleep(250ms)
     await until @may_play_seconds
   }

@@ -55,10 +55,11 @@ test "the matchmaker follows its house's first omen, or else the first, once it 
 test "the matchmaker sleeps with the gods, and then makes one marriage a second" {
   var game = with_decrees(penniless_game(), :sea, [:matchmaker])
   game.clock = 0
-  expect game.catch_up(3600, was_away: each(true, false)) == 27_900 and births(game).is_empty()
+  gathered = if each(true, false) { game.wake(3_600_000) } else { game.catch_up(3600) }
+  expect gathered == 27_900 and births(game).is_empty()
 
   // However many seconds are caught up at once, and by however many windows.
-  for now in [3601, 3601, 3604, 3606, 3606, 3608] { _ = game.catch_up(now, was_away: false) }
+  for now in [3601, 3601, 3604, 3606, 3606, 3608] { _ = game.catch_up(now) }
   expect births(game) == [
     (:islands, 1), (:stars, 2), (:mountains, 3), (:rivers, 4), (:sun, 5), (:moon, 6), (:tides, 7),
   ]

@@ -98,8 +98,8 @@ pub fn Game.take_back(edit self, domain: Domain) -> Bool {
   true
 }
 
-// The clock picks the names of the matchmaker's children, so that two windows which play the same
-// second at once agree on them.
+// The clock picks the names of the matchmaker's children. Windows that can't take turns may both
+// play a second, and then they still agree on the name.
 fn Game.play_second(edit self, clock_second: Size) {
   match @decrees {
     some(decrees) => decrees.play_second(edit @reign, u16.wrap(clock_second) *% 40_503)
@@ -107,17 +107,35 @@ fn Game.play_second(edit self, clock_second: Size) {
   }
 }
 
-// Plays up to the second `now`, and returns the force that gathered while nobody was watching.
-pub fn Game.catch_up(edit self, now: Size, was_away: Bool) -> Int {
+// A game is never behind a clock that it hasn't yet seen, or one that has been set back.
+fn Game.seconds_behind(self, now: Size) -> Size { max(now - (@clock else now), 0) }
+
+// Follows the clock to the second `now`, playing nothing, and returns the force that gathered.
+fn Game.sleep_until(edit self, now: Size) -> Int {
+  // Sleep changes no grudge, siege or gift, and no decree acts in it.
+  claim @reign.world == old @reign.world and @reign.standing == old @reign.standing
+  claim @past == old @past and @reign.ruler == old @reign.ruler and @decrees == old @decrees
+  claim @clock == now
+
+  before = @reign.force
+  paid_seconds = min(@seconds_behind(now), longest_paid_sleep)
+  @reign.gather(income(@reign.world) * paid_seconds / sleeping_share)
+  @clock = now
+  @reign.force - before
+}
+
+// Plays up to the second `now`, unless the gap is so long that the gods slept through it. Returns
+// the force that gathered in their sleep.
+pub fn Game.catch_up(edit self, now: Size) -> Int {
   spec elapsed = max(now - (old @clock else now), 0)
-  claim if was_away or elapsed > 3 {
+  claim if elapsed > 3 {
     @reign.world == old @reign.world and @reign.standing == old @reign.standing
   }
 
   // The reign never runs ahead of the clock, and keeps up with it while it's watched.
   spec start = old @reign.world.now
   claim @clock == now and start <= @reign.world.now <= start + elapsed
-  claim if not was_away and elapsed <= 3 and @reign.standing is not :deposed(_) {
+  claim if elapsed <= 3 and @reign.standing is not :deposed(_) {
     @reign.world.now == start + elapsed
   }
 
@@ -132,16 +150,11 @@ pub fn Game.catch_up(edit self, now: Size, was_away: Bool) -> Int {
   claim keeps_gifts(old @reign.world, @reign.world)
   claim @past == old @past and @reign.ruler == old @reign.ruler and @decrees == old @decrees
 
-  gap = max(now - (@clock else now), 0)
+  gap = @seconds_behind(now)
+  if gap > longest_watched_gap { return @sleep_until(now) }
   @clock = now
-  if not was_away and gap <= longest_watched_gap {
-    for behind in reverse 0..gap { @play_second(now - behind) }
-    return 0
-  }
-
-  before = @reign.force
-  @reign.gather(income(@reign.world) * min(gap, longest_paid_sleep) / sleeping_share)
-  @reign.force - before
+  for behind in reverse 0..gap { @play_second(now - behind) }
+  0
 }
 
 // The second that's due at this many milliseconds from 1970.
@@ -157,7 +170,7 @@ pub fn Game.wake(edit self, milliseconds: Size) -> Int {
     later < milliseconds or @clock == @second_at(later) - (later - milliseconds) / 1000
   }
 
-  gathered = @catch_up(@second_at(milliseconds), was_away: true)
+  gathered = @sleep_until(@second_at(milliseconds))
   @clock = milliseconds / 1000
   @lag = milliseconds % 1000
   gathered

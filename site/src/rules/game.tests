@@ -7,26 +7,26 @@ fn clocked_game() -> Game { Game { ..rainy_game(0), clock: 1000 } }
 
 test "a new game starts from whenever it's opened" {
   var game = Game()
-  expect game.catch_up(1_800_000_000, was_away: false) == 0 and game.reign.force == 10
+  expect game.catch_up(1_800_000_000) == 0 and game.reign.force == 10
 }
 
 test "a second is played once, however many tabs look at the clock" {
   var game = clocked_game()
-  for _ in 0..3 { expect game.catch_up(1002, was_away: false) == 0 }
+  for _ in 0..3 { expect game.catch_up(1002) == 0 }
   expect game.reign.force == 10 + 62 and game.reign.world.now == 2
 }
 
 test "sleeping gods pay a quarter, for eight hours at most" {
   var game = clocked_game()
-  expect game.catch_up(1400, was_away: false) == 3100
-  expect game.catch_up(9_000_000_000, was_away: false) == 31 * 7200
+  expect game.catch_up(1400) == 3100
+  expect game.catch_up(9_000_000_000) == 31 * 7200
   expect game.reign.world.now == 0
 }
 
 test "a clock that's set back costs nothing, and the game goes on from there" {
   var game = clocked_game()
-  expect game.catch_up(50, was_away: each(false, true)) == 0
-    and game.catch_up(51, was_away: false) == 0
+  gathered = if each(false, true) { game.wake(50_000) } else { game.catch_up(50) }
+  expect gathered == 0 and game.catch_up(51) == 0
   expect game.reign.force == 10 + 31
 }
 

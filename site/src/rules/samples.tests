@@ -35,7 +35,7 @@ pub fn reign_for(edit reign: Reign, seconds: Int) {
 // page can go on from there.
 pub fn play_until(edit game: Game, second: Size) {
   game.clock = game.reign.world.now
-  for now in game.reign.world.now + 1..=second { _ = game.catch_up(now, was_away: false) }
+  for now in game.reign.world.now + 1..=second { _ = game.catch_up(now) }
   game.clock = none
 }
 
