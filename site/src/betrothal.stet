@@ -1,4 +1,5 @@
-// The marriage that's being arranged in this tab.
+// The marriage that's being arranged in this window.
+import ./moves
 import ./play
 import ./rules/domains { Domain }
 import ./rules/family { Couple, DeityId, Omen }
@@ -6,7 +7,7 @@ import ./rules/family { Couple, DeityId, Omen }
 var picked: List<DeityId> = []
 var wish: Domain? = none
 
-// The family shrinks when an age ends, which may happen in another tab.
+// The family shrinks when an age ends, which may happen in another window.
 pub live chosen = @picked.filter(id => id < play.family.members.size)
 
 pub live couple: Couple? = if @chosen is [first, second] { Couple { first, second } } else { none }
@@ -67,7 +68,7 @@ pub fn is_promising(id: DeityId) -> Bool {
 pub action wed() {
   skip if running
 
-  if @couple is some(couple) and @calling is some(calling) and await play.marry(couple, calling) {
+  if @couple is some(couple) and @calling is some(calling) and await moves.marry(couple, calling) {
     clear()
   }
 }

@@ -1,6 +1,7 @@
 // The balance of power: the ruler's strength, and each faction's.
 import icons { Icon }
 import ./gifts { GiftDialog }
+import ./moves
 import ./play
 import ./rules/counsel { counsel }
 import ./rules/domains { House }
@@ -74,7 +75,7 @@ view Favors(house: House) {
     aria-label="Feast the {house.label}"
     data-tip="Wins back all of this house's rebels, for a while"
     disabled={rebels(play.world, house).is_empty() or not play.reign.can_pay(@price)}
-    on.click={play.feast(house)}
+    on.click={moves.feast(house)}
   >
     <Icon name={icons.wine}/>"Feast {amount(@price)}"
   </button>

@@ -1,5 +1,6 @@
 // Where the heir house is chosen, and its decrees are switched on and off.
 import icons { Icon }
+import ./moves
 import ./play
 import ./rules/decrees { Decree, stewards_margin }
 import ./rules/domains { House }
@@ -43,7 +44,7 @@ pub view Edicts() {
         <button
           class="small house-{choice.name}"
           aria-pressed={@house == choice}
-          on.click={play.choose_house(choice)}
+          on.click={moves.choose_house(choice)}
         >
           {choice.label}
         </button>
@@ -59,7 +60,7 @@ pub view Edicts() {
           aria-describedby="duty-{decree.name}"
           disabled={@house is none}
           checked={play.game.has_decreed(decree)}
-          on.change={play.switch_decree(decree, checked)}
+          on.change={moves.switch_decree(decree, checked)}
         />
         <span><b>"{title(decree)}. "</b><span id="duty-{decree.name}">{duty(decree)}</span></span>
       </label>

@@ -1,6 +1,7 @@
 // Giving domains away to the children of one house, and taking them back.
 import widgets/dialog
 import ./face { Portrait }
+import ./moves
 import ./play
 import ./rules/chronicle { taking_back }
 import ./rules/decrees { Decree }
@@ -89,7 +90,7 @@ view Offer(domain: Domain, id: DeityId, name: Str) {
       aria-description={@holding}
       aria-describedby={if @warning is none { none } else { @warning_id }}
       disabled={not @is_open}
-      on.click={play.give(domain, id)}
+      on.click={moves.give(domain, id)}
     >
       <NamedSigil domain={domain}/>
       <small>{@holding else "give · {might(domain)} strength"}</small>
@@ -112,7 +113,7 @@ view TakeBack(domain: Domain, name: Str) {
     aria-label="Take back {domain.label} from {name}"
     aria-description={@limit}
     disabled={not @is_allowed}
-    on.click={play.take_back(domain)}
+    on.click={moves.take_back(domain)}
   >
     "Take back"<small>{@limit}</small>
   </button>

@@ -1,6 +1,7 @@
 // How to play, and how to start again.
 import widgets/dialog
-import ./play
+import ./moves
+import ./pause
 import ./rules/domains { Domain }
 import ./rules/economy { heirloom_factor }
 import ./rules/factions { bare_throne, patience, seconds_per_grudge }
@@ -16,15 +17,15 @@ action ask_to_start_over() {
     accept: "Erase it all",
     is_destructive: true,
   ) {
-    await play.start_over()
-    play.set_paused(false)
+    await moves.start_over()
+    pause.set_paused(false)
   }
 }
 
 pub view Help() {
-  <button class="ghost small" on.click={play.set_paused(true)}>"How to play"</button>
-  if play.is_paused {
-    <dialog.Dialog class="guide" aria-label="How to play" on.close={play.set_paused(false)}>
+  <button class="ghost small" on.click={pause.set_paused(true)}>"How to play"</button>
+  if pause.is_paused {
+    <dialog.Dialog class="guide" aria-label="How to play" on.close={pause.set_paused(false)}>
       <h2 tabindex="-1" autofocus>"Make a world of all {Domain.all.size} domains"</h2>
       <dl>
         <dt>"Marry"</dt>
@@ -58,7 +59,7 @@ pub view Help() {
       </dl>
       <footer>
         <button class="ghost danger" on.click={ask_to_start_over()}>"Start over"</button>
-        <button class="primary" on.click={play.set_paused(false)}>"Wake the gods"</button>
+        <button class="primary" on.click={pause.set_paused(false)}>"Wake the gods"</button>
       </footer>
     </dialog.Dialog>
   }

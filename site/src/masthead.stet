@@ -1,4 +1,5 @@
 // The title, who reigns, and the hoard of creative force.
+import ./moves
 import ./play
 import ./rules/economy { income, stir_yield }
 import ./rules/words { age_name, amount }
@@ -24,7 +25,7 @@ view Void() {
     class="plain void"
     aria-label="Stir the void"
     data-tip="Stir the void for {amount(stir_yield(play.world))} force"
-    on.click={play.stir()}
+    on.click={moves.stir()}
   >
     <svg viewBox="-30 -30 60 60" aria-hidden="true">
       for arm in 0..5 {

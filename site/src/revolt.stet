@@ -2,6 +2,7 @@
 import icons { Icon }
 import widgets/dialog
 import ./face { Portrait }
+import ./moves
 import ./play
 import ./rules/domains { Domain, House }
 import ./rules/economy { feast_price, heirloom_factor }
@@ -86,14 +87,14 @@ view Siege(house: House, seconds_left: Int, is_new: Bool) {
         is_too_soon={is_new}
         can_pay={play.reign.can_pay(@price)}
         data-allow-double-press=""
-        on.choose={play.feast(house)}
+        on.choose={moves.feast(house)}
       >
         "Feast them for {amount(@price)}"
       </Answer>
       <Answer
         is_too_soon={is_new}
         aria-describedby={if @at_risk.is_empty() { none } else { "gates-caution" }}
-        on.choose={play.open_gates()}
+        on.choose={moves.open_gates()}
       >
         "Open the gates"
       </Answer>
@@ -151,7 +152,7 @@ view Fall(house: House) {
     if not @lost_gifts.is_empty() {
       <p>"You gave {listed(@lost_gifts)} to children who were still loyal, or of another house."</p>
     }
-    <button class="primary" on.click={play.begin_next_age()}>"Reign as {usurper}"</button>
+    <button class="primary" on.click={moves.begin_next_age()}>"Reign as {usurper}"</button>
   </dialog.AlertDialog>
 }
 

@@ -83,7 +83,7 @@ test "a gift in an old save can be taken back, and the story has both deeds" {
     == ["You took Rain back from Nerea.", "You gave Rain to Nerea."]
 }
 
-fn has_notice(tab: BrowserTab) -> Bool {
+fn shows_notice(tab: BrowserTab) -> Bool {
   tab.is_visible(
     "Your saved game couldn't be read. It has been set aside, not erased, and a new game has begun."
   )
@@ -93,20 +93,20 @@ test "a damaged save gets a notice, which stays through play until it's dismisse
   save = each(`{broken`, "rubble")
   tab = open_save(save)
   for pause in [1s, 59s] {
-    expect has_notice(tab) and tab.texts(css(".deity")) == ["Earth", "Night"]
+    expect shows_notice(tab) and tab.texts(css(".deity")) == ["Earth", "Night"]
     expect tab.stored(:local, set_aside_key) == save
     wait(pause)
   }
 
   for label in ["Earth", "Night", "Marry them for 10"] { tab.click(label) }
   deities = tab.texts(css(".deity"))
-  expect has_notice(tab) and deities.size == 3
+  expect shows_notice(tab) and deities.size == 3
   tab.click("Dismiss the notice")
   wait(2s)
-  expect not has_notice(tab)
+  expect not shows_notice(tab)
   tab.reload()
   wait(2s)
-  expect not has_notice(tab) and tab.texts(css(".deity")) == deities
+  expect not shows_notice(tab) and tab.texts(css(".deity")) == deities
   expect tab.stored(:local, set_aside_key) == save
 }
 
@@ -118,7 +118,7 @@ test "the notice shows just when a save is set aside, however the page comes upo
   sequel = Sequel.all[each(0..6)]
   tab = open_tab("/")
   wait(1s)
-  expect not has_notice(tab)
+  expect not shows_notice(tab)
   if sequel is :reads | :starts_over { tab.click("How to play") }
   if sequel == :hides { tab.hide() }
   tab.store(:local, save_key, save, is_heard: each(true, false))
@@ -133,12 +133,12 @@ test "the notice shows just when a save is set aside, however the page comes upo
 
   wait(2s)
   is_set_aside = tab.stored(:local, set_aside_key) == save
-  expect is_set_aside == (save != played) and has_notice(tab) == is_set_aside
+  expect is_set_aside == (save != played) and shows_notice(tab) == is_set_aside
 
   // Even one that was never dismissed doesn't come back.
   tab.reload()
   wait(2s)
-  expect not has_notice(tab)
+  expect not shows_notice(tab)
 }
 
 test "a second damaged save gets its own notice, and doesn't erase the first" {
@@ -146,7 +146,7 @@ test "a second damaged save gets its own notice, and doesn't erase the first" {
   tab.click("Dismiss the notice")
   tab.store(:local, save_key, "dust")
   wait(1s)
-  expect has_notice(tab)
+  expect shows_notice(tab)
   expect tab.stored(:local, set_aside_key) == "rubble"
   expect tab.stored(:local, "{set_aside_key}.2") == "dust"
 }
@@ -158,11 +158,11 @@ test "the notice stays dismissed while there's no room to move the save" {
   tab.visit("/")
   tab.click("Dismiss the notice")
   wait(3s)
-  expect not has_notice(tab) and tab.stored(:local, save_key) == "rubble"
+  expect not shows_notice(tab) and tab.stored(:local, save_key) == "rubble"
   expect force(tab) == "19"
   tab.set_storage_full(false)
   wait(2s)
-  expect not has_notice(tab) and tab.stored(:local, set_aside_key) == "rubble"
+  expect not shows_notice(tab) and tab.stored(:local, set_aside_key) == "rubble"
 }
 
 test "of two windows, the one that sets a save aside says so" {
@@ -170,7 +170,7 @@ test "of two windows, the one that sets a save aside says so" {
   other = open_tab("/")
   one.store(:local, save_key, "rubble")
   wait(2s)
-  expect has_notice(one) != has_notice(other)
+  expect shows_notice(one) != shows_notice(other)
 }
 
 test "the notice covers no control, on a phone or a desktop" {
@@ -190,7 +190,7 @@ fn expect_set_aside(save: Str) {
   wait(1s)
   expect tab.texts(css("#age")) == ["The First Age · You are Chaos"]
   expect tab.texts(css(".deity")) == ["Earth", "Night"]
-  expect tab.stored(:local, set_aside_key) == save and has_notice(tab)
+  expect tab.stored(:local, set_aside_key) == save and shows_notice(tab)
 }
 
 const saved_earth = `{"name":"Earth","domains":["earth"]}`

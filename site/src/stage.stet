@@ -5,6 +5,7 @@ import ./masthead { Masthead }
 import ./narrator { Narrator, Proclamation }
 import ./play
 import ./revolt { Revolt }
+import ./save
 import ./tree { Tree }
 
 pub view Stage() {
@@ -18,7 +19,7 @@ pub view Stage() {
   }
 
   <div class="stage">
-    if play.has_save_notice { <SaveNotice/> }
+    if save.has_notice { <SaveNotice/> }
     <div class="scene" class.veiled={not @is_tree_hidden and play.family.has(:sun)}>
       <Landscape present={play.family.domains()}/>
       <Masthead/>
@@ -40,7 +41,7 @@ view SaveNotice() {
     <p role="alert">
       "Your saved game couldn't be read. It has been set aside, not erased, and a new game has begun."
     </p>
-    <button class="small" aria-label="Dismiss the notice" on.click={play.dismiss_save_notice()}>
+    <button class="small" aria-label="Dismiss the notice" on.click={save.dismiss_notice()}>
       "Dismiss"
     </button>
   </div>

@@ -6,6 +6,7 @@
 import browser
 import json { Json }
 import storage
+import ./pause
 
 type Sign = playing | asked | stopped
 Sign is Json
@@ -17,12 +18,12 @@ const longest_wait_for_a_sign = 1s
 
 live sign = storage.slot(name, Sign.stopped, shows_notice: false)
 
-pub var is_mine = false
+var is_mine = false
 
 // Whether this window had to wait in line, so that another was playing until its turn began.
-pub var follows_another = false
+var follows_another = false
 
-pub var waiting_moves = 0
+var waiting_moves = 0
 
 // Asks for the turn if need be. The caller keeps it until it next waits.
 pub fn take_for_a_move() {
@@ -30,6 +31,17 @@ pub fn take_for_a_move() {
   @waiting_moves += 1
   await until @is_mine
   @waiting_moves -= 1
+}
+
+// Waits for the turn without asking for it. Moves that were waiting come first, since they were
+// made before any second that's now due.
+pub fn wait_to_play_seconds() { await until @is_mine and @waiting_moves == 0 }
+
+// The same, for a window that has just opened or woken. Returns whether another was playing until
+// now, so that the game had no absence.
+pub fn rejoin() -> Bool {
+  await wait_to_play_seconds()
+  @follows_another
 }
 
 // There's no sign if the browser's storage was cleared during the other's turn.
@@ -43,8 +55,10 @@ task ask_for_the_turn {
 
 fn ask() { @sign.set(:asked) }
 
-// Takes each turn that comes, for as long as its caller runs.
-pub fn stand_in_line() {
+// Takes each turn that comes, for as long as this window has seconds to play or a move to make.
+task stand_in_line {
+  run while pause.is_awake or @waiting_moves > 0
+
   on_exit(() => @is_mine = false)
   @follows_another = false
   while await take_a_turn() {
