@@ -5,6 +5,7 @@ import ./altar { Altar }
 import ./books { Books }
 import ./clock
 import ./edicts { Edicts }
+import ./lock
 import ./moves
 import ./pause
 import ./play
@@ -16,8 +17,9 @@ import ./turns
 claim before moves.start_over() { dialog.confirm returned true }
 
 // The game is saved only by the function that waits for this window's turn, and tells the player
-// when a save is set aside. The other two save whose turn it is.
-claim never uses Storage.set except [save.change, turns.take_a_turn, turns.ask]
+// when a save is set aside. Of the others, one is given only a sign to save, and two just use the
+// browser's lock. What's done while that's held isn't let off.
+claim never uses Storage.set except [save.change, turns.leave_sign, lock.is_held, lock.hold]
 
 task follow_the_clock {
   run while pause.is_awake

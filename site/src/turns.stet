@@ -3,9 +3,9 @@
 // The browser's lock says whose turn it is. That isn't enough, since a save takes a moment to reach
 // the other windows. But saves arrive in order, so a window ends its turn by saving a sign, and the
 // next one waits for that.
-import browser
 import json { Json }
 import storage
+import ./lock
 import ./pause
 
 type Sign = playing | asked | stopped
@@ -17,6 +17,9 @@ const name = "children-of-chaos.turn"
 const longest_wait_for_a_sign = 1s
 
 live sign = storage.slot(name, Sign.stopped, shows_notice: false)
+
+// This is the only function here that app.stet's claim lets write to storage.
+fn leave_sign(next: Sign) { @sign.set(next) }
 
 var is_mine = false
 
@@ -50,10 +53,8 @@ live can_be_asked = @sign.value == :playing or (@sign.found is none and @follows
 task ask_for_the_turn {
   run while @waiting_moves > 0 and not @is_mine and @can_be_asked
 
-  ask()
+  leave_sign(:asked)
 }
-
-fn ask() { @sign.set(:asked) }
 
 // Takes each turn that comes, for as long as this window has seconds to play or a move to make.
 task stand_in_line {
@@ -75,11 +76,10 @@ task stand_in_line {
 
 // Returns false if this browser can't take turns.
 fn take_a_turn() -> Bool {
-  if not navigator.supports("locks") { return false }
+  if not lock.is_supported() { return false }
   {
-    locks = await navigator.locks.query()
-    if (locks.held else []).any(lock => lock.name == name) { @follows_another = true }
-    _ = await navigator.locks.request(name, _ => await play_until_asked())
+    if await lock.is_held(name) { @follows_another = true }
+    await lock.hold(name, () => await play_until_asked())
   } catch _ {
     return false
   }
@@ -90,11 +90,11 @@ fn take_a_turn() -> Bool {
 fn play_until_asked() {
   @sign.read_again()
   await wait_for_sign(is_stopped: true)
-  @sign.set(:playing)
+  leave_sign(:playing)
   if @sign.has_failed { return }
   on_exit(() => {
     @is_mine = false
-    @sign.set(:stopped)
+    leave_sign(:stopped)
   })
 
   @is_mine = true

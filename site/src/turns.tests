@@ -1,9 +1,10 @@
 // Several windows on one game. A page test's windows hear of each other's saves at once, so their
 // races are in slow/real_browser.mjs.
+import json
 import test_tabs { css, open_tab, wait }
 import ./helpers/absences { Absence, go_away }
 import ./helpers/readings { force }
-import ./helpers/staging { open_game }
+import ./helpers/staging { open_game, save_key, stored_game }
 import ./rules/samples { rainy_game, with_force }
 
 with test_tabs
@@ -64,6 +65,22 @@ test "a feast at the last moment is held from whichever window it's pressed in" 
   windows[each(0, 1)].click("Feast them for 310")
   wait(1s)
   expect windows.all(it => it.count(css(".siege, .fall")) == 0)
+}
+
+// The game never saves a space at the end, so that's lost if anything saves the game again.
+test "passing the turn on saves its sign, and nothing else" {
+  first = open_game(rainy_game(10))
+  other = open_tab("/")
+  marked = json.encode(stored_game(first)) + " "
+  first.store(:local, save_key, marked)
+  go_away(first, Absence.all[each(0..3)])
+  wait(500ms)
+  expect other.stored(:local, save_key) == marked
+  expect other.stored_keys(:local).sorted() == [save_key, "{save_key}.turn"]
+
+  // The turn has come, so the next second is saved.
+  wait(1s)
+  expect stored_game(other).reign.world.now == 11
 }
 
 test "both windows still take moves after the browser's storage is cleared" {
