@@ -1,10 +1,11 @@
 // The picture: the family tree, in front of the world that it's making.
 import icons { Icon }
+import ./banner/banner { Banner }
+import ./fall { Fall }
 import ./landscape { Landscape }
 import ./masthead { Masthead }
 import ./narrator { Narrator, Proclamation }
 import ./play
-import ./revolt { Revolt }
 import ./save
 import ./tree { Tree }
 
@@ -31,7 +32,11 @@ pub view Stage() {
       </button>
     </div>
     <Narrator/>
-    <Revolt/>
+    match play.reign.standing {
+      :secure => {}
+      :besieged(house, seconds_left) => <Banner house={house} seconds_left={seconds_left}/>
+      :deposed(house) => <Fall house={house}/>
+    }
   </div>
 }
 
