@@ -18,6 +18,12 @@
 .house-night { --house: #c2a5ff }
 
 .game {
+  /* The narrator and the shortest banner share this height, so that one just covers the other. */
+  --strip-height: 5rem;
+
+  /* A media query can't read a variable, so each 34rem below has to match this. */
+  --least-height: 34rem;
+
   --background: #0f0d1c;
   --card: #19162b;
   --popover: #19162b;
@@ -26,7 +32,7 @@
   display: grid;
   grid-template-columns: minmax(0, 1fr) max(25rem, 28vw);
   height: 100dvh;
-  min-height: 34rem;
+  min-height: var(--least-height);
   background: var(--background);
 }
 
@@ -35,6 +41,7 @@
 h2, h3 { font-family: var(--font-heading); letter-spacing: 0 }
 dialog h2 { font-size: 1.5rem; font-weight: 400 }
 
+/* Toasts show under the title, since their usual corner has the panel or the banner. */
 .toasts { --toasts-inset: 5.5rem auto auto 1rem }
 
 .tinted { display: inline-flex; color: var(--house) }
@@ -43,31 +50,46 @@ dialog h2 { font-size: 1.5rem; font-weight: 400 }
 @keyframes turn { to { rotate: 360deg } }
 @keyframes appear { from { opacity: 0 } }
 
-/* The siege's banner lies over the narrator, and the page grows by as much, to scroll clear of it. */
+/* The panel goes under the stage. The 56rem of stage.css and src/banner has to match this. */
+@media (max-width: 56rem) {
+  .game { display: block; height: auto; min-height: 100dvh }
+  .panel { border: 0 }
+}
+
+/* Room for the banner on a wide screen. It lies over the narrator, and the page grows by as much,
+   to scroll clear of it. A taller banner takes the rest from the scene. */
 @media (width > 56rem) {
-  .game:has(.siege) { height: calc(100dvh + 5rem); min-height: 39rem }
+  .game:has(.siege) {
+    height: calc(100dvh + var(--strip-height));
+    min-height: calc(var(--least-height) + var(--strip-height));
+  }
 }
 
 /* Here the page scrolls only in a siege, which mustn't bring a scroll bar or cut off the panel. */
 @media (width > 56rem) and (height >= 34rem) {
   html { scrollbar-width: none }
-  .game:has(.siege) .panel { margin-bottom: 5rem }
+  .game:has(.siege) .panel { margin-bottom: var(--strip-height) }
 }
 
+/* Room for the banner on a narrow screen, where it's fixed over the foot of the page. None of these
+   has to match anything. Each is enough for the longest banner of its kind, whose words wrap, and
+   src/banner/layout.tests checks that the page scrolls clear. */
+@media (max-width: 56rem) {
+  .game:has(.siege) {
+    --room-for-banner: 6rem;
+    --room-for-steward: 0rem;
+    --room-for-caution: 0rem;
+    padding-bottom: calc(var(--room-for-banner) + var(--room-for-steward) + var(--room-for-caution));
+  }
+
+  .game:has(.siege.stewarded) { --room-for-steward: 3rem }
+  .game:has(.siege #gates-caution) { --room-for-caution: 9rem }
+}
+
+/* On a low screen, a banner with a long caution reaches up to the toasts. They move over the title,
+   so that the greeting after an absence doesn't cover it. */
 @media (height < 34rem) {
   .game:has(#gates-caution) .toasts { --toasts-inset: 0.25rem auto auto 1rem }
-}
-
-@media (max-width: 56rem) {
-  .game { display: block; height: auto; min-height: 100dvh }
-
-  /* The page can be scrolled clear of the siege's banner, even with its longest caution. */
-  .game:has(.siege) { padding-bottom: 6rem }
-  .game:has(.stewarded) { padding-bottom: 9rem }
-  .game:has(#gates-caution) { padding-bottom: 15rem }
-  .game:has(.stewarded #gates-caution) { padding-bottom: 18rem }
-
-  .panel { border: 0 }
 }
 
 @media (prefers-reduced-motion: reduce) {

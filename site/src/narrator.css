@@ -2,7 +2,7 @@
   flex: none;
   display: grid;
   place-items: center;
-  height: 5rem;
+  height: var(--strip-height);
   padding-inline: 1rem;
   text-align: center;
   background: #0a0815;

@@ -1,6 +1,7 @@
 .tremor { position: absolute; inset: 0; pointer-events: none; box-shadow: inset 0 0 7rem 1rem #c2182baa; animation: appear 1.2s infinite alternate }
 
-/* It keeps to the foot of the screen, and grows upward to fit its words. */
+/* It keeps to the foot of the screen, and grows upward to fit its words. The room that the page
+   makes for it is in site/style.css. */
 .siege {
   position: sticky;
   bottom: 0;
@@ -10,7 +11,7 @@
   flex-wrap: wrap;
   align-items: center;
   gap: 0 0.9rem;
-  min-height: 5rem;
+  min-height: var(--strip-height);
   padding: 0.5rem 1.25rem;
   font-size: 1.6rem;
   color: var(--wrath);
