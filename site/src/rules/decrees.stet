@@ -1,14 +1,15 @@
 // Standing orders, which do for the ruler what the ruler could have done by hand.
 import json { Json }
-import ./decrees_proof { is_alms, is_feast, is_fresh, is_opposed }
 import ./domains { Domain, House }
 import ./economy { feast_price, marriage_price, seconds_to_afford }
 import ./factions { faction_holds }
 import ./family { DeityId, Family, Omen }
 import ./forecast { Outlook, courtier }
 import ./names { invent_name }
-import ./reign { Reign, keeps_gifts }
-import ./world { World }
+import ./reign { Reign, Standing, keeps_gifts }
+import ./world { Feast, World }
+
+part decrees_terms
 
 // The steward feasts the besiegers once this many seconds or fewer are left.
 pub const stewards_margin = 5
@@ -26,8 +27,9 @@ pub fn Decrees.switch(edit self, decree: Decree, is_on: Bool) {
   if is_on { @in_force.add(decree) } else { @in_force.swap_remove(decree) }
 }
 
-// Plays one second of the reign. `roll` picks the name of any child who's born in it.
-pub fn Decrees.play_second(self, edit reign: Reign, roll: u16) {
+// Passes one second of the reign, and carries out the decrees. `roll` picks the name of any child
+// who's born in it.
+pub fn Decrees.govern_a_second(self, edit reign: Reign, roll: u16) {
   spec before = old reign.world
 
   // A decree that's off does nothing, and the matchmaker makes one marriage at most.

@@ -71,7 +71,7 @@ test "the matchmaker makes the world whole, even from a lone founder, and then r
   var reign = Reign("Dageth", World(family))
   reign.gather(most_force)
   decrees = Decrees { house: House.all[each(0..4)], in_force: Set.of([Decree.matchmaker]) }
-  for _ in 0..80 { decrees.play_second(edit reign, 0) }
+  for _ in 0..80 { decrees.govern_a_second(edit reign, 0) }
   expect reign.world.family.is_whole() and reign.world.family.child_count() <= 33
 }
 

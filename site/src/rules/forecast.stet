@@ -4,13 +4,12 @@
 // nothing is done, the throne's strength stays as it is and no faction's shrinks. So the first
 // siege is the last, and its beginning can be found by halving.
 import ./domains { Domain, House }
-import ./factions { might, neglect, patience, seconds_per_grudge, throne_strength }
+import ./factions { faction_holds, might, neglect, patience, seconds_per_grudge, throne_strength }
 import ./family { DeityId }
-import ./forecast_proof {
-  describes, ends_in, follows_gift, is_challenger, is_peace, is_reviewed, muster,
-}
 import ./reign { Reign, Standing, siege_seconds }
 import ./world { Gift, World }
+
+part forecast_terms
 
 // A deity rebels at the second `rebels_at`, with this much strength. A founder has no faction.
 pub data Courtier { faction: House?, rebels_at: Int, strength: Int }

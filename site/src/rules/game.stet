@@ -102,7 +102,7 @@ pub fn Game.take_back(edit self, domain: Domain) -> Bool {
 // play a second, and then they still agree on the name.
 fn Game.play_second(edit self, clock_second: Size) {
   match @decrees {
-    some(decrees) => decrees.play_second(edit @reign, u16.wrap(clock_second) *% 40_503)
+    some(decrees) => decrees.govern_a_second(edit @reign, u16.wrap(clock_second) *% 40_503)
     none => @reign.pass_second()
   }
 }

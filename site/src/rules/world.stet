@@ -43,7 +43,9 @@ pub type World {
       @retractions[earlier].gift.domain != @retractions[later].gift.domain
     }
   }
-  // What was taken back could have been given, and has its place among the reign's gifts.
+  // What was taken back could have been given, and has its place among the reign's gifts. Of
+  // the `gifts_made` by then, `i` had been taken back, so `place` is below the number still held.
+  // And no more had been made than have been by now. The story puts each back by these two numbers.
   claim every i, it in @retractions {
     is_heir(@family, it.gift.holder, it.gift.domain)
       and @family.members[it.gift.holder].born_at <= it.gift.at <= it.at <= @now

@@ -1,121 +1,18 @@
-// The proofs that a gift's warning and the siege's banner come true. try_both_falls and
-// try_both_answers state the rules, and the rest are their steps.
+// The steps that prove warning_comes_true and banner_comes_true, in promises.stet.
 import ./domains { Domain, House }
 import ./factions {
   faction_holds, faction_strength, is_in_faction, might, patience, strength_of, throne_strength,
 }
 import ./family { DeityId }
-import ./forecast { Courtier, Fall, Outlook, Warning, courtier, losses }
-import ./reign { Reign, Standing }
+import ./forecast {
+  Fall, Outlook, courtier, describes, ends_in, follows_gift, is_challenger, is_kept, is_peace,
+  is_reviewed, losses, muster,
+}
+import ./reign { Reign }
 import ./succession { next_reign }
 import ./world { Gift, World }
 
-// A warning, the reign that falls after its gift, and the one that falls without it.
-pub data Trial { warning: Warning?, generous: Reign, idle: Reign }
-
-pub spec fn is_kept(fallen: Reign, domain: Domain) -> Bool {
-  fallen.standing is :deposed(victors) and faction_holds(fallen.world, victors, domain)
-}
-
-// The page never calls this. It makes the gift and plays both falls by the game's own rules, so
-// that its claims can set the page's warning against what then happens.
-pub fn try_both_falls(reign: Reign, domain: Domain, id: DeityId) -> Trial {
-  require not reign.is_over() and reign.world.can_give(domain, id)
-  claim if result.warning is some(warning) {
-    result.generous.standing == :deposed(warning.victors)
-      and result.generous.world.now == reign.world.now + warning.seconds
-      and not warning.lost.is_empty()
-  }
-
-  claim every other: Domain {
-    (result.warning is some(warning) and warning.lost.has(other))
-      == ((other == domain or is_kept(result.idle, other)) and not is_kept(result.generous, other))
-  }
-
-  outlook = Outlook(reign)
-  after = outlook.after_gift(domain, id)
-  var generous = copy reign
-  make_gift(edit generous, outlook, after, domain, id)
-  (fall, fall_without) = (after.fall(), outlook.fall())
-  warning = outlook.warning(domain, id)
-  prove if warning is some(it) {
-    it.victors == fall.victors and it.seconds == fall.at - outlook.now and not it.lost.is_empty()
-  }
-
-  lost = losses(domain, outlook, fall_without, after, fall)
-  prove if warning is some(it) { it.lost == lost } else { lost.is_empty() }
-  Trial {
-    warning,
-    generous: left_alone(generous, after, fall),
-    idle: left_alone(reign, outlook, fall_without),
-  }
-}
-
-// What the banner says, the second at which waiting ends, and the domains that the next ruler
-// begins with after each answer.
-pub data SiegeTrial {
-  promised: List<Domain>,
-  cautioned: List<Domain>,
-  fell_at: Int,
-  by_waiting: List<Domain>,
-  by_yielding: List<Domain>,
-}
-
-// The page never calls this either. It both waits out a siege and opens the gates, by the game's
-// own rules, and begins the next reign after each.
-pub fn try_both_answers(reign: Reign) -> SiegeTrial {
-  require reign.standing is :besieged(_, _)
-  claim if reign.standing is :besieged(_, seconds_left) {
-    result.fell_at == reign.world.now + seconds_left
-  }
-
-  claim result.promised == result.by_waiting
-  claim every domain: Domain {
-    result.by_yielding.has(domain)
-      == (result.by_waiting.has(domain) and not result.cautioned.has(domain))
-  }
-
-  // Nobody is cautioned about a domain that they'd lose anyway.
-  claim every domain in result.cautioned { result.by_waiting.has(domain) }
-
-  outlook = Outlook(reign)
-  fall = outlook.fall()
-  patient = left_alone(reign, outlook, fall)
-  var hasty = copy reign
-  hasty.open_gates()
-
-  // Yielding is the same fall, only earlier. Nobody leaves a faction in between, so it keeps no
-  // more.
-  early_fall = Fall { victors: fall.victors, at: outlook.now }
-  proof keeps_agrees(outlook, reign.world, early_fall)
-  prove every domain: Domain { is_kept(patient, domain) == outlook.keeps(fall, domain) }
-  prove every domain: Domain { is_kept(hasty, domain) == outlook.keeps(early_fall, domain) }
-  prove every domain: Domain {
-    not outlook.keeps(early_fall, domain) or outlook.keeps(fall, domain)
-  }
-
-  promised = outlook.kept_by_waiting()
-  prove promised == Domain.all.filter(domain => outlook.keeps(fall, domain))
-  proof filter_same(Domain.all, it => outlook.keeps(fall, it), it => is_kept(patient, it))
-  cautioned = outlook.lost_by_yielding()
-
-  // Spelling out the filter spares the prover a long search.
-  prove cautioned
-    == Domain.all.filter(it => outlook.keeps(fall, it) and not outlook.keeps(early_fall, it))
-  prove every domain: Domain {
-    cautioned.has(domain) == (outlook.keeps(fall, domain) and not outlook.keeps(early_fall, domain))
-  }
-
-  SiegeTrial {
-    promised,
-    cautioned,
-    fell_at: patient.world.now,
-    by_waiting: inheritance(patient),
-    by_yielding: inheritance(hasty),
-  }
-}
-
-fn inheritance(fallen: Reign) -> List<Domain> {
+pub fn inheritance(fallen: Reign) -> List<Domain> {
   proved require fallen.is_over()
   claim result == Domain.all.filter(domain => is_kept(fallen, domain))
   claim every domain: Domain { result.has(domain) == is_kept(fallen, domain) }
@@ -124,7 +21,7 @@ fn inheritance(fallen: Reign) -> List<Domain> {
   next.world.throne_domains()
 }
 
-fn make_gift(edit reign: Reign, outlook: Outlook, after: Outlook, domain: Domain, id: DeityId) {
+pub fn make_gift(edit reign: Reign, outlook: Outlook, after: Outlook, domain: Domain, id: DeityId) {
   proved require not reign.is_over() and reign.world.can_give(domain, id)
   proved require describes(outlook, reign.world) and outlook.now == reign.world.now
   proved require follows_gift(outlook, after, domain, id)
@@ -139,7 +36,7 @@ fn make_gift(edit reign: Reign, outlook: Outlook, after: Outlook, domain: Domain
 }
 
 // Plays every second until the fall.
-fn left_alone(take reign: Reign, outlook: Outlook, fall: Fall) -> Reign {
+pub fn left_alone(take reign: Reign, outlook: Outlook, fall: Fall) -> Reign {
   proved require describes(outlook, reign.world) and outlook.now == reign.world.now
   proved require outlook.standing == reign.standing
   proved require ends_in(outlook, fall)
@@ -152,14 +49,14 @@ fn left_alone(take reign: Reign, outlook: Outlook, fall: Fall) -> Reign {
     // The fall that was foreseen at the start is still the one that's coming.
     invariant describes(outlook, reign.world) and is_on_course(reign, outlook, fall)
 
-    play_second(edit reign, outlook, fall)
+    stay_on_course(edit reign, outlook, fall)
   }
 
   proof keeps_agrees(outlook, reign.world, fall)
   reign
 }
 
-fn play_second(edit reign: Reign, outlook: Outlook, fall: Fall) {
+fn stay_on_course(edit reign: Reign, outlook: Outlook, fall: Fall) {
   proved require describes(outlook, reign.world)
     and is_on_course(reign, outlook, fall)
     and not reign.is_over()
@@ -180,48 +77,6 @@ fn play_second(edit reign: Reign, outlook: Outlook, fall: Fall) {
   prove if before.standing is :besieged(house, _) { reign.standing.challenger() == house }
 }
 
-// The outlook is true of this world. Time alone doesn't change that.
-pub spec fn describes(outlook: Outlook, world: World) -> Bool {
-  outlook.throne == throne_strength(world)
-    and outlook.gifts == world.gifts
-    and outlook.courtiers.size == world.family.members.size
-    and every id in 0..outlook.courtiers.size { outlook.courtiers[id] == courtier(world, id) }
-}
-
-// A faction's strength at some second, in numbers that can't overflow.
-pub spec fn muster(courtiers: [Courtier], house: House, second: Int) -> Int {
-  courtiers.sum(it => if it.faction == house and it.rebels_at <= second {
-    it.strength + (second - it.rebels_at) / 10
-  } else {
-    0
-  })
-}
-
-pub spec fn is_peace(outlook: Outlook, second: Int) -> Bool {
-  every house: House { muster(outlook.courtiers, house, second) <= outlook.throne }
-}
-
-// This faction outmatches the throne, and is the first of the strongest.
-pub spec fn is_challenger(outlook: Outlook, house: House, second: Int) -> Bool {
-  strength = muster(outlook.courtiers, house, second)
-  strength > outlook.throne and every rival: House {
-    muster(outlook.courtiers, rival, second) < strength
-      or (muster(outlook.courtiers, rival, second) == strength and Int(house) <= Int(rival))
-  }
-}
-
-// A siege runs its course. In peace, the next one begins 30 seconds before the fall.
-pub spec fn ends_in(outlook: Outlook, fall: Fall) -> Bool {
-  match outlook.standing {
-    :deposed(house) => fall.victors == house and fall.at == outlook.now
-    :besieged(house, seconds_left) =>
-      fall.victors == house and fall.at == outlook.now + seconds_left
-    :secure => fall.at > outlook.now + 30
-      and is_challenger(outlook, fall.victors, fall.at - 30)
-      and (fall.at == outlook.now + 31 or is_peace(outlook, fall.at - 31))
-  }
-}
-
 spec fn is_on_course(reign: Reign, outlook: Outlook, fall: Fall) -> Bool {
   now = reign.world.now
   match reign.standing {
@@ -233,33 +88,59 @@ spec fn is_on_course(reign: Reign, outlook: Outlook, fall: Fall) -> Bool {
   }
 }
 
-pub spec fn follows_gift(before: Outlook, after: Outlook, domain: Domain, id: DeityId) -> Bool {
-  was = before.courtiers[id]
-  after.now == before.now
-    and after.throne == before.throne - might(domain)
-    and after.gifts == before.gifts + [Gift { domain, holder: id, at: before.now }]
-    and after.courtiers.size == before.courtiers.size
-    and after.courtiers[id].faction == was.faction
-    and after.courtiers[id].rebels_at == before.now + 90
-    and after.courtiers[id].strength == was.strength + might(domain)
-    and (every other in 0..after.courtiers.size {
-      other == id or after.courtiers[other] == before.courtiers[other]
-    })
+pub proof fn warning_agrees(outlook: Outlook, domain: Domain, id: DeityId) {
+  spec after = outlook.after_gift(domain, id)
+  spec fall = after.fall()
+  spec lost = losses(domain, outlook, outlook.fall(), after, fall)
+  claim if outlook.warning(domain, id) returns warning {
+    match warning {
+      some(it) => it.victors == fall.victors
+        and it.seconds == fall.at - outlook.now
+        and it.lost == lost
+        and not lost.is_empty()
+      none => lost.is_empty()
+    }
+  }
 }
 
-// A siege goes on while its faction is the stronger side, and otherwise any challenger begins one.
-pub spec fn is_reviewed(outlook: Outlook, before: Standing, after: Standing) -> Bool {
-  if before is :besieged(house, _)
-      and muster(outlook.courtiers, house, outlook.now) > outlook.throne {
-    return after == before
+pub proof fn banner_agrees(outlook: Outlook, fall: Fall, patient: Reign, hasty: Reign) {
+  require outlook.fall() == fall and outlook.now <= fall.at
+  require every domain: Domain { is_kept(patient, domain) == outlook.keeps(fall, domain) }
+  require describes(outlook, hasty.world)
+    and hasty.world.now == outlook.now
+    and hasty.standing == :deposed(fall.victors)
+  claim outlook.kept_by_waiting() == Domain.all.filter(domain => is_kept(patient, domain))
+  claim every domain: Domain {
+    outlook.lost_by_yielding().has(domain)
+      == (is_kept(patient, domain) and not is_kept(hasty, domain))
   }
 
-  match after {
-    :secure => is_peace(outlook, outlook.now)
-    :besieged(house, seconds_left) =>
-      seconds_left == 30 and is_challenger(outlook, house, outlook.now)
-    :deposed(_) => false
+  claim every domain: Domain { not is_kept(hasty, domain) or is_kept(patient, domain) }
+
+  // Yielding is the same fall, only earlier. Nobody leaves a faction in between, so it keeps no
+  // more.
+  early_fall = Fall { victors: fall.victors, at: outlook.now }
+  keeps_agrees(outlook, hasty.world, early_fall)
+  prove every domain: Domain { is_kept(hasty, domain) == outlook.keeps(early_fall, domain) }
+  prove every domain: Domain {
+    not outlook.keeps(early_fall, domain) or outlook.keeps(fall, domain)
   }
+
+  count_agrees(outlook, fall, patient)
+
+  // Spelling out the filter spares the prover a long search.
+  prove outlook.lost_by_yielding()
+    == Domain.all.filter(it => outlook.keeps(fall, it) and not outlook.keeps(early_fall, it))
+}
+
+pub proof fn count_agrees(outlook: Outlook, fall: Fall, fallen: Reign) {
+  require outlook.fall() == fall
+  require every domain: Domain { is_kept(fallen, domain) == outlook.keeps(fall, domain) }
+  claim outlook.kept_by_waiting() == Domain.all.filter(domain => is_kept(fallen, domain))
+
+  prove outlook.kept_by_waiting() == Domain.all.filter(domain => outlook.keeps(fall, domain))
+
+  filter_same(Domain.all, it => outlook.keeps(fall, it), it => is_kept(fallen, it))
 }
 
 proof fn courtier_agrees(world: World, id: DeityId, house: House) {
