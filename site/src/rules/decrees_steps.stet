@@ -85,6 +85,5 @@ pub proof fn fall_keeps_the_count(outlook: Outlook, fall: Fall, fallen: Reign) {
   require fallen.standing == :deposed(fall.victors) and fallen.world.now == fall.at
   claim outlook.kept_by_waiting() == Domain.all.filter(domain => is_kept(fallen, domain))
 
-  keeps_agrees(outlook, fallen.world, fall)
   count_agrees(outlook, fall, fallen)
 }

@@ -70,10 +70,10 @@ fn stay_on_course(edit reign: Reign, outlook: Outlook, fall: Fall) {
   proof time_changes_nothing(outlook, before.world, reign.world)
   proof strengths_agree(outlook, before.world)
   proof strengths_agree(outlook, reign.world)
-  proof no_faction_shrinks(outlook, before.world.now, reign.world.now)
   proof no_faction_shrinks(outlook, reign.world.now, fall.at - 31)
 
   // No faction shrinks, so the besiegers stay.
+  proof no_faction_shrinks(outlook, before.world.now, reign.world.now)
   prove if before.standing is :besieged(house, _) { reign.standing.challenger() == house }
 }
 
@@ -137,8 +137,6 @@ pub proof fn count_agrees(outlook: Outlook, fall: Fall, fallen: Reign) {
   require outlook.fall() == fall
   require every domain: Domain { is_kept(fallen, domain) == outlook.keeps(fall, domain) }
   claim outlook.kept_by_waiting() == Domain.all.filter(domain => is_kept(fallen, domain))
-
-  prove outlook.kept_by_waiting() == Domain.all.filter(domain => outlook.keeps(fall, domain))
 
   filter_same(Domain.all, it => outlook.keeps(fall, it), it => is_kept(fallen, it))
 }
