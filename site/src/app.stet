@@ -4,7 +4,7 @@ import widgets/tooltips
 import ./altar { Altar }
 import ./books { Books }
 import ./clock
-import ./edicts { Edicts }
+import ./decrees { DecreeStrip }
 import ./lock
 import ./moves
 import ./pause
@@ -32,7 +32,7 @@ view Page() {
     <Stage/>
     <aside class="panel">
       <Altar/>
-      if play.game.offers_decrees() { <Edicts/> }
+      if play.game.offers_decrees() { <DecreeStrip/> }
       <Books/>
     </aside>
     <dialog.ConfirmDialog/>

@@ -71,7 +71,7 @@ test "the counsel names a decree that would help, once there are any" {
   expect tab.has_text(css("#counsel"), "Under Decrees, the matchmaker can help.")
   wait(1s)
   expect tab.has_text(css("#counsel"), "Under Decrees, the almoner can help.")
-  tab.click(css(".edicts summary"))
+  tab.click(css(".decrees summary"))
   for label in ["House of the Sea", "Almoner"] { tab.click(label) }
   expect tab.has_text(css("#counsel"), "By your decree, the almoner is helping.")
   wait(1s)

@@ -26,9 +26,9 @@ small { display: block; font-size: 0.72rem; font-weight: 400; color: var(--faded
 .prospect { position: relative; display: flow-root; padding-block: 0.2rem; font-size: 0.75rem; line-height: 1.2 }
 .prospect + .prospect { border-top: 1px dotted var(--border) }
 .prospect::after { content: attr(data-room); display: block; visibility: hidden }
-.caution { height: 0; margin: 0; font: inherit; color: var(--wrath) }
+.gift-warning { height: 0; margin: 0; font: inherit; color: var(--wrath) }
 
-.peril { color: var(--wrath) }
+.siege-news { color: var(--wrath) }
 
 /* The words about a siege have their place kept too, even if they take two lines. */
 footer { display: flex; flex-wrap: nowrap; justify-content: space-between; align-items: center; min-height: 2lh }
@@ -40,6 +40,6 @@ footer { display: flex; flex-wrap: nowrap; justify-content: space-between; align
   .offers { flex: none; width: 100% }
 
   footer { display: grid; grid-template: 1lh 2lh / 1fr auto; gap: 1px 0.5rem; font-size: 0.78rem }
-  .peril { align-self: start }
+  .siege-news { align-self: start }
   footer button { grid-area: 1 / 2 / 3 }
 }

@@ -8,14 +8,14 @@ import ./rules/decrees { Decree }
 import ./rules/domains { Domain, House }
 import ./rules/factions { faction_strength, might, mood, patience, throne_strength }
 import ./rules/family { DeityId }
-import ./rules/words { caution, longest_caution, temper }
+import ./rules/words { longest_warning, temper, warning_words }
 import ./sigils { NamedSigil }
 
 live has_decrees = Decree.all.any(decree => play.game.has_decreed(decree))
 
 // Taking a gift back may switch off the last decree, which mustn't shrink the room and move
 // buttons.
-live room_for_caution = longest_caution(play.family, play.game.decrees is not none)
+live room_for_warning = longest_warning(play.family, play.game.decrees is not none)
 
 pub view GiftDialog(house: House, on.close) {
   var earlier_retractions = play.world.retractions.size
@@ -40,7 +40,7 @@ pub view GiftDialog(house: House, on.close) {
         "You {throne_strength(play.world)} · The {house.faction} {faction_strength(play.world, house)}"
       </span>
       if play.reign.standing is :besieged(besiegers, seconds_left) {
-        <span class="peril">
+        <span class="siege-news">
           if play.stewardship is :feasts_in(seconds) {
             "The steward will feast the {besiegers.faction} in {seconds}s"
           } else {
@@ -73,7 +73,7 @@ view Offer(domain: Domain, id: DeityId, name: Str) {
   var needs_room = play.world.can_give(domain, id) or play.world.can_take_back(domain)
   live is_open = play.world.can_give(domain, id)
   live warning = if @is_open { play.outlook.warning(domain, id) } else { none }
-  live warning_id: HtmlName = "loss-{domain.name}-{id}"
+  live warning_id: HtmlName = "warning-{domain.name}-{id}"
   live holding: Text? = match play.world.holder(domain) {
     some(holder) if holder == id => "holds it"
     some(holder) => "held by {play.family.members[holder].name}"
@@ -82,7 +82,7 @@ view Offer(domain: Domain, id: DeityId, name: Str) {
 
   // The row gets the focus when "Take back" goes, so that a second Enter can't give the domain
   // away.
-  <div class="prospect" tabindex="-1" data-room={if @needs_room { @room_for_caution } else { "" }}>
+  <div class="prospect" tabindex="-1" data-room={if @needs_room { @room_for_warning } else { "" }}>
     <button
       class="offer"
       class.held={play.world.holder(domain) == id}
@@ -97,8 +97,8 @@ view Offer(domain: Domain, id: DeityId, name: Str) {
     </button>
     if play.world.holder(domain) == id { <TakeBack domain={domain} name={name}/> }
     if @warning is some(warning) {
-      <p class="caution">
-        <span class="loss" id={@warning_id}>{caution(warning, @has_decrees)}</span>
+      <p class="gift-warning">
+        <span id={@warning_id}>{warning_words(warning, @has_decrees)}</span>
       </p>
     }
   </div>

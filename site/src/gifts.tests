@@ -68,7 +68,7 @@ test "a gift that lets another faction win names it" {
 test "at the start, only a gift to the house that won't win has a warning" {
   tab = open_game(rainy_game(0))
   tab.click("Gifts for the House of the Sea")
-  expect tab.count(css(".offer")) == 5 and tab.count(css(".loss")) == 0
+  expect tab.count(css(".offer")) == 5 and tab.count(css(".gift-warning span")) == 0
   for label in ["Done", "Gifts for the House of the Sky"] { tab.click(label) }
   expect warning_on(tab, "Give Sky to Aurel") == loses("Sky", "Drowned Court", 310)
 }
@@ -119,7 +119,7 @@ test "looking at the gifts changes nothing in the game" {
   elsewhere.visit("/")
   looking.click("Gifts for the House of the Sky")
   wait(20s)
-  expect looking.count(css(".loss")) == 1
+  expect looking.count(css(".gift-warning span")) == 1
   expect looking.stored(:local, save_key) == elsewhere.stored(:local, save_key)
 }
 
@@ -136,7 +136,7 @@ fn expect_true_warnings(tab: BrowserTab, twins: Twins, house: House) {
     }
   }
 
-  expect tab.texts(css(".loss")) == shown
+  expect tab.texts(css(".gift-warning span")) == shown
 }
 
 test "each offer warns of just what it would lose, as seconds pass and gifts are made" {
@@ -173,12 +173,12 @@ test "no button moves as warnings come and go, even with the siege" {
   tab.focus("Give Rain to Nerea")
   buttons = css(".gifts button:not([aria-label='Take back Rain from Nerea'])")
   places = tab.bounding_boxes(buttons)
-  expect warning_on(tab, "Give Rain to Nerea") is none and tab.count(css(".peril")) == 0
+  expect warning_on(tab, "Give Rain to Nerea") is none and tab.count(css(".siege-news")) == 0
   wait(16s)
-  expect warning_on(tab, "Give Rain to Nerea") is not none and tab.count(css(".peril")) == 1
+  expect warning_on(tab, "Give Rain to Nerea") is not none and tab.count(css(".siege-news")) == 1
   expect tab.bounding_boxes(buttons) == places
   tab.press("enter")
-  expect warning_on(tab, "Give Rain to Nerea") is none and tab.count(css(".peril")) == 0
+  expect warning_on(tab, "Give Rain to Nerea") is none and tab.count(css(".siege-news")) == 0
   expect tab.bounding_boxes(buttons) == places
 }
 
@@ -204,16 +204,16 @@ test "a warning of 33 domains fits its offer in a family of 75, and moves no but
   tab = open_game(game_on_a_knife_edge())
   tab.resize(width, height)
   tab.click("Gifts for the House of the Sea")
-  expect tab.texts(css(".loss")).any(text => text.split(',').list().size == 32)
+  expect tab.texts(css(".gift-warning span")).any(text => text.split(',').list().size == 32)
   expect not tab.overflows_horizontally(css(".gifts, .gifts ul"))
-  offers = tab.bounding_boxes(css(".prospect:has(.loss)"))
-  for i, warning in tab.bounding_boxes(css(".loss")) {
+  offers = tab.bounding_boxes(css(".prospect:has(.gift-warning)"))
+  for i, warning in tab.bounding_boxes(css(".gift-warning span")) {
     expect offers[i].y <= warning.y and warning.y + warning.height <= offers[i].y + offers[i].height
   }
 
   places = tab.bounding_boxes(css(".gifts button"))
   wait(1s)
-  expect tab.texts(css(".loss")).all(text => text.split(',').list().size < 32)
+  expect tab.texts(css(".gift-warning span")).all(text => text.split(',').list().size < 32)
   expect tab.bounding_boxes(css(".gifts button")) == places
 }
 
@@ -236,7 +236,8 @@ test "the longer warning fits its offer, and the matchmaker's child moves no but
   tab.resize(width, height)
   wait(12s)
   tab.click("Gifts for the House of the Sky")
-  (offer, warning) = (tab.bounding_box(css(".prospect")), tab.bounding_box(css(".loss")))
+  (offer, warning) =
+    (tab.bounding_box(css(".prospect")), tab.bounding_box(css(".gift-warning span")))
   expect warning.y + warning.height <= offer.y + offer.height
   buttons = css("[aria-label='Give Sky to Aurel'], .gifts footer button")
   places = tab.bounding_boxes(buttons)
@@ -245,7 +246,7 @@ test "the longer warning fits its offer, and the matchmaker's child moves no but
 }
 
 // What the foot of the gifts says of a siege.
-fn foot(tab: BrowserTab) -> Text { tab.texts(css(".peril")).join(" ") }
+fn foot(tab: BrowserTab) -> Text { tab.texts(css(".siege-news")).join(" ") }
 
 test "the foot foretells the steward's feast, or else the strike" {
   (second, force, is_on, words) = each(
@@ -297,7 +298,7 @@ test "either sentence fits the foot, and no button moves as one replaces the oth
     store_game(tab, game)
     expect foot(tab).contains(word)
     places.push(tab.bounding_boxes(css(".gifts button")))
-    (words, footer) = (tab.bounding_box(css(".peril")), tab.bounding_box(css(".gifts footer")))
+    (words, footer) = (tab.bounding_box(css(".siege-news")), tab.bounding_box(css(".gifts footer")))
     expect words.y + words.height <= footer.y + footer.height + 0.5
     expect not tab.bounding_boxes(css("#balance, .gifts button")).any(it => it.overlaps(words))
   }

@@ -44,7 +44,7 @@ const before_decrees = `{"reign":{"ruler":"Nerea","world":{"family":{"members":[
 test "an old save in its second age offers the decrees all off, and plays on as it did" {
   tab = open_save(before_decrees)
   wait(10s)
-  tab.click(css(".edicts summary"))
+  tab.click(css(".decrees summary"))
   expect tab.texts(css("#in-force")) == ["Choose an heir house"]
   expect not ["Matchmaker", "Almoner", "Steward"].any(name => tab.is_checked(name))
   expect force(tab) == "290" and tab.count(css(".deity")) == 3

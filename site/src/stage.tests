@@ -43,7 +43,7 @@ test "starting over shows Earth and Night, even if the family was hidden" {
   expect tab.texts(css(".deity")) == ["Earth", "Night"]
 }
 
-test "starting over, in any tab, leaves the stage and the altar as a newcomer finds them" {
+test "starting over, in any window, leaves the stage and the altar as a newcomer finds them" {
   set_time_limit(120s)
   newcomer = open_tab("/", browser: "newcomer")
   tab = open_game(if each(true, false) { rainy_game(10) } else { Game() })

@@ -80,7 +80,7 @@ test "the almoner is switched off, and gives nothing until it's switched on agai
   wait(5s)
   expect tab.is_enabled("Give Sky to Nerea")
   expect tab.texts(css("#in-force")) == ["House of the Sea: Steward on"]
-  for target in ["Done", css(".edicts summary"), "Almoner", sea_gifts] { tab.click(target) }
+  for target in ["Done", css(".decrees summary"), "Almoner", sea_gifts] { tab.click(target) }
   wait(1s)
   expect tab.is_disabled(take_sky) and tab.is_enabled(take_rain)
 }

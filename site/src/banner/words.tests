@@ -200,7 +200,7 @@ fn will_feast(seconds: Int, kept: Str) -> Text {
 }
 
 fn switch_steward(tab: BrowserTab) {
-  for target in [css(".edicts summary"), "Steward", css(".edicts summary")] { tab.click(target) }
+  for target in [css(".decrees summary"), "Steward", css(".decrees summary")] { tab.click(target) }
 }
 
 test "the banner counts down to the steward's feast, and to the fall as soon as it's switched off" {

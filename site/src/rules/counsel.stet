@@ -1,17 +1,17 @@
-// Advice for wherever the player has got to.
+// Counsel for wherever the player has got to.
 import ./decrees { Decree }
 import ./domains { Domain, House }
 import ./factions { rebels }
 import ./game { Game }
 
 // Adds a word about the decree that would help, once there are decrees.
-fn with_decree(game: Game, advice: Str, decree: Decree) -> Text {
-  if not game.offers_decrees() { return advice }
+fn with_decree(game: Game, words: Str, decree: Decree) -> Text {
+  if not game.offers_decrees() { return words }
   if game.has_decreed(decree) {
-    return "{advice} By your decree, the {decree.name} is helping."
+    return "{words} By your decree, the {decree.name} is helping."
   }
 
-  "{advice} Under Decrees, the {decree.name} can help."
+  "{words} Under Decrees, the {decree.name} can help."
 }
 
 pub fn counsel(game: Game) -> Text {

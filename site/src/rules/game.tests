@@ -10,7 +10,7 @@ test "a new game starts from whenever it's opened" {
   expect game.catch_up(1_800_000_000) == 0 and game.reign.force == 10
 }
 
-test "a second is played once, however many tabs look at the clock" {
+test "a second is played once, however many windows look at the clock" {
   var game = clocked_game()
   for _ in 0..3 { expect game.catch_up(1002) == 0 }
   expect game.reign.force == 10 + 62 and game.reign.world.now == 2

@@ -142,7 +142,7 @@ pub fn Reign.gather(edit self, amount: Size) {
 }
 
 pub fn Reign.pass_second(edit self) {
-  // Time deposes nobody without a warning: that same faction's siege has to have run out.
+  // Time deposes nobody until that same faction's siege has run out.
   claim if @standing is :deposed(house) and not (old self).is_over() {
     old @standing == :besieged(house, 1)
   }

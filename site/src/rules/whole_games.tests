@@ -102,7 +102,7 @@ fn expect_true_forecasts(twins: Twins) {
   }
 }
 
-test "every warning, of a gift or at the gates, is what the model gets by playing out both falls" (
+test "each gift's warning and each caution is what the model gets by playing out both falls" (
   scripts: [Script; 2],
 ) {
   set_time_limit(120s)

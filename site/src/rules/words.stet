@@ -52,7 +52,7 @@ pub fn temper(world: World, child: DeityId) -> Text {
   "Loyal for {patience - neglect(world, child)}s more"
 }
 
-pub fn caution(warning: Warning, has_decrees: Bool) -> Text {
+pub fn warning_words(warning: Warning, has_decrees: Bool) -> Text {
   time = warning.seconds.with_noun("second", "seconds")
   idlers = if has_decrees {
     "you do nothing more, and your decrees do nothing more either"
@@ -63,9 +63,9 @@ pub fn caution(warning: Warning, has_decrees: Bool) -> Text {
   "Loses {listed(warning.lost)} if {idlers}: you'd fall to the {warning.victors.faction} in {time} of play."
 }
 
-// No caution in this family is longer, whatever is given. A gift can lose only its own domain and
+// No warning in this family is longer, whatever is given. A gift can lose only its own domain and
 // what one house holds. Mountains and the Drowned Court have the longest names of their kinds.
-pub fn longest_caution(family: Family, has_decrees: Bool) -> Text {
+pub fn longest_warning(family: Family, has_decrees: Bool) -> Text {
   House.all
       .map(house => {
         heirs = family.children_of(house)
@@ -73,7 +73,7 @@ pub fn longest_caution(family: Family, has_decrees: Bool) -> Text {
           domain => not domain.is_primordial()
             and heirs.any(id => family.members[id].domains.has(domain))
         )
-        caution(
+        warning_words(
           Warning { lost: birthright + [Domain.mountains], victors: :sea, seconds: 9999 },
           has_decrees,
         )

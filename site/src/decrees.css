@@ -1,5 +1,5 @@
-.edicts { flex: none; margin: 0; padding: 0 1rem; border: 0; border-block: 1px solid var(--border); border-radius: 0; background: var(--card) }
-.edicts[open] { padding-bottom: 0.5rem }
+.decrees { flex: none; margin: 0; padding: 0 1rem; border: 0; border-block: 1px solid var(--border); border-radius: 0; background: var(--card) }
+.decrees[open] { padding-bottom: 0.5rem }
 
 /* It has room for two lines, so that the switches stay put as its words change. */
 summary { display: flex; align-items: center; gap: 0.6rem; height: 2.5rem; margin: 0; padding: 0 }

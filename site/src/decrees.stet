@@ -21,11 +21,11 @@ fn duty(decree: Decree) -> Text {
 }
 
 // The summary says which are on, so that it can be left closed.
-pub view Edicts() {
+pub view DecreeStrip() {
   live house = play.game.decrees?.house
   live in_force = Decree.all.filter(decree => play.game.has_decreed(decree))
 
-  <details class="edicts">
+  <details class="decrees">
     <summary>
       <strong><Icon name={icons.stamp}/>"Decrees "</strong>
       <span id="in-force">

@@ -10,13 +10,13 @@ const no_house = "Choose an heir house"
 
 fn in_force(tab: BrowserTab) -> Text { tab.texts(css("#in-force")).join(" ") }
 
-fn open_decrees(tab: BrowserTab) { tab.click(css(".edicts summary")) }
+fn open_decrees(tab: BrowserTab) { tab.click(css(".decrees summary")) }
 
 test "a new game offers decrees at the third birth, and none can be on before a house is chosen" {
   tab = open_tab("/")
   for _ in 0..3 {
     wait(20s)
-    expect tab.count(css(".edicts")) == 0
+    expect tab.count(css(".decrees")) == 0
     for label in [css(".omens button:first-child"), css("#marry")] { tab.click(label) }
   }
 
@@ -45,12 +45,12 @@ test "the choices are free, show while closed, and last through a reload until s
   expect tab.texts(css(".houses [aria-pressed=true]")) == ["House of Night"]
   for label in ["How to play", "Start over", "Erase it all"] { tab.click(label) }
   wait(5s)
-  expect tab.count(css(".edicts")) == 0 and tab.count(css(".deity")) == 2
+  expect tab.count(css(".decrees")) == 0 and tab.count(css(".deity")) == 2
 }
 
 test "the decrees can be worked by keyboard, and each explains itself to a screen reader" {
   tab = open_game(rainy_game(0))
-  tab.focus(css(".edicts summary"))
+  tab.focus(css(".decrees summary"))
   for key in "enter tab tab space tab tab tab space tab tab space".words() { tab.press(key) }
   expect in_force(tab) == "House of the Sea: Matchmaker, Steward on"
   for (name, word) in [("Matchmaker", "omen"), ("Almoner", "youngest"), ("Steward", "Feasts")] {
@@ -63,9 +63,9 @@ test "a finger can work them on a phone, where no control moves as they're switc
   width = each(320, 390)
   tab = open_game(rainy_game(0))
   tab.resize(width, 844)
-  tab.tap(css(".edicts summary"))
-  tab.scroll_by(css(".edicts summary"), 0.0, 400.0)
-  controls = css(".edicts button, .edicts input")
+  tab.tap(css(".decrees summary"))
+  tab.scroll_by(css(".decrees summary"), 0.0, 400.0)
+  controls = css(".decrees button, .decrees input")
   places = tab.bounding_boxes(controls)
   for label in ["House of the Sea", "Matchmaker", "Almoner", "Steward"] { tab.tap(label) }
   expect in_force(tab) == "House of the Sea: Matchmaker, Almoner, Steward on"
