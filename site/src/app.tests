@@ -17,6 +17,39 @@ test "force trickles in, and stirring the void adds to it" {
   expect force(tab) == "41"
 }
 
+test "a first reign goes as README.md shows" {
+  set_time_limit(120s)
+  tab = open_tab("/")
+  expect force(tab) == "10" and tab.texts(css("#income")) == ["force · +3 a second"]
+  for label in ["Earth + Night", "Marry them for 10"] { tab.click(label) }
+  child = tab.texts(css(".deity"))[2]
+  expect tab.is_visible("Earth and Night bore {child}, god of Sky.")
+  expect tab.texts(css("#income, #throne .strength")) == ["force · +7 a second", "34"]
+
+  // The times count from the gift, however long the reader takes to make it.
+  wait(20s)
+  for label in ["Gifts for the House of the Sky", "Give Sky to {child}", "Done"] {
+    tab.click(label)
+  }
+
+  expect tab.texts(css("#throne .strength")) == ["30"]
+  wait(90s)
+  expect tab.texts(css("#faction-sky h2 span, #faction-sky .news"))
+    == ["The Bright Host", "6", "1 rebel, 0 still loyal"]
+
+  wait(250s)
+  expect tab.is_visible("The Bright Host is at your gates")
+  expect tab.has_text(css(".siege"), "Their 31 against your 30. You fall in 30s, keeping 1 domain.")
+  wait(1s)
+  tab.click("Open the gates")
+  expect tab.texts(css(".fall h2, .fall h3, #kept li"))
+    == ["{child} casts down Chaos", "What they held lives on", "Sky"]
+
+  tab.click("Reign as {child}")
+  expect tab.texts(css("#age, #income"))
+    == ["The Second Age · You are {child}", "force · +9 a second"]
+}
+
 test "starting over asks first, and leaves nothing behind" {
   tab = open_game(rainy_game(10))
   for label in ["Night + Sea", "How to play", "Start over", "Cancel", "Wake the gods"] {
